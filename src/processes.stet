@@ -9,3 +9,16 @@ pub type Pid = Int where it > 0
 
 // Pids are reused, so it takes the start time too to name a process.
 pub data ProcessId { pid: Pid, started: Ticks }
+
+// A child that has exited is listed until the master reaps it, but holds nothing open.
+pub type ChildState = working | exited
+
+// A master's children. Each had started by `at`, and was in that state at some time after it.
+pub data Look { at: Ticks, children: Map<ProcessId, ChildState> }
+  where every child, _ in children { child.started <= at }
+
+pub fn Look.is_working(self, child: ProcessId) -> Bool { @children.get(child) == :working }
+
+pub fn Look.workers(self) -> List<ProcessId> {
+  @children.keys().filter(child => @is_working(child))
+}

@@ -1,0 +1,127 @@
+// Follows a handover from one look at the server to the next, and decides how it ended.
+import ./history { History }
+import ./processes { Look, ProcessId, Ticks }
+
+pub type Count = Int where it >= 1, "has to be at least 1"
+
+pub data Goal {
+  workers: Count,  // how many new workers have to outlive the trial
+  trial: Ticks,
+  max_deaths: Count,  // at this many deaths within the trial, there's no point in waiting
+}
+
+pub type Verdict = complete | stalled | dying | incomplete
+
+// The history lost a reload, or gained one in the past, which would change workers' generations.
+pub data HistoryRewritten {}
+
+// The handover is always to the newest generation. If another reload overlaps ours, our workers
+// become old too, and mustn't vouch for the ones that replace them.
+pub type Handover {
+  pub readonly history: History,
+  pub readonly look: Look,
+  pub readonly deaths: Size = 0,  // of the newest generation's workers, within their trial
+}
+
+pub fn Handover.new(take history: History, take look: Look) -> Handover {
+  Handover { history, look }
+}
+
+// Both times were rounded down to a tick, so an equal age could be just short of the trial.
+pub fn has_outlived(worker: ProcessId, trial: Ticks, at: Ticks) -> Bool {
+  at - worker.started > trial
+}
+
+pub fn Handover.old_workers(self) -> List<ProcessId> {
+  claim every child: ProcessId {
+    result.has(child) == (@look.is_working(child) and @history.is_old(child.started))
+  }
+
+  @look.workers().filter(worker => @history.is_old(worker.started))
+}
+
+pub fn Handover.new_workers(self) -> List<ProcessId> {
+  @look.workers().filter(worker => not @history.is_old(worker.started))
+}
+
+pub fn Handover.survivors(self, trial: Ticks) -> Size {
+  claim result == survivor_count(self, trial)
+
+  @look.children.keys().count(child => {
+    @look.is_working(child)
+      and not @history.is_old(child.started)
+      and has_outlived(child, trial, @look.at)
+  })
+}
+
+pub fn Handover.has_drained(self) -> Bool {
+  claim result == no_old_worker_is_left(self)
+
+  not @look.children.any((child, state) => state == :working and @history.is_old(child.started))
+}
+
+// Moves on to a later look, and to the history as it was after that look.
+pub fn Handover.observe(edit self, take look: Look, take history: History, trial: Ticks) {
+  // No worker that has been seen changes its generation.
+  claim every worker, _ in old @look.children {
+    @history.generation_of(worker.started) == (old @history).generation_of(worker.started)
+  }
+
+  claim if succeeds { identical(@look, old look) and @history == old history }
+
+  if not history.continues(@history, @look.at) { fail HistoryRewritten {} }
+  if history.newest_generation() > @history.newest_generation() { @deaths = 0 }
+  @history = history
+  @deaths += @deaths_by(look, trial)
+  @look = look
+}
+
+// Counts the new workers that are gone by `later`, and were never seen to outlive the trial.
+fn Handover.deaths_by(self, later: Look, trial: Ticks) -> Size {
+  lost = @new_workers().count(worker => {
+    not later.is_working(worker) and not has_outlived(worker, trial, @look.at)
+  })
+
+  dead_on_arrival = later.children.count((child, state) => {
+    state == :exited and not @look.children.has(child) and not @history.is_old(child.started)
+  })
+
+  lost + dead_on_arrival
+}
+
+// Returns none while it's too early to say.
+pub fn Handover.verdict(self, goal: Goal, is_out_of_time: Bool) -> Verdict? {
+  claim (result == :complete) == (no_old_worker_is_left(self) and has_survivors(self, goal))
+  claim if is_out_of_time { result is not none }
+  claim if result == :stalled { is_out_of_time and not no_old_worker_is_left(self) }
+  claim if result == :dying { @deaths > 0 and not has_survivors(self, goal) }
+
+  has_drained = @has_drained()
+  has_passed_trial = @survivors(goal.trial) >= goal.workers
+  if has_drained and has_passed_trial { return :complete }
+  if not has_passed_trial and @deaths >= goal.max_deaths { return :dying }
+  if not is_out_of_time { return none }
+
+  // One death is bad luck, and a second is a pattern.
+  if not has_passed_trial and @deaths >= 2 { return :dying }
+  if not has_drained and @new_workers().size >= goal.workers { :stalled } else { :incomplete }
+}
+
+// The two conditions of success, from the spec's words. They use none of the helpers above.
+pub spec fn no_old_worker_is_left(handover: Handover) -> Bool {
+  every child, state in handover.look.children {
+    state != :working or every sent in handover.history.reloads { sent <= child.started }
+  }
+}
+
+pub spec fn has_survivors(handover: Handover, goal: Goal) -> Bool {
+  survivor_count(handover, goal.trial) >= goal.workers
+}
+
+pub spec fn survivor_count(handover: Handover, trial: Int) -> Int {
+  handover.look.children.keys().count(child => {
+    handover.look.children.get(child) == :working
+      and handover.history.reloads.all(sent => sent <= child.started)
+      and child.started + trial < handover.look.at
+  })
+}

@@ -1,0 +1,89 @@
+import ./processes { ChildState }
+
+const goal = Goal { workers: 2, trial: 50, max_deaths: 6 }
+
+// Each child is given by its start, which serves as its pid too.
+fn look(at: Ticks, working: [Ticks], exited: [Ticks] = []) -> Look {
+  var children = Map<ProcessId, ChildState>()
+  for started in working { children[ProcessId { pid: started, started }] = :working }
+  for started in exited { children[ProcessId { pid: started, started }] = :exited }
+  Look { at, children }
+}
+
+// The workers 1 and 2 were running when the reload was sent, at 100.
+fn reloaded() -> Handover {
+  Handover.new(History.new().with_reload_after(100), look(100, [1, 2]))
+}
+
+fn Handover.see(edit self, take later: Look) { @observe(later, @history, goal.trial) }
+
+fn after(looks: [Look]) -> Handover {
+  var handover = reloaded()
+  for later in looks { handover.see(later) }
+  handover
+}
+
+test "success waits for the last new worker's trial" {
+  expect after([look(152, [101, 102])]).verdict(goal, false) is none
+  expect after([look(153, [101, 102])]).verdict(goal, false) == :complete
+}
+
+test "one old worker holds up success, and is a stall once the time is up" {
+  handover = after([look(900, [2, 101, 102])])
+  expect handover.verdict(goal, false) is none
+  expect handover.verdict(goal, true) == :stalled
+}
+
+test "a zombie is neither an old worker nor a survivor" {
+  expect after([look(900, [101, 102], exited: [1])]).verdict(goal, false) == :complete
+  expect after([look(900, [101], exited: [102])]).verdict(goal, true) == :incomplete
+}
+
+test "a worker that takes an old worker's pid is new" {
+  children = Map.of_pairs([(ProcessId { pid: 1, started: 101 }, ChildState.working)])
+  handover = after([Look { at: 900, children }])
+  expect handover.old_workers().is_empty() and handover.survivors(goal.trial) == 1
+}
+
+test "a reload that starts nobody isn't a stalled drain" {
+  expect after([look(900, [1, 2])]).verdict(goal, true) == :incomplete
+}
+
+test "a replacement serves a trial of its own" {
+  var handover = after([look(110, [101, 102]), look(160, [101, 150])])
+  expect handover.deaths == 1 and handover.verdict(goal, false) is none
+  handover.see(look(201, [101, 150]))
+  expect handover.verdict(goal, false) == :complete
+}
+
+test "a generation that keeps dying is reported without waiting" {
+  var handover = after([look(110, [101, 102]), look(120, [111, 112]), look(130, [121, 122])])
+  expect handover.deaths == 4 and handover.verdict(goal, false) is none
+  expect handover.verdict(goal, true) == :dying
+  handover.see(look(140, []))
+  expect handover.verdict(goal, false) == :dying
+}
+
+test "a worker that's only ever seen dead counts once" {
+  expect after([look(110, [], [101]), look(120, [], [101]), look(130, [])]).deaths == 1
+}
+
+test "a worker that retires after its trial hasn't died, but no longer counts" {
+  handover = after([look(200, [1, 101, 102]), look(210, [101, 205])])
+  expect handover.deaths == 0 and handover.verdict(goal, false) is none
+}
+
+test "after an overlapping reload, our workers are old, and their exits aren't deaths" {
+  var handover = after([look(110, [101, 102]), look(120, [101, 111])])
+  handover.observe(look(130, [101, 126, 127]), handover.history.with_reload_after(125), goal.trial)
+  expect handover.deaths == 0
+  expect handover.history.generation_of(101) == 1 and handover.history.generation_of(126) == 2
+
+  handover.see(look(900, [101, 126, 127]))
+  expect handover.verdict(goal, true) == :stalled
+}
+
+test "a history that was rewritten is refused" {
+  var handover = after([look(110, [101, 102])])
+  expect handover.observe(look(120, []), History.new(), goal.trial) fails HistoryRewritten {}
+}
