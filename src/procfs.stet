@@ -1,0 +1,69 @@
+// Reads processes from /proc.
+import io
+import unix
+import ./processes { ChildState, Look, Pid, ProcessId, Ticks, tick }
+
+// The fields of /proc/PID/stat that matter here.
+pub data Status { id: ProcessId, parent: Int, has_exited: Bool }
+
+pub fn now() -> Ticks { since_boot() / tick }
+
+pub fn since_boot() -> Duration { Process.read_clock(:since_boot) / 1000 * 1us }
+
+// Returns none if there's no such process.
+pub fn status(pid: Pid) -> Status? {
+  path: Path = "/proc/{pid}/stat"
+  line = try read_if_present(path)
+  parse_status(pid, line) else fail io.error(path, :invalid)
+}
+
+// Returns none once that process has exited, even if another now has its pid.
+pub fn live_status(process: ProcessId) -> Status? {
+  found = try status(process.pid)
+  if found.id == process and not found.has_exited { found } else { none }
+}
+
+// Returns none if the master has exited.
+//
+// It reads every process, because /proc/PID/task/TID/children may leave out a live child while its
+// siblings are exiting, and an old worker that's left out would pass for gone.
+pub fn look(master: ProcessId) -> Look? {
+  at = now()
+  var children = Map<ProcessId, ChildState>()
+  for pid in io.list_names("/proc").filter_map(name => Pid.of(try name.to_int())).sorted() {
+    child = status(pid) else continue
+    if child.parent != master.pid or child.id.started > at { continue }
+    children[child.id] = if child.has_exited { :exited } else { :working }
+  }
+
+  // This comes last, as a master that exits during the scan loses its children to another parent.
+  _ = try live_status(master)
+  Look { at, children }
+}
+
+// If a process exits between the open and the read, the read fails with ESRCH, which looks like any
+// other error. The second try finds the file missing, if that was the cause.
+fn read_if_present(path: Path) -> List<u8>? {
+  {
+    io.read(path) catch io.Error { reason: :other, .. } { io.read(path) }
+  } catch io.Error { reason: :missing, .. } {
+    none
+  }
+}
+
+// A process chooses its own name, which may hold spaces and parentheses, so the other fields begin
+// after the last parenthesis.
+fn parse_status(pid: Pid, line: [u8]) -> Status? {
+  (_, some(rest)) = line.cut_last(')') else return none
+  fields = rest.words().list()
+  is_dead = (try fields.first()) is ['Z'] | ['X']
+  Status {
+    id: ProcessId { pid, started: try Ticks.of(try number_at(fields, 22)) },
+    parent: try number_at(fields, 4),
+    // The state is the main thread's, and other threads may outlive that one.
+    has_exited: is_dead and (try number_at(fields, 20)) <= 1,
+  }
+}
+
+// Fields are numbered as in proc(5), where the one after the name is 3.
+fn number_at(fields: [[u8]], number: Int) -> Int? { (try fields.get(number - 3)).to_int() }

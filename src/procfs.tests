@@ -1,0 +1,66 @@
+import tasks
+import unix { FakeProcess }
+import ./fake_proc { FakeStatus, disk_with }
+
+const master = ProcessId { pid: 10, started: 0 }
+const worker = ProcessId { pid: 11, started: 0 }
+const zombie = ProcessId { pid: 100, started: 0 }
+
+with Process = FakeProcess.new(),
+  Fs, Disk, FileInfo, FileControl = disk_with([
+    FakeStatus { id: master, parent: 1 },
+    FakeStatus { id: worker, parent: 10 },
+    FakeStatus { id: zombie, parent: 10, state: "Z" },
+    FakeStatus { id: ProcessId { pid: 13, started: 0 }, parent: 11 },
+  ])
+
+test "a line from a real kernel" {
+  line = concat([
+    "2297 (python3) S 2289 2289 1422 0 -1 4194304 2965 6624 1 0 6 0 4 2 20 0 1 0 11425 17178624 ",
+    "3485 18446744073709551615 94388477526016 94388477526357 140720574250736 0 0 0 0 16781318 3 1 ",
+    "0 0 17 2 0 0 0 0 0 94388477537712 94388477538328 94388560392192 140720574253020 0 0 0 0\n",
+  ])
+
+  expect parse_status(2297, line)
+    == Status { id: ProcessId { pid: 2297, started: 11425 }, parent: 2289, has_exited: false }
+}
+
+test "a process's name can't pose as its other fields" (name: Text) {
+  line = FakeStatus { id: worker, parent: 10, name: "{name}) Z 1 (\n{name}" }.line()
+  expect parse_status(11, line) == Status { id: worker, parent: 10, has_exited: false }
+}
+
+test "damaged lines don't panic" (line: List<u8>) { _ = parse_status(1, line) }
+
+test "a process lives on after its main thread" {
+  line = FakeStatus { id: worker, parent: 10, state: "Z", threads: 3 }.line()
+  expect parse_status(11, line)?.has_exited == false
+}
+
+test "a look finds the master's own children" {
+  expect look(master)?.children.entry_list().map(entry => (entry.key, entry.value))
+    == [(worker, ChildState.working), (zombie, ChildState.exited)]
+}
+
+test "a child that's younger than the look waits for the next one" {
+  late = FakeStatus { id: ProcessId { pid: 14, started: now() + 1 }, parent: 10 }
+  Fs.files[late.path()] = late.line()
+  expect look(master)?.is_working(late.id) == false
+  _ = tasks.sleep(tick)
+  expect look(master)?.is_working(late.id) == true
+}
+
+test "a master is gone if it's missing, a zombie or replaced" {
+  expect look(each(ProcessId { pid: 9, started: 0 }, zombie, ProcessId { pid: 10, started: 5 }))
+    is none
+}
+
+test "a worker that can't be read isn't taken for gone" {
+  Fs.denied = ["/proc/11/stat"]
+  expect look(master) fails io.Error { reason: :denied, .. }
+}
+
+test "a process may exit while it's being read" {
+  Fs.read.answer_next(:failed(:other))
+  expect status(9) is none
+}
