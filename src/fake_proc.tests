@@ -21,7 +21,7 @@ pub fn FakeStatus.line(self) -> List<u8> {
 
 pub fn disk_with(processes: [FakeStatus]) -> FakeDisk {
   var disk = FakeDisk.new()
-  disk.files["/proc/uptime"] = []
+  disk.files["/proc/sys/kernel/random/boot_id"] = copy "boot\n".bytes
   for process in processes { disk.files[process.path()] = process.line() }
   disk
 }

@@ -1,11 +1,14 @@
 // Sorts workers into generations, by when a master's reloads were sent.
+import json { Json }
 import ./processes { Ticks }
 
 // Generation 0 started before the first reload, generation 1 before the second, and so on. A
 // generation is never stored, so every run that reads the same history gives the same answer.
-pub type History { pub readonly reloads: List<Ticks> = [] }
+pub type History { pub readonly reloads: List<Ticks> }
 
-pub fn History.new() -> History { History {} }
+pub History is Json { is_saved = true }
+
+pub fn History.new() -> History { History { reloads: [] } }
 
 pub fn History.newest_generation(self) -> Size { @reloads.size }
 

@@ -10,6 +10,8 @@ pub fn now() -> Ticks { since_boot() / tick }
 
 pub fn since_boot() -> Duration { Process.read_clock(:since_boot) / 1000 * 1us }
 
+pub fn boot_id() -> Text { io.read_text("/proc/sys/kernel/random/boot_id").trim() }
+
 // Returns none if there's no such process.
 pub fn status(pid: Pid) -> Status? {
   path: Path = "/proc/{pid}/stat"

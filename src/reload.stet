@@ -1,0 +1,80 @@
+// Sends reloads, and keeps their history in a file that every run on the same master shares.
+import error
+import io
+import json
+import tasks
+import unix { SignalKind }
+import ./history { History }
+import ./processes { ProcessId, Ticks, tick }
+import ./procfs
+
+// The lock is held for about a tick, so a wait this long means that its holder is suspended.
+const lock_wait = 10s
+
+pub type Server { pub readonly master: ProcessId, folder: Path, file_name: Text }
+
+pub data MasterGone {}
+
+// A pid and a start time only name a process until the machine restarts, so the boot is in the
+// name.
+pub fn Server.open(master: ProcessId, folder: Path) -> Server {
+  io.make_private_folders(folder, durable: false)
+  Server { master, folder, file_name: "{procfs.boot_id()}-{master.pid}-{master.started}.json" }
+}
+
+// Any reload that this leaves out will begin after the present tick. So call it after a look, and
+// that look's workers have their final generations.
+pub fn Server.history(self) -> History {
+  _lock = io.lock("{@folder}/", lock_wait, shared: true)
+  @load()
+}
+
+// Records a reload, sends it, and returns the new history.
+pub fn Server.reload(self, signal: SignalKind) -> History {
+  claim ProcessControl.signal_exact.calls.size <= 1
+  claim if succeeds { ProcessControl.signal_exact returned :done }
+  claim before ProcessControl.signal_exact(pid, started, sent) {
+    pid == @master.pid and started == @master.started and sent == signal and io.save returned _
+  }
+
+  if @master.pid == 1 {
+    fail error.other("pid 1 can't be signaled: run this outside the container")
+  }
+
+  _lock = io.lock("{@folder}/", lock_wait)
+  earlier = @load()
+  now = procfs.now()
+  history = earlier.with_reload_after(now)
+
+  // If we're killed after this, other runs wait for a generation that never comes, and say so. In
+  // the other order, they could take draining workers for new ones.
+  @save(history)
+  wait_until_after(now)
+  match ProcessControl.signal_exact(@master.pid, @master.started, signal) {
+    :done => history
+    :failed(reason) => {
+      @save(earlier)
+      if reason == :missing { fail MasterGone {} }
+      fail error.other("the master can't be signaled: {reason}")
+    }
+  }
+}
+
+fn Server.file(self) -> Path { "{@folder}/{@file_name}" }
+
+fn Server.load(self) -> History {
+  saved = io.read(@file()) catch io.Error { reason: :missing, .. } { return History.new() }
+  json.decode_saved<History>(saved) catch e {
+    fail error.other("{@file()} is damaged, so remove it to start again from generation 0: {e}")
+  }
+}
+
+// The file isn't synced, because nobody reads it after a restart.
+fn Server.save(self, history: History) { io.save(@file(), json.encode(history), durable: false) }
+
+// A worker that started in the same tick as the signal couldn't be told from an old one.
+fn wait_until_after(time: Ticks) {
+  tasks.uncanceled(forever, () => {
+    while procfs.now() <= time { _ = tasks.sleep(tick * (time + 1) - procfs.since_boot()) }
+  })
+}

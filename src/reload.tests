@@ -1,0 +1,68 @@
+import unix { FakeProcess, SentSignal }
+import ./fake_proc { disk_with }
+
+const master = ProcessId { pid: 10, started: 0 }
+
+with Process, ProcessControl = FakeProcess {
+  live_pids: [10],
+  start_times: Map.of_pairs([(10, 0)]),
+},
+  Fs, Disk, FileInfo, FileControl = disk_with([])
+
+fn server() -> Server { Server.open(master, "state") }
+
+test "a reload is sent once its generation has begun, and later runs know of it" {
+  _ = tasks.sleep(3ms)
+  before = procfs.now()
+  history = server().reload(:usr1)
+  expect ProcessControl.sent_signals == [SentSignal { pid: 10, what: :usr1, group: false }]
+  expect history.is_old(before) and not history.is_old(procfs.now())
+  expect server().history() == history
+}
+
+test "reloads at the same time each get a generation" {
+  generations = simulate(only: [], () => {
+    tasks.map_index(3, _ => server().reload(:hup).newest_generation())
+  })
+
+  expect generations.sorted() == [1, 2, 3]
+  expect server().history().newest_generation() == 3 and ProcessControl.sent_signals.size == 3
+}
+
+test "whatever the disk does, no reload is sent without being recorded" {
+  _ = simulate(() => server().reload(:hup) catch _ { History.new() })
+  expect server().history().newest_generation() >= ProcessControl.sent_signals.size
+}
+
+test "a stranger with the master's pid isn't signaled" {
+  ProcessControl.start_times[10] = 77
+  expect server().reload(:hup) fails MasterGone {}
+  expect ProcessControl.sent_signals.is_empty() and server().history() == History.new()
+}
+
+test "nobody sees a reload that couldn't be sent" {
+  ProcessControl.signal_exact.answer_next(:failed(:denied))
+  (_, seen) = tasks.all(
+    () => { expect server().reload(:hup) fails error.Error { .. } },
+    () => {
+      _ = tasks.sleep(1ms)
+      server().history()
+    },
+  )
+
+  expect seen == History.new()
+}
+
+test "a damaged history is left alone, and nothing is sent" {
+  damaged = each("", `{}`, `{"reloads":[-1]}`)
+  Fs.files["state/boot-10-0.json"] = copy damaged.bytes
+  expect server().reload(:hup) fails error.Error { .. }
+  expect ProcessControl.sent_signals.is_empty() and io.read_text("state/boot-10-0.json") == damaged
+}
+
+test "another master, or another boot, has its own history" {
+  _ = server().reload(:hup)
+  expect Server.open(ProcessId { pid: 10, started: 5 }, "state").history() == History.new()
+  Fs.files["/proc/sys/kernel/random/boot_id"] = copy "later\n".bytes
+  expect server().history() == History.new()
+}
