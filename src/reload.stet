@@ -64,9 +64,16 @@ fn Server.file(self) -> Path { "{@folder}/{@file_name}" }
 
 fn Server.load(self) -> History {
   saved = io.read(@file()) catch io.Error { reason: :missing, .. } { return History.new() }
-  json.decode_saved<History>(saved) catch e {
-    fail error.other("{@file()} is damaged, so remove it to start again from generation 0: {e}")
-  }
+  history = json.decode_saved<History>(saved) catch e { fail @damaged("{e}") }
+
+  // Nobody could wait for such a reload's workers. One that's about to be sent is a tick ahead.
+  now = procfs.now()
+  if history.reloads.any(sent => sent > now + 1) { fail @damaged("a reload is in the future") }
+  history
+}
+
+fn Server.damaged(self, reason: Str) -> error.Error {
+  error.other("{@file()} is damaged, so remove it to start again from generation 0: {reason}")
 }
 
 // The file isn't synced, because nobody reads it after a restart.

@@ -54,7 +54,7 @@ test "nobody sees a reload that couldn't be sent" {
 }
 
 test "a damaged history is left alone, and nothing is sent" {
-  damaged = each("", `{}`, `{"reloads":[-1]}`)
+  damaged = each("", `{}`, `{"reloads":[-1]}`, `{"reloads":[999999999999]}`)
   Fs.files["state/boot-10-0.json"] = copy damaged.bytes
   expect server().reload(:hup) fails error.Error { .. }
   expect ProcessControl.sent_signals.is_empty() and io.read_text("state/boot-10-0.json") == damaged

@@ -1,0 +1,53 @@
+// Reloads a server, and watches it until there's a verdict.
+import tasks
+import unix { SignalKind }
+import ./handover { Goal, Handover, Verdict, has_survivors, no_old_worker_is_left }
+import ./processes { Look, Ticks, tick }
+import ./procfs
+import ./reload { MasterGone, Server }
+import ./report
+
+const pause_between_looks = 100ms
+
+pub data Plan { goal: Goal, signal: SignalKind, timeout: Ticks, is_quiet: Bool = false }
+
+pub fn run(server: Server, plan: Plan) -> Verdict {
+  first = look_at(server)
+  began = first.at
+  var handover = Handover.new(server.reload(plan.signal), first)
+  print_progress(
+    plan,
+    0,
+    "sent SIG{plan.signal.name.upper_ascii()} to master {server.master.pid}, "
+      + "which has {report.workers(first.workers().size)}: "
+      + "generation {handover.history.newest_generation()} begins",
+  )
+
+  loop {
+    _ = tasks.sleep(pause_between_looks)
+    before = copy handover
+    later = look_at(server)
+    handover.observe(later, server.history(), plan.goal.trial)
+    for line in report.changes(before, handover) {
+      print_progress(plan, handover.look.at - began, line)
+    }
+
+    if handover.verdict(plan.goal, is_out_of_time(handover, began, plan.timeout)) is some(verdict) {
+      for line in report.summary(handover, plan.goal, verdict) { Console.print(line) }
+      return verdict
+    }
+  }
+}
+
+fn look_at(server: Server) -> Look { procfs.look(server.master) else fail MasterGone {} }
+
+// An overlapping reload restarts the clock, since its workers need time for their own trial.
+fn is_out_of_time(handover: Handover, began: Ticks, timeout: Ticks) -> Bool {
+  at = handover.look.at
+  at - began >= timeout and handover.history.reloads.all(sent => at - sent >= timeout)
+}
+
+fn print_progress(plan: Plan, elapsed: Int, line: Str) {
+  if plan.is_quiet { return }
+  Console.print("{(tick * elapsed).float_seconds().to_fixed(1).pad_start(5)}s  {line}")
+}

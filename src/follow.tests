@@ -1,0 +1,125 @@
+// These tests play a server by changing a fake /proc, in simulated time.
+import io
+import unix { FakeProcess }
+import ./fake_proc { FakeStatus, disk_with }
+import ./handover { HistoryRewritten }
+import ./processes { Pid, ProcessId }
+
+const master = ProcessId { pid: 10, started: 0 }
+
+const plan = Plan {
+  goal: Goal { workers: 2, trial: 100, max_deaths: 6 },
+  signal: :hup,
+  timeout: 500,
+}
+
+with Process, ProcessControl = FakeProcess {
+  live_pids: [10],
+  start_times: Map.of_pairs([(10, 0)]),
+},
+  Fs, Disk, FileInfo, FileControl = disk_with([
+    FakeStatus { id: master, parent: 1 },
+    FakeStatus { id: ProcessId { pid: 11, started: 0 }, parent: 10 },
+    FakeStatus { id: ProcessId { pid: 12, started: 0 }, parent: 10 },
+  ])
+
+fn follow(chosen: Plan = plan) -> Verdict { run(Server.open(master, "state"), chosen) }
+
+fn printed() -> List<Text> { Console.print.calls.map(call => copy call.args.t) }
+
+// Waits, and then starts some workers and stops others.
+fn then(pause: Duration, start: [Pid] = [], stop: [Pid] = []) {
+  _ = tasks.sleep(pause)
+  for pid in start {
+    worker = FakeStatus { id: ProcessId { pid, started: procfs.now() }, parent: 10 }
+    io.make_folders("/proc/{pid}", durable: false)
+    io.save("/proc/{pid}/stat", worker.line(), durable: false)
+  }
+
+  for pid in stop { io.remove("/proc/{pid}/stat", durable: false) }
+}
+
+fn follow_while(server: concurrent fn() fails io.Error) -> Verdict {
+  tasks.all(() => follow(), server).0
+}
+
+test "a clean handover" {
+  expect follow_while(() => {
+    then(50ms, start: [21, 22], stop: [11])
+    then(500ms, stop: [12])
+  }) == :complete
+
+  expect printed() == [
+    "  0.0s  sent SIGHUP to master 10, which has 2 workers: generation 1 begins",
+    "  0.1s  worker 21 (generation 1) started",
+    "  0.1s  worker 22 (generation 1) started",
+    "  0.1s  worker 11 (generation 0) is gone",
+    "  0.6s  worker 12 (generation 0) is gone",
+    "complete: generation 1 has taken over, and every old worker is gone",
+    "  generation 1: 2 running, 2 of 2 past the 1s trial, 0 died in it",
+  ]
+}
+
+test "a worker that lingers for weeks keeps its generation, and stalls each later reload" {
+  expect follow_while(() => then(50ms, start: [21, 22], stop: [11])) == :stalled
+  _ = tasks.sleep(24h * 20)
+  expect follow_while(() => then(50ms, start: [31, 32], stop: [21, 22])) == :stalled
+  expect printed().last_items(3) == [
+    "stalled drain: 1 worker from before the reload won't leave",
+    "  generation 2: 2 running, 2 of 2 past the 1s trial, 0 died in it",
+    "  worker 12 (generation 0) is still there 20d 0h after its reload",
+  ]
+}
+
+test "a generation that keeps dying" {
+  expect follow_while(() => {
+    then(50ms, start: [20, 21], stop: [11, 12])
+    for pid in 22..40 by 2 { then(300ms, start: [pid, pid + 1], stop: [pid - 2, pid - 1]) }
+  }) == :dying
+
+  expect printed().last() == "  generation 1: 2 running, 0 of 2 past the 1s trial, 6 died in it"
+}
+
+test "a master that ignores the reload" {
+  began = Clock.monotonic()
+  expect follow() == :incomplete
+  expect 5s <= Clock.monotonic() - began <= 5.2s
+}
+
+test "a master that exits" {
+  expect follow_while(() => then(50ms, stop: [10, 11, 12])) fails MasterGone {}
+}
+
+test "a history that's removed meanwhile" {
+  expect follow_while(() => {
+    then(250ms)
+    io.remove("state/boot-10-0.json")
+  }) fails HistoryRewritten {}
+}
+
+test "overlapping runs agree on every generation, and both wait for the second handover" (
+  overlap_ms: u8,
+  does_linger: Bool,
+) {
+  overlap = 200ms + 3ms * overlap_ms
+  (first, second, _) = tasks.all(
+    () => follow(),
+    () => {
+      then(overlap)
+      follow()
+    },
+    () => {
+      then(50ms, start: [21, 22], stop: [11, 12])
+      then(overlap, start: [31, 32], stop: [21])
+      if not does_linger { then(3s, stop: [22]) }
+    },
+  )
+
+  expect first == second and first == if does_linger { :stalled } else { :complete }
+  expect printed().count(line => line.contains("now following generation 2")) == 1
+  for line in printed() {
+    for pid in [11, 12, 21, 22, 31, 32] {
+      if line.contains("worker {pid} ") { expect line.contains("(generation {pid / 10 - 1})") }
+    }
+  }
+}

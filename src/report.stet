@@ -1,0 +1,66 @@
+// Words what has happened for the person who's waiting.
+import ./handover { Goal, Handover, Verdict }
+import ./processes { ProcessId, Ticks, tick }
+
+// Returns a line for each thing that happened between two looks.
+pub fn changes(before: Handover, after: Handover) -> List<Text> {
+  var lines = List<Text>()
+  newest = after.history.newest_generation()
+  if newest > before.history.newest_generation() {
+    lines.push("another reload was sent: now following generation {newest}")
+  }
+
+  for worker in after.look.workers() {
+    if not before.look.is_working(worker) { lines.push("{name(after, worker)} started") }
+  }
+
+  for worker in before.look.workers() {
+    if not after.look.is_working(worker) { lines.push("{name(after, worker)} is gone") }
+  }
+
+  lines
+}
+
+// Returns the verdict, how the new generation stands, and a line for each old worker that's left.
+pub fn summary(handover: Handover, goal: Goal, verdict: Verdict) -> List<Text> {
+  newest = handover.history.newest_generation()
+  old_workers = handover.old_workers()
+  headline = match verdict {
+    :complete => "complete: generation {newest} has taken over, and every old worker is gone"
+    :stalled => "stalled drain: {workers(old_workers.size)} from before the reload won't leave"
+    :dying => "dying: the workers of generation {newest} keep dying within their trial"
+    :incomplete => "incomplete: too few workers of generation {newest} outlived their trial in time"
+  }
+
+  standing = "  generation {newest}: {handover.new_workers().size} running, "
+    + "{handover.survivors(goal.trial)} of {goal.workers} past the {span(goal.trial)} trial, "
+    + "{handover.deaths} died in it"
+  [headline, standing] + old_workers.map(worker => "  {lingering(handover, worker)}")
+}
+
+fn lingering(handover: Handover, worker: ProcessId) -> Text {
+  replaced = handover.history.reloads.filter(sent => sent > worker.started).min()
+    else panic("an old worker has a later reload")
+
+  // The history is read after the look, so it may have a reload that's later still.
+  waited = max(handover.look.at - replaced, 0)
+  "{name(handover, worker)} is still there {span(waited)} after its reload"
+}
+
+pub fn name(handover: Handover, worker: ProcessId) -> Text {
+  "worker {worker.pid} (generation {handover.history.generation_of(worker.started)})"
+}
+
+pub fn workers(count: Int) -> Text { count.with_noun("worker", "workers") }
+
+// Old workers may linger for weeks, so a long time is given in its two largest units.
+pub fn span(ticks: Ticks) -> Text {
+  seconds = (tick * ticks).seconds()
+  (minutes, hours, days) = (seconds / 60, seconds / 3600, seconds / 86_400)
+  if days > 0 { return "{days}d {hours % 24}h" }
+  if hours > 0 { return "{hours}h {minutes % 60}m" }
+  if minutes > 0 { "{minutes}m {seconds % 60}s" } else { "{tick * ticks}" }
+}
+
+expect span(25) == "250ms" and span(5999) == "59.99s" and span(6000) == "1m 0s"
+expect span(366_000) == "1h 1m" and span(8_640_000 * 23 + 720_000) == "23d 2h"
