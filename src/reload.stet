@@ -81,7 +81,8 @@ fn Server.save(self, history: History) { io.save(@file(), json.encode(history), 
 
 // A worker that started in the same tick as the signal couldn't be told from an old one.
 fn wait_until_after(time: Ticks) {
-  tasks.uncanceled(forever, () => {
-    while procfs.now() <= time { _ = tasks.sleep(tick * (time + 1) - procfs.since_boot()) }
-  })
+  while procfs.now() <= time {
+    left = tick * (time + 1) - procfs.since_boot()
+    if tasks.sleep(left) is not :woke { fail NoAnswer {} }
+  }
 }

@@ -1,0 +1,70 @@
+"""Starts the demo server, and runs the built program on it."""
+import os
+import signal
+import socket
+import subprocess
+import sys
+import tempfile
+import time
+import unittest
+from pathlib import Path
+
+SERVER = Path(__file__).resolve().parent.parent / "demo" / "server.py"
+
+
+class ServerTest(unittest.TestCase):
+    def start_server(self, workers):
+        temporary = tempfile.TemporaryDirectory()
+        self.addCleanup(temporary.cleanup)
+        self.folder = Path(temporary.name)
+        self.workers = workers
+        self.master = self.start([sys.executable, SERVER, self.folder, str(workers)])
+        pid_file = self.folder / "pid"
+        end = time.monotonic() + 30
+        while not (pid_file.exists() and pid_file.read_text()):
+            self.assertLess(time.monotonic(), end, "the server didn't start")
+            time.sleep(0.01)
+        self.port = int((self.folder / "port").read_text())
+
+    def start(self, command, **options):
+        """Starts a process, which is killed along with its children when the test ends."""
+        process = subprocess.Popen(command, start_new_session=True, **options)
+        self.addCleanup(stop, process)
+        return process
+
+    def configure(self, word):
+        (self.folder / "config").write_text(word)
+
+    def connect(self):
+        """Returns an open connection, and the pid of the worker that accepted it."""
+        client = socket.create_connection(("127.0.0.1", self.port), timeout=30)
+        self.addCleanup(client.close)
+        return client, int(client.recv(100))
+
+    def start_handover(self, *options, trial="500ms", timeout="30s"):
+        command = [os.environ["PROGRAM"], "--pid-file", self.folder / "pid"]
+        command += ["--state", self.folder / "state", "-w", str(self.workers)]
+        command += ["--trial", trial, "--timeout", timeout, *options]
+        return self.start(command, stdout=subprocess.PIPE, stderr=subprocess.STDOUT, text=True)
+
+    def read_until(self, run, text):
+        seen = ""
+        while text not in seen:
+            line = run.stdout.readline()
+            self.assertTrue(line, f"{text!r} wasn't in:\n{seen}")
+            seen += line
+        return seen
+
+    def finish(self, run, exit_code):
+        output = run.stdout.read()
+        self.assertEqual(run.wait(), exit_code, output)
+        return output
+
+    def handover(self, exit_code, *options, **times):
+        return self.finish(self.start_handover(*options, **times), exit_code)
+
+
+def stop(process):
+    if process.returncode is None:
+        os.killpg(process.pid, signal.SIGKILL)
+    process.communicate()

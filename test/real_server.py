@@ -1,0 +1,76 @@
+#!/usr/bin/env python3
+"""Follows reloads of a real pre-forking server, through the real /proc."""
+import os
+import re
+import signal
+import time
+import unittest
+
+from harness import ServerTest
+
+
+class Reloads(ServerTest):
+    def setUp(self):
+        self.start_server(workers=2)
+
+    def test_success_takes_the_whole_trial(self):
+        began = time.monotonic()
+        output = self.handover(0, "--quiet", trial="1s")
+        self.assertGreater(time.monotonic() - began, 1)
+        self.assertEqual(output.splitlines(), [
+            "complete: generation 1 has taken over, and every old worker is gone",
+            "  generation 1: 2 running, 2 of 2 past the 1s trial, 0 died in it",
+        ])
+
+    def test_success_waits_for_the_last_client(self):
+        client, worker = self.connect()
+        run = self.start_handover()
+        time.sleep(1.5)
+        self.assertIsNone(run.poll())
+        client.close()
+        self.assertIn(f"worker {worker} (generation 0) is gone", self.finish(run, 0))
+
+    def test_a_stalled_drain(self):
+        _, worker = self.connect()
+        output = self.handover(3, timeout="3s")
+        self.assertIn("stalled drain: 1 worker ", output)
+        self.assertIn(f"worker {worker} (generation 0) is still there", output)
+
+    def test_a_generation_that_keeps_dying(self):
+        self.configure("crash")
+        self.assertIn("dying: ", self.handover(4, trial="5s"))
+
+    def test_a_rejected_reload(self):
+        self.configure("reject")
+        self.assertIn("generation 1: 0 running, 0 of 2", self.handover(5, timeout="1s"))
+
+    def test_a_master_that_dies(self):
+        run = self.start_handover(trial="20s")
+        self.read_until(run, "started")
+        os.kill(self.master.pid, signal.SIGKILL)
+        self.assertIn("the master isn't running", self.finish(run, 6))
+
+    def test_overlapping_reloads(self):
+        oldest_client, oldest = self.connect()
+        first = self.start_handover()
+        first_output = self.read_until(first, "(generation 0) is gone")
+        time.sleep(0.5)
+        middle_client, middle = self.connect()
+        second = self.start_handover()
+        first_output += self.read_until(first, "now following generation 2")
+
+        oldest_client.close()
+        time.sleep(1.5)
+        self.assertEqual((first.poll(), second.poll()), (None, None))
+        middle_client.close()
+        outputs = [first_output + self.finish(first, 0), self.finish(second, 0)]
+
+        generations = {str(oldest): "0", str(middle): "1"}
+        for output in outputs:
+            self.assertIn("complete: generation 2 ", output)
+            for pid, generation in re.findall(r"worker (\d+) \(generation (\d+)\)", output):
+                self.assertEqual(generations.setdefault(pid, generation), generation)
+        self.assertEqual(sorted(generations.values()), list("001122"))
+
+
+unittest.main()
