@@ -4,6 +4,7 @@ It writes its pid and port to FOLDER/pid and FOLDER/port, and reloads at SIGHUP.
 until its clients hang up. A word in FOLDER/config decides how the next reload goes:
 
     crash   each new worker dies after a moment
+    vanish  each new worker dies at once, and the master pauses before it tries again
     reject  the master keeps its old workers
 
 It stops at SIGTERM, or by itself after ten minutes.
@@ -26,6 +27,8 @@ signals = []
 
 
 def work(config):
+    if config == "vanish":
+        return
     if config == "crash":
         time.sleep(0.25)
         return
@@ -67,6 +70,9 @@ def spawn(config):
             work(config)
         finally:
             os._exit(0)
+    if config == "vanish":
+        os.waitpid(pid, 0)
+        time.sleep(0.15)
     return pid
 
 
@@ -95,6 +101,8 @@ def supervise():
                 current.discard(pid)
         except ChildProcessError:
             pass
+        if config == "vanish":
+            current.clear()
         current |= {spawn(config) for _ in range(worker_count - len(current))}
 
 

@@ -21,6 +21,8 @@ pub type Handover {
   pub readonly history: History,
   pub readonly look: Look,
   pub readonly deaths: Size = 0,  // of the newest generation's workers, within their trial
+  // At least this many more children came and went between two looks. They may not be workers.
+  pub readonly unseen_deaths: Size = 0,
 }
 
 pub fn Handover.new(take history: History, take look: Look) -> Handover {
@@ -70,10 +72,22 @@ pub fn Handover.observe(edit self, take look: Look, take history: History, trial
   claim if succeeds { identical(@look, old look) and @history == old history }
 
   if not history.continues(@history, @look.at) { fail HistoryRewritten {} }
-  if history.newest_generation() > @history.newest_generation() { @deaths = 0 }
+  if history.newest_generation() > @history.newest_generation() {
+    @deaths = 0
+    @unseen_deaths = 0
+  }
+
   @history = history
   @deaths += @deaths_by(look, trial)
+  if has_unseen_death(@look, look) { @unseen_deaths += 1 }
   @look = look
+}
+
+// A worker that crashes as it starts may never be seen. But if the master has reaped somebody, and
+// everybody that we knew of is still there, then there was such a child.
+fn has_unseen_death(earlier: Look, later: Look) -> Bool {
+  later.reaped_before != earlier.reaped_after
+    and earlier.children.all((child, _) => later.children.has(child))
 }
 
 // Counts the new workers that are gone by `later`, and were never seen to outlive the trial.
@@ -94,7 +108,9 @@ pub fn Handover.verdict(self, goal: Goal, is_out_of_time: Bool) -> Verdict? {
   claim (result == :complete) == (no_old_worker_is_left(self) and has_survivors(self, goal))
   claim if is_out_of_time { result is not none }
   claim if result == :stalled { is_out_of_time and not no_old_worker_is_left(self) }
-  claim if result == :dying { @deaths > 0 and not has_survivors(self, goal) }
+  claim if result == :dying {
+    @deaths + @unseen_deaths > 0 and not has_survivors(self, goal)
+  }
 
   has_drained = @has_drained()
   has_passed_trial = @survivors(goal.trial) >= goal.workers
@@ -102,8 +118,9 @@ pub fn Handover.verdict(self, goal: Goal, is_out_of_time: Bool) -> Verdict? {
   if not has_passed_trial and @deaths >= goal.max_deaths { return :dying }
   if not is_out_of_time { return none }
 
-  // One death is bad luck, and a second is a pattern.
-  if not has_passed_trial and @deaths >= 2 { return :dying }
+  // One death is bad luck, and a second is a pattern. Unseen ones only count now, because a healthy
+  // master may run a few brief commands before it starts its workers.
+  if not has_passed_trial and @deaths + @unseen_deaths >= 2 { return :dying }
   if not has_drained and @new_workers().size >= goal.workers { :stalled } else { :incomplete }
 }
 

@@ -87,3 +87,21 @@ test "a history that was rewritten is refused" {
   var handover = after([look(110, [101, 102])])
   expect handover.observe(look(120, []), History.new(), goal.trial) fails HistoryRewritten {}
 }
+
+fn after_reaping(reaped: Int, take later: Look) -> Look {
+  Look { ..later, reaped_before: reaped, reaped_after: reaped }
+}
+
+test "workers that die between looks are noticed, but don't end the wait early" {
+  handover = after(List.filled_by(9, n => after_reaping(n + 1, look(110 + n, [1, 2]))))
+  expect handover.unseen_deaths == 9 and handover.verdict(goal, false) is none
+  expect handover.verdict(goal, true) == :dying
+}
+
+test "reaping a child that we knew of isn't an unseen death" {
+  expect after([look(110, [2], [1]), after_reaping(5, look(120, [2]))]).unseen_deaths == 0
+  expect after([
+    Look { ..look(110, [2]), reaped_after: 5 },
+    after_reaping(5, look(120, [2])),
+  ]).unseen_deaths == 0
+}

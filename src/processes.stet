@@ -14,8 +14,14 @@ pub data ProcessId { pid: Pid, started: Ticks }
 pub type ChildState = working | exited
 
 // A master's children. Each had started by `at`, and was in that state at some time after it.
-pub data Look { at: Ticks, children: Map<ProcessId, ChildState> }
-  where every child, _ in children { child.started <= at }
+pub data Look {
+  at: Ticks,
+  children: Map<ProcessId, ChildState>,
+  // The page faults of all the children that the master has reaped, before and after the look.
+  // Every child has some, so this changes whenever one is reaped, however briefly it lived.
+  reaped_before: Int = 0,
+  reaped_after: Int = 0,
+} where every child, _ in children { child.started <= at }
 
 pub fn Look.is_working(self, child: ProcessId) -> Bool { @children.get(child) == :working }
 

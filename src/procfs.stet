@@ -4,7 +4,7 @@ import unix
 import ./processes { ChildState, Look, Pid, ProcessId, Ticks, tick }
 
 // The fields of /proc/PID/stat that matter here.
-pub data Status { id: ProcessId, parent: Int, has_exited: Bool }
+pub data Status { id: ProcessId, parent: Int, has_exited: Bool, reaped_faults: Int }
 
 pub fn now() -> Ticks { since_boot() / tick }
 
@@ -31,6 +31,7 @@ pub fn live_status(process: ProcessId) -> Status? {
 // siblings are exiting, and an old worker that's left out would pass for gone.
 pub fn look(master: ProcessId) -> Look? {
   at = now()
+  before = try live_status(master)
   var children = Map<ProcessId, ChildState>()
   for pid in io.list_names("/proc").filter_map(name => Pid.of(try name.to_int())).sorted() {
     child = status(pid) else continue
@@ -38,9 +39,9 @@ pub fn look(master: ProcessId) -> Look? {
     children[child.id] = if child.has_exited { :exited } else { :working }
   }
 
-  // This comes last, as a master that exits during the scan loses its children to another parent.
-  _ = try live_status(master)
-  Look { at, children }
+  // A master that exited during the scan has lost its children to another parent.
+  after = try live_status(master)
+  Look { at, children, reaped_before: before.reaped_faults, reaped_after: after.reaped_faults }
 }
 
 // If a process exits between the open and the read, the read fails with ESRCH, which looks like any
@@ -64,6 +65,7 @@ fn parse_status(pid: Pid, line: [u8]) -> Status? {
     parent: try number_at(fields, 4),
     // The state is the main thread's, and other threads may outlive that one.
     has_exited: is_dead and (try number_at(fields, 20)) <= 1,
+    reaped_faults: try number_at(fields, 11),
   }
 }
 

@@ -21,13 +21,18 @@ test "a line from a real kernel" {
     "0 0 17 2 0 0 0 0 0 94388477537712 94388477538328 94388560392192 140720574253020 0 0 0 0\n",
   ])
 
-  expect parse_status(2297, line)
-    == Status { id: ProcessId { pid: 2297, started: 11425 }, parent: 2289, has_exited: false }
+  expect parse_status(2297, line) == Status {
+    id: ProcessId { pid: 2297, started: 11425 },
+    parent: 2289,
+    has_exited: false,
+    reaped_faults: 6624,
+  }
 }
 
 test "a process's name can't pose as its other fields" (name: Text) {
   line = FakeStatus { id: worker, parent: 10, name: "{name}) Z 1 (\n{name}" }.line()
-  expect parse_status(11, line) == Status { id: worker, parent: 10, has_exited: false }
+  expect parse_status(11, line)
+    == Status { id: worker, parent: 10, has_exited: false, reaped_faults: 0 }
 }
 
 test "damaged lines don't panic" (line: List<u8>) { _ = parse_status(1, line) }

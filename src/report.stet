@@ -32,9 +32,15 @@ pub fn summary(handover: Handover, goal: Goal, verdict: Verdict) -> List<Text> {
     :incomplete => "incomplete: too few workers of generation {newest} outlived their trial in time"
   }
 
+  unseen = if verdict == :dying and handover.unseen_deaths > 0 {
+    ", and at least {handover.unseen_deaths} too quickly to be seen"
+  } else {
+    ""
+  }
+
   standing = "  generation {newest}: {handover.new_workers().size} running, "
     + "{handover.survivors(goal.trial)} of {goal.workers} past the {span(goal.trial)} trial, "
-    + "{handover.deaths} died in it"
+    + "{handover.deaths} died in it{unseen}"
   [headline, standing] + old_workers.map(worker => "  {lingering(handover, worker)}")
 }
 

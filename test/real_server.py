@@ -40,6 +40,10 @@ class Reloads(ServerTest):
         self.configure("crash")
         self.assertIn("dying: ", self.handover(4, trial="5s"))
 
+    def test_workers_that_die_between_looks(self):
+        self.configure("vanish")
+        self.assertIn("too quickly to be seen", self.handover(4, timeout="3s"))
+
     def test_a_rejected_reload(self):
         self.configure("reject")
         self.assertIn("generation 1: 0 running, 0 of 2", self.handover(5, timeout="1s"))
