@@ -46,12 +46,17 @@ pub fn look(master: ProcessId) -> Look? {
 
 // If a process exits between the open and the read, the read fails with ESRCH, which looks like any
 // other error. The second try finds the file missing, if that was the cause.
-fn read_if_present(path: Path) -> List<u8>? {
+pub fn read_if_present(path: Path) -> List<u8>? {
   {
     io.read(path) catch io.Error { reason: :other, .. } { io.read(path) }
   } catch io.Error { reason: :missing, .. } {
     none
   }
+}
+
+// A process that has exited has no threads or descriptors to list.
+pub fn list_if_present(folder: Path) -> List<Text> {
+  io.list_names(folder) catch io.Error { reason: :missing, .. } { [] }
 }
 
 // A process chooses its own name, which may hold spaces and parentheses, so the other fields begin

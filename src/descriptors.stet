@@ -1,0 +1,88 @@
+// Tells the connections that a worker is finishing from the sockets that it shares with the master.
+// It goes by /proc/PID/fdinfo alone, so it works for any protocol, and in any network namespace.
+import error
+import io
+import sockets
+import unix
+import ./processes { Pid, ProcessId }
+import ./procfs
+
+// A socket is named by its inode, which is the same in every process and descriptor that holds it.
+pub type Inode = Int
+
+pub data Holdings { connections: List<Inode>, shared: Size }
+
+// Every socket that the master has been seen to hold. They're remembered because a reload may close
+// the master's copy of a listener, which doesn't turn an old worker's copy into a request.
+pub type SharedSockets { pub readonly inodes: Set<Inode> = Set() }
+
+pub fn SharedSockets.new() -> SharedSockets { SharedSockets {} }
+
+pub fn SharedSockets.remember(edit self, master_sockets: [Inode]) {
+  claim every socket: Inode {
+    @inodes.has(socket) == ((old @inodes).has(socket) or master_sockets.has(socket))
+  }
+
+  @inodes.extend(master_sockets)
+}
+
+pub fn SharedSockets.sort_out(self, worker_sockets: [Inode]) -> Holdings {
+  claim every socket: Inode {
+    result.connections.has(socket) == (worker_sockets.has(socket) and not @inodes.has(socket))
+  }
+
+  Holdings {
+    connections: worker_sockets.filter(socket => not @inodes.has(socket)),
+    shared: worker_sockets.count(socket => @inodes.has(socket)),
+  }
+}
+
+// Returns the sockets that a process holds, each once, or none if it has exited.
+pub fn sockets_of(process: ProcessId) -> List<Inode>? {
+  mount = socket_mount()
+  held = descriptors_of(process.pid).filter(each => each.mount == mount).map(each => each.inode)
+
+  // Otherwise the list may be cut short, or be that of a stranger who has taken the pid.
+  _ = try procfs.live_status(process)
+  Set.of(held).keys().sorted()
+}
+
+data Descriptor { mount: Int, inode: Inode, is_unix_socket: Bool }
+
+// All sockets are on one internal mount, which isn't listed anywhere. But a Unix socket can be
+// recognized by itself, so we make one and see where it is.
+fn socket_mount() -> Int {
+  :ok(_one, _other) = Sockets.pair() else fail error.other("no socket could be opened")
+  own = descriptors_of(Process.pid()).first_where(each => each.is_unix_socket)?.mount
+  own else fail error.other("this kernel doesn't describe sockets in fdinfo")
+}
+
+// Threads share their descriptors, but a thread that has exited lists none, even if it's the main
+// one.
+fn descriptors_of(pid: Pid) -> List<Descriptor> {
+  for thread in procfs.list_if_present("/proc/{pid}/task") {
+    folder: Path = "/proc/{pid}/task/{thread}/fdinfo"
+    var found = List<Descriptor>()
+    for number in procfs.list_if_present(folder) {
+      info = procfs.read_if_present("{folder}/{number}") else continue  // It was just closed.
+      found.push(parse_descriptor(info) else fail error.other("that takes Linux 5.14 or later"))
+    }
+
+    if not found.is_empty() { return found }
+  }
+
+  []
+}
+
+fn parse_descriptor(info: [u8]) -> Descriptor? {
+  Descriptor {
+    mount: try field(info, "mnt_id:"),
+    inode: try field(info, "ino:"),
+    is_unix_socket: field(info, "scm_fds:") is not none,
+  }
+}
+
+fn field(info: [u8], label: Str) -> Int? {
+  line = try info.split('\n').first_where(each => each.starts_with(label))
+  (try line.strip_prefix(label)).trim().to_int()
+}

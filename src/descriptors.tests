@@ -1,0 +1,48 @@
+import fake_net { Network }
+import unix { FakeProcess }
+import ./fake_proc { FakeStatus, descriptor_info, descriptor_path, disk_with, socket_info }
+
+const worker = ProcessId { pid: 11, started: 0 }
+
+with Process = FakeProcess.new(),
+  Network = fake_net.new_fake_network(fake_net.no_faults),
+  Net = fake_net.FakeNet {},
+  Sockets = fake_net.FakeSockets {},
+  Fs, Disk, FileInfo, FileControl = disk_with([FakeStatus { id: worker, parent: 10 }])
+
+test "only sockets are listed, and each of them once" {
+  Fs.files[descriptor_path(11, 0)] = descriptor_info(32, 700)
+  Fs.files[descriptor_path(11, 3)] = socket_info(900)
+  Fs.files[descriptor_path(11, 4)] = socket_info(800)
+  Fs.files[descriptor_path(11, 5)] = socket_info(900)
+
+  // An epoll descriptor also names the inodes that it watches.
+  watched = "tfd:        3 events:       19 data: 3  pos:0 ino:384 sdev:8\n"
+  Fs.files[descriptor_path(11, 6)] = concat([descriptor_info(15, 1057), watched])
+  expect sockets_of(worker) == [800, 900]
+}
+
+test "a process whose main thread has exited still has its sockets" {
+  io.make_folders("/proc/11/task/11/fdinfo")
+  Fs.files["/proc/11/task/12/fdinfo/3"] = socket_info(900)
+  expect sockets_of(worker) == [900]
+}
+
+test "a stranger's sockets aren't taken for a worker's" {
+  Fs.files[descriptor_path(11, 3)] = socket_info(900)
+  expect sockets_of(ProcessId { pid: 11, started: 5 }) is none
+}
+
+test "a list that can't be read isn't taken for an empty one" {
+  Fs.files[descriptor_path(11, 3)] = copy "pos:\t0\nflags:\t02\nmnt_id:\t14\n".bytes
+  expect sockets_of(worker) fails error.Error { .. }
+  Fs.denied = [descriptor_path(11, 3)]
+  expect sockets_of(worker) fails io.Error { reason: :denied, .. }
+}
+
+test "a listener stays shared after the master has closed it" {
+  var shared = SharedSockets.new()
+  shared.remember([1, 2])
+  shared.remember([2, 3])
+  expect shared.sort_out([1, 2, 3, 4]) == Holdings { connections: [4], shared: 3 }
+}
