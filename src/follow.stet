@@ -1,7 +1,9 @@
 // Reloads a server, and watches it until there's a verdict.
 import tasks
 import unix { SignalKind }
-import ./handover { Goal, Handover, Verdict, has_survivors, no_old_worker_is_left }
+import ./census { Census, read_master, take_census }
+import ./descriptors { SharedSockets }
+import ./handover { Goal, Handover, Verdict }
 import ./processes { Look, Ticks, tick }
 import ./procfs
 import ./reload { MasterGone, Server }
@@ -9,11 +11,20 @@ import ./report
 
 const pause_between_looks = 100ms
 
+// A census reads a file for each connection, so it's taken less often.
+const pause_between_censuses = 1s / tick
+
 pub data Plan { goal: Goal, signal: SignalKind, timeout: Ticks, is_quiet: Bool = false }
 
 pub fn run(server: Server, plan: Plan) -> Verdict {
   first = look_at(server)
   began = first.at
+
+  // The reload may close some of the master's listeners. If they can't be read, each census says
+  // so.
+  var shared = SharedSockets.new(), census = Census(), next_census = began
+  _ = read_master(edit shared, server.master)
+
   var handover = Handover.new(server.reload(plan.signal), first)
   print_progress(
     plan,
@@ -33,8 +44,19 @@ pub fn run(server: Server, plan: Plan) -> Verdict {
     }
 
     if handover.verdict(plan.goal, is_out_of_time(handover, began, plan.timeout)) is some(verdict) {
-      for line in report.summary(handover, plan.goal, verdict) { Console.print(line) }
+      census = take_census(edit shared, server.master, handover.old_workers())
+      for line in report.summary(handover, plan.goal, verdict, census) { Console.print(line) }
       return verdict
+    }
+
+    if not plan.is_quiet and handover.look.at >= next_census {
+      latest = take_census(edit shared, server.master, handover.old_workers())
+      for line in report.drain_changes(handover, census, latest) {
+        print_progress(plan, handover.look.at - began, line)
+      }
+
+      census = latest
+      next_census = procfs.now() + pause_between_censuses
     }
   }
 }

@@ -1,7 +1,9 @@
 // These tests play a server by changing a fake /proc, in simulated time.
+import fake_net { Network }
 import io
+import sim
 import unix { FakeProcess }
-import ./fake_proc { FakeStatus, disk_with }
+import ./fake_proc { FakeStatus, descriptor_path, disk_with, socket_info }
 import ./handover { HistoryRewritten }
 import ./processes { Pid, ProcessId }
 
@@ -17,6 +19,9 @@ with Process, ProcessControl = FakeProcess {
   live_pids: [10],
   start_times: Map.of_pairs([(10, 0)]),
 },
+  Network = fake_net.new_fake_network(fake_net.no_faults),
+  Net = fake_net.FakeNet {},
+  Sockets = fake_net.FakeSockets {},
   Fs, Disk, FileInfo, FileControl = disk_with([
     FakeStatus { id: master, parent: 1 },
     FakeStatus { id: ProcessId { pid: 11, started: 0 }, parent: 10 },
@@ -43,7 +48,15 @@ fn follow_while(server: concurrent fn() fails io.Error) -> Verdict {
   tasks.all(() => follow(), server).0
 }
 
+// Each socket's inode serves as its descriptor too.
+fn open_sockets(pid: Pid, inodes: [Int]) {
+  for inode in inodes { Fs.files[descriptor_path(pid, inode)] = socket_info(inode) }
+}
+
 test "a clean handover" {
+  sim.set_max_delay(0ms)  // The times are exact, so the fakes mustn't take any.
+  open_sockets(10, [80])
+  open_sockets(12, [80, 901])
   expect follow_while(() => {
     then(50ms, start: [21, 22], stop: [11])
     then(500ms, stop: [12])
@@ -54,6 +67,7 @@ test "a clean handover" {
     "  0.1s  worker 21 (generation 1) started",
     "  0.1s  worker 22 (generation 1) started",
     "  0.1s  worker 11 (generation 0) is gone",
+    "  0.1s  worker 12 (generation 0) is finishing 1 connection",
     "  0.6s  worker 12 (generation 0) is gone",
     "complete: generation 1 has taken over, and every old worker is gone",
     "  generation 1: 2 running, 2 of 2 past the 1s trial, 0 died in it",
@@ -64,11 +78,41 @@ test "a worker that lingers for weeks keeps its generation, and stalls each late
   expect follow_while(() => then(50ms, start: [21, 22], stop: [11])) == :stalled
   _ = tasks.sleep(24h * 20)
   expect follow_while(() => then(50ms, start: [31, 32], stop: [21, 22])) == :stalled
-  expect printed().last_items(3) == [
+  expect printed().last_items(4) == [
     "stalled drain: 1 worker from before the reload won't leave",
     "  generation 2: 2 running, 2 of 2 past the 1s trial, 0 died in it",
     "  worker 12 (generation 0) is still there 20d 0h after its reload",
+    "    no connections, and 0 sockets shared with the master",
   ]
+}
+
+test "a drain is counted down, without the listener that the reload closed" {
+  sim.set_max_delay(0ms)  // The times are exact, so the fakes mustn't take any.
+  open_sockets(10, [80, 443])
+  open_sockets(12, [80, 443, 901, 902, 903, 904, 905, 906, 907])
+  expect follow_while(() => {
+    then(50ms, start: [21, 22], stop: [11])
+    io.remove("/proc/10/task/10/fdinfo/80", durable: false)
+    then(2s)
+    io.remove("/proc/12/task/12/fdinfo/902", durable: false)
+  }) == :stalled
+
+  expect printed().filter(line => line.contains("connection")) == [
+    "  0.1s  worker 12 (generation 0) is finishing 7 connections",
+    "  2.1s  worker 12 (generation 0) is finishing 6 connections",
+    "    6 connections (ino:901 ino:903 ino:904 ino:905 ino:906 ...), "
+      + "and 2 sockets shared with the master",
+  ]
+}
+
+test "if either list can't be read, no connections are counted, and the verdict stands" {
+  open_sockets(10, [80])
+  open_sockets(12, [80])
+  hidden = descriptor_path(each(10, 12), 80)
+  Fs.denied = [hidden]
+  expect follow_while(() => then(50ms, start: [21, 22], stop: [11])) == :stalled
+  expect printed().filter(line => line.contains("connection"))
+    == ["    its connections are unknown: \"{hidden}\": access is denied"]
 }
 
 test "a generation that keeps dying" {

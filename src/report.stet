@@ -1,6 +1,9 @@
 // Words what has happened for the person who's waiting.
+import ./census { Census, Finding }
 import ./handover { Goal, Handover, Verdict }
 import ./processes { ProcessId, Ticks, tick }
+
+const max_sockets_named = 5
 
 // Returns a line for each thing that happened between two looks.
 pub fn changes(before: Handover, after: Handover) -> List<Text> {
@@ -21,8 +24,21 @@ pub fn changes(before: Handover, after: Handover) -> List<Text> {
   lines
 }
 
-// Returns the verdict, how the new generation stands, and a line for each old worker that's left.
-pub fn summary(handover: Handover, goal: Goal, verdict: Verdict) -> List<Text> {
+// Returns a line for each old worker whose number of connections has changed.
+pub fn drain_changes(handover: Handover, before: Census, after: Census) -> List<Text> {
+  var lines = List<Text>()
+  for worker, finding in after {
+    :holds(now) = finding else continue
+    count = now.connections.size
+    if before.get(worker) is some(:holds(was)) and was.connections.size == count { continue }
+    lines.push("{name(handover, worker)} is finishing {connections(count)}")
+  }
+
+  lines
+}
+
+// Returns the verdict, how the new generation stands, and what each old worker is still doing.
+pub fn summary(handover: Handover, goal: Goal, verdict: Verdict, census: Census) -> List<Text> {
   newest = handover.history.newest_generation()
   old_workers = handover.old_workers()
   headline = match verdict {
@@ -41,7 +57,29 @@ pub fn summary(handover: Handover, goal: Goal, verdict: Verdict) -> List<Text> {
   standing = "  generation {newest}: {handover.new_workers().size} running, "
     + "{handover.survivors(goal.trial)} of {goal.workers} past the {span(goal.trial)} trial, "
     + "{handover.deaths} died in it{unseen}"
-  [headline, standing] + old_workers.map(worker => "  {lingering(handover, worker)}")
+  var lines: List<Text> = [headline, standing]
+  for worker, finding in census {
+    lines.push("  {lingering(handover, worker)}")
+    lines.push("    {describe(finding)}")
+  }
+
+  lines
+}
+
+// The sockets are named by their inodes, which `ss -e` shows beside their addresses.
+fn describe(finding: Finding) -> Text {
+  match finding {
+    :just_exited => "it has just exited"
+    :unknown(reason) => "its connections are unknown: {reason}"
+    :holds(holdings) => {
+      count = holdings.connections.size
+      named =
+        holdings.connections.first_items(max_sockets_named).map(inode => "ino:{inode}").join(" ")
+      more = if count > max_sockets_named { " ..." } else { "" }
+      own = if count == 0 { "no connections" } else { "{connections(count)} ({named}{more})" }
+      "{own}, and {holdings.shared.with_noun("socket", "sockets")} shared with the master"
+    }
+  }
 }
 
 fn lingering(handover: Handover, worker: ProcessId) -> Text {
@@ -58,6 +96,8 @@ pub fn name(handover: Handover, worker: ProcessId) -> Text {
 }
 
 pub fn workers(count: Int) -> Text { count.with_noun("worker", "workers") }
+
+fn connections(count: Int) -> Text { count.with_noun("connection", "connections") }
 
 // Old workers may linger for weeks, so a long time is given in its two largest units.
 pub fn span(ticks: Ticks) -> Text {

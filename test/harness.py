@@ -11,6 +11,9 @@ from pathlib import Path
 
 SERVER = Path(__file__).resolve().parent.parent / "demo" / "server.py"
 
+# The test runner's own streams may be sockets, which the server would share with its workers.
+NO_STREAMS = dict.fromkeys(["stdin", "stdout", "stderr"], subprocess.DEVNULL)
+
 
 class ServerTest(unittest.TestCase):
     def start_server(self, workers):
@@ -28,7 +31,7 @@ class ServerTest(unittest.TestCase):
 
     def start(self, command, **options):
         """Starts a process, which is killed along with its children when the test ends."""
-        process = subprocess.Popen(command, start_new_session=True, **options)
+        process = subprocess.Popen(command, start_new_session=True, **{**NO_STREAMS, **options})
         self.addCleanup(stop, process)
         return process
 

@@ -5,6 +5,7 @@ import re
 import signal
 import time
 import unittest
+from pathlib import Path
 
 from harness import ServerTest
 
@@ -31,10 +32,16 @@ class Reloads(ServerTest):
         self.assertIn(f"worker {worker} (generation 0) is gone", self.finish(run, 0))
 
     def test_a_stalled_drain(self):
-        _, worker = self.connect()
+        client, worker = self.connect()
         output = self.handover(3, timeout="3s")
         self.assertIn("stalled drain: 1 worker ", output)
         self.assertIn(f"worker {worker} (generation 0) is still there", output)
+
+        # The kernel's own table says which socket is the server's end of the connection.
+        rows = [line.split() for line in Path("/proc/net/tcp").read_text().splitlines()[1:]]
+        ends = [f"0100007F:{port:04X}" for port in (self.port, client.getsockname()[1])]
+        [inode] = [row[9] for row in rows if row[1:3] == ends]
+        self.assertIn(f"1 connection (ino:{inode}), and 1 socket shared with the master", output)
 
     def test_a_generation_that_keeps_dying(self):
         self.configure("crash")
