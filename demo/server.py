@@ -5,6 +5,7 @@ until its clients hang up. A word in FOLDER/config decides how the next reload g
 
     crash   each new worker dies after a moment
     vanish  each new worker dies at once, and the master pauses before it tries again
+    helper  the master also starts a `sleep`, which stays through later reloads
     reject  the master keeps its old workers
 
 It stops at SIGTERM, or by itself after ten minutes.
@@ -13,6 +14,7 @@ import os
 import selectors
 import signal
 import socket
+import subprocess
 import sys
 import time
 from pathlib import Path
@@ -93,6 +95,8 @@ def supervise():
             signals.remove(signal.SIGHUP)
             if read_config() != "reject":
                 config = read_config()
+                if config == "helper":
+                    subprocess.Popen(["sleep", "60"])
                 old, current = current, {spawn(config) for _ in range(worker_count)}
                 for pid in old:
                     os.kill(pid, signal.SIGQUIT)

@@ -14,10 +14,16 @@ const pause_between_looks = 100ms
 // A census reads a file for each connection, so it's taken less often.
 const pause_between_censuses = 1s / tick
 
-pub data Plan { goal: Goal, signal: SignalKind, timeout: Ticks, is_quiet: Bool = false }
+pub data Plan {
+  goal: Goal,
+  signal: SignalKind,
+  timeout: Ticks,
+  helpers: List<Text> = [],
+  is_quiet: Bool = false,
+}
 
 pub fn run(server: Server, plan: Plan) -> Verdict {
-  first = look_at(server)
+  first = look_at(server, plan)
   began = first.at
 
   // The reload may close some of the master's listeners. If they can't be read, each census says
@@ -37,7 +43,7 @@ pub fn run(server: Server, plan: Plan) -> Verdict {
   loop {
     _ = tasks.sleep(pause_between_looks)
     before = copy handover
-    later = look_at(server)
+    later = look_at(server, plan)
     handover.observe(later, server.history(), plan.goal.trial)
     for line in report.changes(before, handover) {
       print_progress(plan, handover.look.at - began, line)
@@ -61,7 +67,9 @@ pub fn run(server: Server, plan: Plan) -> Verdict {
   }
 }
 
-fn look_at(server: Server) -> Look { procfs.look(server.master) else fail MasterGone {} }
+fn look_at(server: Server, plan: Plan) -> Look {
+  procfs.look(server.master, plan.helpers) else fail MasterGone {}
+}
 
 // An overlapping reload restarts the clock, since its workers need time for their own trial.
 fn is_out_of_time(handover: Handover, began: Ticks, timeout: Ticks) -> Bool {

@@ -90,10 +90,11 @@ fn has_unseen_death(earlier: Look, later: Look) -> Bool {
     and earlier.children.all((child, _) => later.children.has(child))
 }
 
-// Counts the new workers that are gone by `later`, and were never seen to outlive the trial.
+// Counts the new workers that are gone by `later`, and were never seen to outlive the trial. A
+// helper looks like a worker until it has set its command line, and hasn't died when it does.
 fn Handover.deaths_by(self, later: Look, trial: Ticks) -> Size {
   lost = @new_workers().count(worker => {
-    not later.is_working(worker) and not has_outlived(worker, trial, @look.at)
+    later.children.get(worker) is none | some(:exited) and not has_outlived(worker, trial, @look.at)
   })
 
   dead_on_arrival = later.children.count((child, state) => {

@@ -105,3 +105,10 @@ test "reaping a child that we knew of isn't an unseen death" {
     after_reaping(5, look(120, [2])),
   ]).unseen_deaths == 0
 }
+
+test "a helper is neither old nor new, even if it first looked like a worker" {
+  var handover = after([look(110, [1, 101, 102])]), later = look(900, [101])
+  for pid in [1, 102] { later.children[ProcessId { pid, started: pid }] = :helping }
+  handover.see(later)
+  expect handover.has_drained() and handover.survivors(goal.trial) == 1 and handover.deaths == 0
+}

@@ -23,17 +23,20 @@ data Options {
   trial: Wait = 5s,  // how long each new worker has to stay up
   timeout: Wait = 60s,  // how long the whole handover may take
   max_deaths: Count?,  // give up at this many deaths within the trial (default: 3 per worker)
+  ignore: List<Text>,  // a child whose command line contains this isn't a worker
   state: cli.File?,  // the folder where runs share their record of reloads
   quiet: Bool,  // print only the final report
 }
   where (pid is none) != (pid_file is none), "give either a PID or --pid-file",
-    trial < timeout, "--timeout has to be longer than --trial"
+    trial < timeout, "--timeout has to be longer than --trial",
+    ignore.all(text => not text.is_blank()), "a blank --ignore would match every worker"
 
 Options is cli.Cli {
   pid as "PID",
   workers as "-w --workers N",
   signal as "-s --signal NAME",
   max_deaths as "--max-deaths N",
+  ignore as "--ignore TEXT",
   state as "--state FOLDER",
   quiet as "-q --quiet"
 }
@@ -61,6 +64,7 @@ fn plan_for(options: Options) -> Plan {
     },
     signal: signal_named(options.signal) else panic("a SignalName names a signal"),
     timeout: ticks_for(options.timeout),
+    helpers: options.ignore,
     is_quiet: options.quiet,
   }
 }

@@ -25,6 +25,7 @@ test "wrong command lines" with scenarios {
     expect is_refused("-w 2 77 -s KILL", 2, "has to be a signal")
     expect is_refused("-w 2 77 --trial=-1s", 2, "--trial")
     expect is_refused("-w 2 77 --trial 1m", 2, "--timeout has to be longer than --trial")
+    expect is_refused("-w 2 77 --ignore=", 2, "would match every worker")
     expect is_refused("-w 2 77 --max-deaths 0", 2, "has to be at least 1")
   })
 }

@@ -10,8 +10,9 @@ pub type Pid = Int where it > 0
 // Pids are reused, so it takes the start time too to name a process.
 pub data ProcessId { pid: Pid, started: Ticks }
 
-// A child that has exited is listed until the master reaps it, but holds nothing open.
-pub type ChildState = working | exited
+// A child that has exited is listed until the master reaps it, but holds nothing open. A helper is
+// one that the user has said isn't a worker, such as a cache manager.
+pub type ChildState = working | helping | exited
 
 // A master's children. Each had started by `at`, and was in that state at some time after it.
 pub data Look {

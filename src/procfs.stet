@@ -25,23 +25,32 @@ pub fn live_status(process: ProcessId) -> Status? {
   if found.id == process and not found.has_exited { found } else { none }
 }
 
-// Returns none if the master has exited.
+// Returns none if the master has exited. A child is a helper if its command line contains one of
+// `helpers`.
 //
 // It reads every process, because /proc/PID/task/TID/children may leave out a live child while its
 // siblings are exiting, and an old worker that's left out would pass for gone.
-pub fn look(master: ProcessId) -> Look? {
+pub fn look(master: ProcessId, helpers: [Text] = []) -> Look? {
   at = now()
   before = try live_status(master)
   var children = Map<ProcessId, ChildState>()
   for pid in io.list_names("/proc").filter_map(name => Pid.of(try name.to_int())).sorted() {
     child = status(pid) else continue
     if child.parent != master.pid or child.id.started > at { continue }
-    children[child.id] = if child.has_exited { :exited } else { :working }
+    children[child.id] = state_of(child, helpers)
   }
 
   // A master that exited during the scan has lost its children to another parent.
   after = try live_status(master)
   Look { at, children, reaped_before: before.reaped_faults, reaped_after: after.reaped_faults }
+}
+
+fn state_of(child: Status, helpers: [Text]) -> ChildState {
+  if child.has_exited { return :exited }
+  if helpers.is_empty() { return :working }
+  arguments = read_if_present("/proc/{child.id.pid}/cmdline") else return :exited
+  command = arguments.replace([0], " ")
+  if helpers.any(text => command.contains(text)) { :helping } else { :working }
 }
 
 // If a process exits between the open and the read, the read fails with ESRCH, which looks like any

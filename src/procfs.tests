@@ -69,3 +69,9 @@ test "a process may exit while it's being read" {
   Fs.read.answer_next(:failed(:other))
   expect status(9) is none
 }
+
+test "a helper is known by its command line" {
+  Fs.files["/proc/11/cmdline"] = concat(["server", [0], "--cache", [0]])
+  expect look(master, ["logger", "server --cache"])?.children.get(worker) == :helping
+  expect look(master, ["logger"])?.children.get(worker) == :working
+}

@@ -18,7 +18,11 @@ pub fn changes(before: Handover, after: Handover) -> List<Text> {
   }
 
   for worker in before.look.workers() {
-    if not after.look.is_working(worker) { lines.push("{name(after, worker)} is gone") }
+    match after.look.children.get(worker) {
+      some(:working) => {}
+      some(:helping) => lines.push("process {worker.pid} is a helper, and not a worker")
+      some(:exited) | none => lines.push("{name(after, worker)} is gone")
+    }
   }
 
   lines

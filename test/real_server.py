@@ -55,6 +55,13 @@ class Reloads(ServerTest):
         self.configure("reject")
         self.assertIn("generation 1: 0 running, 0 of 2", self.handover(5, timeout="1s"))
 
+    def test_a_helper_that_outlasts_reloads(self):
+        self.configure("helper")
+        self.handover(0, "--ignore", "sleep 60")
+        self.configure("")
+        self.handover(0, "--ignore", "sleep 60")
+        self.assertIn("stalled drain: 1 worker ", self.handover(3, timeout="2s"))
+
     def test_a_master_that_dies(self):
         run = self.start_handover(trial="20s")
         self.read_until(run, "started")
