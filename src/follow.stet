@@ -1,4 +1,5 @@
 // Reloads a server, and watches it until there's a verdict.
+import error
 import tasks
 import unix { SignalKind }
 import ./census { Census, read_master, take_census }
@@ -16,13 +17,16 @@ const pause_between_censuses = 1s / tick
 
 pub data Plan {
   goal: Goal,
-  signal: SignalKind,
+  signal: SignalKind?,  // With none, it follows the last reload that was recorded.
   timeout: Ticks,
   helpers: List<Text> = [],
   is_quiet: Bool = false,
 }
 
 pub fn run(server: Server, plan: Plan) -> Verdict {
+  claim ProcessControl.signal_exact.calls.size <= 1
+  claim if plan.signal is none { ProcessControl.signal_exact never called }
+
   first = look_at(server, plan)
   began = first.at
 
@@ -31,15 +35,7 @@ pub fn run(server: Server, plan: Plan) -> Verdict {
   var shared = SharedSockets.new(), census = Census(), next_census = began
   _ = read_master(edit shared, server.master)
 
-  var handover = Handover.new(server.reload(plan.signal), first)
-  print_progress(
-    plan,
-    0,
-    "sent SIG{plan.signal.name.upper_ascii()} to master {server.master.pid}, "
-      + "which has {report.workers(first.workers().size)}: "
-      + "generation {handover.history.newest_generation()} begins",
-  )
-
+  var handover = begin(server, plan, first)
   loop {
     _ = tasks.sleep(pause_between_looks)
     before = copy handover
@@ -65,6 +61,25 @@ pub fn run(server: Server, plan: Plan) -> Verdict {
       next_census = procfs.now() + pause_between_censuses
     }
   }
+}
+
+// The workers in `first` were recorded before the signal, so they're all old.
+fn begin(server: Server, plan: Plan, take first: Look) -> Handover {
+  master = "master {server.master.pid}, which has {report.workers(first.workers().size)}"
+  signal = plan.signal else {
+    history = server.history()
+    if history.reloads.is_empty() {
+      fail error.other("no reload of this master has been recorded")
+    }
+
+    print_progress(plan, 0, "following generation {history.newest_generation()} of {master}")
+    return Handover.new(history, first)
+  }
+
+  history = server.reload(signal)
+  sent = "sent SIG{signal.name.upper_ascii()} to {master}"
+  print_progress(plan, 0, "{sent}: generation {history.newest_generation()} begins")
+  Handover.new(history, first)
 }
 
 fn look_at(server: Server, plan: Plan) -> Look {

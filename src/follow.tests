@@ -1,4 +1,5 @@
 // These tests play a server by changing a fake /proc, in simulated time.
+import error
 import fake_net { Network }
 import io
 import sim
@@ -84,6 +85,16 @@ test "a worker that lingers for weeks keeps its generation, and stalls each late
     "  worker 12 (generation 0) is still there 20d 0h after its reload",
     "    no connections, and 0 sockets shared with the master",
   ]
+}
+
+test "a stalled drain can be followed again without another reload" {
+  again = Plan { ..plan, signal: none, timeout: 0 }
+  expect follow(again) fails error.Error { .. }
+  expect follow_while(() => then(50ms, start: [21, 22], stop: [11])) == :stalled
+  expect follow(again) == :stalled
+  then(1h, stop: [12])
+  expect follow(again) == :complete
+  expect ProcessControl.sent_signals.size == 1
 }
 
 test "a drain is counted down, without the listener that the reload closed" {

@@ -20,6 +20,7 @@ data Options {
   pid_file: cli.File?,  // read the master's pid from this file
   workers: WorkerCount,  // how many new workers to expect
   signal: SignalName = "HUP",  // the signal that reloads the server
+  no_signal: Bool,  // don't reload, but follow the last reload again
   trial: Wait = 5s,  // how long each new worker has to stay up
   timeout: Wait = 60s,  // how long the whole handover may take
   max_deaths: Count?,  // give up at this many deaths within the trial (default: 3 per worker)
@@ -28,7 +29,7 @@ data Options {
   quiet: Bool,  // print only the final report
 }
   where (pid is none) != (pid_file is none), "give either a PID or --pid-file",
-    trial < timeout, "--timeout has to be longer than --trial",
+    no_signal or trial < timeout, "--timeout has to be longer than --trial",
     ignore.all(text => not text.is_blank()), "a blank --ignore would match every worker"
 
 Options is cli.Cli {
@@ -56,13 +57,14 @@ fn ticks_for(wait: Wait) -> Ticks { wait.micros().ceil_div(tick.micros()) }
 
 // An unrecorded reload ends a whole set of new workers early, so two sets aren't yet a crash loop.
 fn plan_for(options: Options) -> Plan {
+  signal = signal_named(options.signal) else panic("a SignalName names a signal")
   Plan {
     goal: Goal {
       workers: options.workers,
       trial: ticks_for(options.trial),
       max_deaths: options.max_deaths else (3 * options.workers),
     },
-    signal: signal_named(options.signal) else panic("a SignalName names a signal"),
+    signal: if options.no_signal { none } else { signal },
     timeout: ticks_for(options.timeout),
     helpers: options.ignore,
     is_quiet: options.quiet,

@@ -43,6 +43,9 @@ class Reloads(ServerTest):
         [inode] = [row[9] for row in rows if row[1:3] == ends]
         self.assertIn(f"1 connection (ino:{inode}), and 1 socket shared with the master", output)
 
+        client.close()
+        self.assertIn("complete: generation 1 ", self.handover(0, "--no-signal"))
+
     def test_a_generation_that_keeps_dying(self):
         self.configure("crash")
         self.assertIn("dying: ", self.handover(4, trial="5s"))
