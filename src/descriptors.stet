@@ -82,7 +82,4 @@ fn parse_descriptor(info: [u8]) -> Descriptor? {
   }
 }
 
-fn field(info: [u8], label: Str) -> Int? {
-  line = try info.split('\n').first_where(each => each.starts_with(label))
-  (try line.strip_prefix(label)).trim().to_int()
-}
+fn field(info: [u8], label: Str) -> Int? { (try procfs.labeled_value(info, label)).to_int() }

@@ -76,8 +76,17 @@ fn begin(server: Server, plan: Plan, take first: Look) -> Handover {
     return Handover.new(history, first)
   }
 
+  // A stale pid file may name a bystander, which the signal would kill. Having no children isn't
+  // enough to go by, since a server whose workers keep dying needs a reload most of all.
+  name = "SIG{signal.name.upper_ascii()}"
+  if first.children.is_empty() and not procfs.expects_signal(server.master.pid, signal) {
+    fail error.other(
+      "process {server.master.pid} has no workers and doesn't handle {name}, so it wasn't signaled"
+    )
+  }
+
   history = server.reload(signal)
-  sent = "sent SIG{signal.name.upper_ascii()} to {master}"
+  sent = "sent {name} to {master}"
   print_progress(plan, 0, "{sent}: generation {history.newest_generation()} begins")
   Handover.new(history, first)
 }

@@ -141,6 +141,19 @@ test "a master that ignores the reload" {
   expect 5s <= Clock.monotonic() - began <= 5.2s
 }
 
+test "a process without children is only signaled if it's ready for the signal" {
+  then(0s, stop: [11, 12])
+  (blocked, caught) =
+    each(("0", "0"), ("0", "fffffffffffffffe"), ("1", "0"), ("0", "8000000000004003"))
+  Fs.files["/proc/10/status"] = concat(["Name:\tx\nSigBlk:\t{blocked}\nSigCgt:\t{caught}\n"])
+  if blocked == "1" or caught.ends_with("3") {
+    expect follow() == :incomplete and ProcessControl.sent_signals.size == 1
+  } else {
+    expect follow() fails error.Error { .. }
+    expect ProcessControl.sent_signals.is_empty()
+  }
+}
+
 test "a master that exits" {
   expect follow_while(() => then(50ms, stop: [10, 11, 12])) fails MasterGone {}
 }

@@ -1,6 +1,6 @@
 // Reads processes from /proc.
 import io
-import unix
+import unix { SignalKind }
 import ./processes { ChildState, Look, Pid, ProcessId, Ticks, tick }
 
 // The fields of /proc/PID/stat that matter here.
@@ -43,6 +43,30 @@ pub fn look(master: ProcessId, helpers: [Text] = []) -> Look? {
   // A master that exited during the scan has lost its children to another parent.
   after = try live_status(master)
   Look { at, children, reaped_before: before.reaped_faults, reaped_after: after.reaped_faults }
+}
+
+// Returns whether a process has a handler for a signal, or blocks it so as to read it later.
+pub fn expects_signal(pid: Pid, signal: SignalKind) -> Bool {
+  path: Path = "/proc/{pid}/status"
+  lines = io.read(path)
+  ["SigCgt:", "SigBlk:"].any(label => {
+    mask = labeled_value(lines, label) else fail io.error(path, :invalid)
+    has_bit(mask, signal.number - 1) else fail io.error(path, :invalid)
+  })
+}
+
+// A whole mask may not fit in an Int, so this reads just one of its digits.
+fn has_bit(hex: [u8], bit: Size) -> Bool? {
+  digit = try (try hex.get(hex.size - 1 - bit / 4)).to_digit(16)
+  (digit >> (bit % 4)) % 2 == 1
+}
+
+// Finds a line such as "ino:\t4891", and returns what follows the label.
+pub fn labeled_value(lines: [u8], label: Str) -> [u8]? {
+  from lines
+
+  line = try lines.split('\n').first_where(each => each.starts_with(label))
+  line[label.size..].trim()
 }
 
 fn state_of(child: Status, helpers: [Text]) -> ChildState {

@@ -75,3 +75,9 @@ test "a helper is known by its command line" {
   expect look(master, ["logger", "server --cache"])?.children.get(worker) == :helping
   expect look(master, ["logger"])?.children.get(worker) == :working
 }
+
+test "each bit of a signal mask is found" (mask: u64) {
+  for bit in 0..64 {
+    expect has_bit(mask.hex(16), bit) == ((mask >> bit) % 2 == 1)
+  }
+}

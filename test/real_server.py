@@ -71,6 +71,12 @@ class Reloads(ServerTest):
         os.kill(self.master.pid, signal.SIGKILL)
         self.assertIn("the master isn't running", self.finish(run, 6))
 
+    def test_a_stale_pid_file(self):
+        bystander = self.start(["sleep", "60"])
+        (self.folder / "pid").write_text(f"{bystander.pid}\n")
+        self.assertIn("so it wasn't signaled", self.handover(1))
+        self.assertIsNone(bystander.poll())
+
     def test_overlapping_reloads(self):
         oldest_client, oldest = self.connect()
         first = self.start_handover()
