@@ -1,0 +1,37 @@
+#!/usr/bin/env python3
+"""Follows reloads of a large server, and of one on a machine where processes come and go."""
+import re
+import resource
+import time
+import unittest
+
+from harness import ServerTest
+
+
+class UnderLoad(ServerTest):
+    def test_every_connection_of_a_large_server_is_counted(self):
+        _, limit = resource.getrlimit(resource.RLIMIT_NOFILE)
+        resource.setrlimit(resource.RLIMIT_NOFILE, (limit, limit))
+        self.start_server(workers=32)
+        expected = {}
+        for _ in range(min(10_000, limit - 100)):
+            _, worker = self.connect()
+            expected[worker] = expected.get(worker, 0) + 1
+
+        output = self.handover(3, "--quiet", timeout="8s")
+        found = re.findall(r"worker (\d+) .*\n +([\d,]+) connection.*, and 1 socket shared", output)
+        self.assertEqual({int(pid): int(count.replace(",", "")) for pid, count in found}, expected)
+
+    def test_processes_and_connections_may_vanish_while_they_are_read(self):
+        self.start_server(workers=2)
+        for _ in range(2):
+            self.start(["timeout", "--foreground", "60", "sh", "-c", "while :; do /bin/true; done"])
+        clients = [self.connect()[0] for _ in range(500)]
+        run = self.start_handover(timeout="60s")
+        for client in clients:
+            client.close()
+            time.sleep(0.01)
+        self.assertIn("complete: ", self.finish(run, 0))
+
+
+unittest.main()
