@@ -24,6 +24,15 @@ pub data Plan {
 }
 
 pub fn run(server: Server, plan: Plan) -> Verdict {
+  // The answer is the verdict on the user's own goal.
+  claim if succeeds {
+    last Handover.verdict(_, goal, _) returned verdict and verdict == result and goal == plan.goal
+  }
+
+  claim before ProcessControl.signal_exact(pid, started, sent) {
+    pid == server.master.pid and started == server.master.started and plan.signal == sent
+  }
+
   claim ProcessControl.signal_exact.calls.size <= 1
   claim if plan.signal is none { ProcessControl.signal_exact never called }
 

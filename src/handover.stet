@@ -109,6 +109,11 @@ pub fn Handover.verdict(self, goal: Goal, is_out_of_time: Bool) -> Verdict? {
   claim (result == :complete) == (no_old_worker_is_left(self) and has_survivors(self, goal))
   claim if is_out_of_time { result is not none }
   claim if result == :stalled { is_out_of_time and not no_old_worker_is_left(self) }
+  claim if is_out_of_time and has_survivors(self, goal) {
+    result == :complete or result == :stalled
+  }
+
+  claim if @deaths >= goal.max_deaths and not has_survivors(self, goal) { result == :dying }
   claim if result == :dying {
     @deaths + @unseen_deaths > 0 and not has_survivors(self, goal)
   }
@@ -122,7 +127,10 @@ pub fn Handover.verdict(self, goal: Goal, is_out_of_time: Bool) -> Verdict? {
   // One death is bad luck, and a second is a pattern. Unseen ones only count now, because a healthy
   // master may run a few brief commands before it starts its workers.
   if not has_passed_trial and @deaths + @unseen_deaths >= 2 { return :dying }
-  if not has_drained and @new_workers().size >= goal.workers { :stalled } else { :incomplete }
+
+  // If the master never started a new generation, its old workers aren't draining at all.
+  has_new_generation = has_passed_trial or @new_workers().size >= goal.workers
+  if not has_drained and has_new_generation { :stalled } else { :incomplete }
 }
 
 // The two conditions of success, from the spec's words. They use none of the helpers above.
