@@ -7,7 +7,8 @@
   of those times. The workers of a reload that's sent some other way join the newest generation.
 - **What about a reload that the master is slow to act on?** A worker belongs to the last reload that
   was sent before it started, even if the master hadn't read that signal yet. Nothing outside the
-  server can tell the difference.
+  server can tell the difference. Likewise, if a master rejects its new configuration and then
+  recycles all of its workers anyway, they pass for new.
 - **How many new workers are expected?** The user has to say. The number that's running is no guide,
   since it includes any that linger from earlier reloads.
 - **Are the worker's own sockets connections?** Descriptor lists can't tell a client's socket from one
@@ -21,5 +22,22 @@
 3. A worker's generation never changes, even when reloads overlap.
 4. A socket that's shared with the master is never counted as an unfinished request, and every other
    socket of an old worker is.
-5. Only the master is signaled, at most once in a run, and never a stranger that has taken its pid.
+5. Only the master is signaled, at most once in a run, and never a stranger that takes its pid
+   during the run.
 6. I always get an answer once the time is up, and what couldn't be read is never taken for "gone".
+
+## Other rules
+- A worker is any direct child of the master. It's named by its pid and its start, so a reused pid is
+  another worker. A zombie is gone, and a stopped process is still there.
+- A trial is counted from the worker's own start, so a replacement serves a whole one. A worker that
+  exits after its trial isn't a death, but no longer counts toward success.
+- Success comes before any other verdict, however many workers died on the way.
+- Once the time is up, two deaths are enough to call a generation dying, if too few of its workers
+  have outlived the trial. Only then do children that died between two looks count as deaths.
+- If the master exits, so does the run, with 6. An upgrade that starts a new master isn't followed.
+- A socket that the master has held at any census, or just before the signal, stays shared for the
+  rest of the run. A socket that's open under several descriptors counts once.
+- A process that has no children, and neither catches nor blocks the signal, isn't signaled.
+- A reload that couldn't be sent is taken out of the record. If a run is killed in the few
+  milliseconds between recording and sending, that generation stays empty until the next reload.
+- If the record is removed or rewritten during a run, the run fails and gives no verdict.
