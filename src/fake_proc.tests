@@ -1,6 +1,9 @@
 // Puts processes in a FakeDisk's /proc.
+import io
 import system { FakeDisk }
-import ./processes { ProcessId }
+import tasks
+import ./processes { Pid, ProcessId }
+import ./procfs
 
 pub data FakeStatus {
   id: ProcessId,
@@ -35,4 +38,27 @@ pub fn disk_with(processes: [FakeStatus]) -> FakeDisk {
   disk.files[descriptor_path(own_pid, 3)] = concat([socket_info(1), "scm_fds: 0\n"])
   for process in processes { disk.files[process.path()] = process.line() }
   disk
+}
+
+pub const master = ProcessId { pid: 10, started: 0 }
+
+// The master has the workers 11 and 12.
+pub fn disk_with_server() -> FakeDisk {
+  disk_with([
+    FakeStatus { id: master, parent: 1 },
+    FakeStatus { id: ProcessId { pid: 11, started: 0 }, parent: 10 },
+    FakeStatus { id: ProcessId { pid: 12, started: 0 }, parent: 10 },
+  ])
+}
+
+// Waits, and then starts some workers and stops others.
+pub fn then(pause: Duration, start: [Pid] = [], stop: [Pid] = []) {
+  _ = tasks.sleep(pause)
+  for pid in start {
+    worker = FakeStatus { id: ProcessId { pid, started: procfs.now() }, parent: 10 }
+    io.make_folders("/proc/{pid}", durable: false)
+    io.save("/proc/{pid}/stat", worker.line(), durable: false)
+  }
+
+  for pid in stop { io.remove("/proc/{pid}/stat", durable: false) }
 }

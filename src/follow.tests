@@ -4,11 +4,9 @@ import fake_net { Network }
 import io
 import sim
 import unix { FakeProcess }
-import ./fake_proc { FakeStatus, descriptor_path, disk_with, socket_info }
+import ./fake_proc { descriptor_path, disk_with_server, master, socket_info, then }
 import ./handover { HistoryRewritten }
-import ./processes { Pid, ProcessId }
-
-const master = ProcessId { pid: 10, started: 0 }
+import ./processes { Pid }
 
 const plan = Plan {
   goal: Goal { workers: 2, trial: 100, max_deaths: 6 },
@@ -23,27 +21,11 @@ with Process, ProcessControl = FakeProcess {
   Network = fake_net.new_fake_network(fake_net.no_faults),
   Net = fake_net.FakeNet {},
   Sockets = fake_net.FakeSockets {},
-  Fs, Disk, FileInfo, FileControl = disk_with([
-    FakeStatus { id: master, parent: 1 },
-    FakeStatus { id: ProcessId { pid: 11, started: 0 }, parent: 10 },
-    FakeStatus { id: ProcessId { pid: 12, started: 0 }, parent: 10 },
-  ])
+  Fs, Disk, FileInfo, FileControl = disk_with_server()
 
 fn follow(chosen: Plan = plan) -> Verdict { run(Server.open(master, "state"), chosen) }
 
 fn printed() -> List<Text> { Console.print.calls.map(call => copy call.args.t) }
-
-// Waits, and then starts some workers and stops others.
-fn then(pause: Duration, start: [Pid] = [], stop: [Pid] = []) {
-  _ = tasks.sleep(pause)
-  for pid in start {
-    worker = FakeStatus { id: ProcessId { pid, started: procfs.now() }, parent: 10 }
-    io.make_folders("/proc/{pid}", durable: false)
-    io.save("/proc/{pid}/stat", worker.line(), durable: false)
-  }
-
-  for pid in stop { io.remove("/proc/{pid}/stat", durable: false) }
-}
 
 fn follow_while(server: concurrent fn() fails io.Error) -> Verdict {
   tasks.all(() => follow(), server).0

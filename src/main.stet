@@ -57,6 +57,8 @@ fn ticks_for(wait: Wait) -> Ticks { wait.micros().ceil_div(tick.micros()) }
 
 // An unrecorded reload ends a whole set of new workers early, so two sets aren't yet a crash loop.
 fn plan_for(options: Options) -> Plan {
+  claim is_asked_for(result, options)
+
   signal = signal_named(options.signal) else panic("a SignalName names a signal")
   Plan {
     goal: Goal {
@@ -71,7 +73,25 @@ fn plan_for(options: Options) -> Plan {
   }
 }
 
+spec fn is_asked_for(plan: Plan, options: Options) -> Bool {
+  plan.goal.workers == options.workers
+    and is_rounded_up(plan.goal.trial, options.trial)
+    and plan.goal.max_deaths == (options.max_deaths else (3 * options.workers))
+    and (plan.signal is none) == options.no_signal
+    and (options.no_signal or plan.signal == signal_named(options.signal))
+    and is_rounded_up(plan.timeout, options.timeout)
+    and plan.helpers == options.ignore
+    and plan.is_quiet == options.quiet
+}
+
+// Linux's tick is a hundredth of a second.
+spec fn is_rounded_up(ticks: Int, wait: Duration) -> Bool {
+  wait.micros() <= ticks * 10_000 < wait.micros() + 10_000
+}
+
 fn master_pid(options: Options) -> Pid {
+  claim if options.pid is some(pid) { succeeds and result == pid }
+
   file = options.pid_file else return options.pid else panic("there's a PID or a pid file")
   contents = io.read(file.path())
   (first_line, _) = contents.cut('\n')
@@ -101,6 +121,20 @@ table exit_code(verdict: Verdict) -> u8 {
 }
 
 fn main() -> u8 {
+  // What's followed is what the command line asked for.
+  claim before follow.run(_, plan) {
+    last cli.read<Options> returned options and is_asked_for(plan, options)
+  }
+
+  claim before follow.run(server, _) { last master_pid returned pid and server.master.pid == pid }
+
+  // Each verdict has its own exit code, and nothing else gives that code.
+  claim follow.run.calls.size <= 1
+  claim (result == 0) == (follow.run returned :complete)
+  claim (result == 3) == (follow.run returned :stalled)
+  claim (result == 4) == (follow.run returned :dying)
+  claim (result == 5) == (follow.run returned :incomplete)
+
   options = cli.read<Options>("handover") catch e { return cli.report(e) }
   verdict = run(options) catch e {
     return match e {

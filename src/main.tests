@@ -43,3 +43,6 @@ test "pid files that don't lead to a master" with scenarios {
 expect signal_named("SIGUSR2") == :usr2 and signal_named("hup") == :hup and signal_named("") is none
 
 test "a wait is never rounded down" (wait: Wait) { expect tick * ticks_for(wait) >= wait }
+
+// This is for command.tests, whose fakes can't share a file with a scenario's.
+pub fn run_main() -> u8 { main() }

@@ -1,0 +1,111 @@
+// These tests play a server by changing a fake /proc, while the real main follows its reload.
+import fake_net { Network }
+import io
+import system { FakeEnv, FakeLog, FakeStdout }
+import tasks
+import unix { FakeProcess, SentSignal, SignalKind }
+import ./fake_proc { disk_with_server, then }
+import ./main { run_main }
+
+with Process, ProcessControl = FakeProcess { live_pids: [10] },
+  Network = fake_net.new_fake_network(fake_net.no_faults),
+  Net = fake_net.FakeNet {},
+  Sockets = fake_net.FakeSockets {},
+  Fs, Disk, FileInfo, FileControl = disk_with_server(),
+  Env = FakeEnv.new(),
+  Stdout, Console = FakeStdout.new(),
+  Log = FakeLog.new()
+
+// Returns the exit code.
+fn run_while(arguments: Str, server: concurrent fn() fails io.Error) -> u8 {
+  Env.arguments = arguments.words().map(word => copy word)
+  Env.trusts_arguments = true  // A damaged --timeout could have it wait for years.
+  tasks.all(() => run_main(), server).0
+}
+
+fn printed() -> List<Text> { Stdout.out.utf8_lossy().lines().map(line => copy line) }
+
+test "success takes as many new workers as -w asks for" {
+  workers = each(3, 4, 5)
+  code = run_while("10 -w {workers} --trial 1s --timeout 2s", () => {
+    then(50ms, start: [21, 22, 23, 24], stop: [11, 12])
+  })
+
+  expect code == if workers <= 4 { 0 } else { 5 }
+}
+
+test "the signal is HUP, or the one that -s names" {
+  (option, signal) = each(("", SignalKind.hup), ("-s USR2", :usr2), ("--signal sigusr1", :usr1))
+  expect run_while("10 -w 1 --trial 0s {option}", () => then(50ms, [21], [11, 12])) == 0
+  expect ProcessControl.sent_signals == [SentSignal { pid: 10, what: signal, group: false }]
+}
+
+test "it gives up at --max-deaths, or at three deaths for each worker" {
+  (option, deaths) = each(("-w 1", 3), ("-w 2", 6), ("-w 2 --max-deaths 1", 1))
+  code = run_while("10 {option}", () => {
+    then(50ms, start: [20], stop: [11, 12])
+    for pid in 21..30 { then(300ms, start: [pid], stop: [pid - 1]) }
+  })
+
+  expect code == 4
+  expect printed().last() is some(line) and line.ends_with("trial, {deaths} died in it")
+}
+
+test "the trial takes 5s and the timeout is 60s, unless they're given" {
+  (options, does_linger, wait) =
+    each(("", false, 5s), ("", true, 60s), ("--trial 2s", false, 2s), ("--timeout 7s", true, 7s))
+
+  began = Clock.monotonic()
+  code = run_while("10 -w 1 -q {options}", () => {
+    then(50ms, start: [21], stop: if does_linger { [11] } else { [11, 12] })
+  })
+
+  expect code == if does_linger { 3 } else { 0 }
+  expect wait <= Clock.monotonic() - began < wait + 500ms
+  expect printed().first() is some(line)
+    and line.starts_with(if does_linger { "stalled drain: " } else { "complete: " })
+}
+
+test "--ignore leaves out a helper, and --no-signal follows the same reload again" {
+  Fs.files["/proc/12/cmdline"] = concat(["logger", [0]])
+  expect run_while("10 -w 1 --trial 1s --timeout 2s", () => then(50ms, [21], [11])) == 3
+  Fs.files["/proc/21/cmdline"] = concat(["server", [0]])
+  expect run_while("10 -w 1 --trial 1s --timeout 0s --no-signal", () => {}) == 3
+  expect run_while("10 -w 1 --trial 1s --timeout 0s --no-signal --ignore log", () => {}) == 0
+  expect ProcessControl.sent_signals.size == 1
+}
+
+test "the master is the first line of the pid file" {
+  Fs.files["pid"] = copy " 10\r\n11\n".bytes
+  expect run_while("--pid-file pid -w 1 --trial 0s", () => then(50ms, [21], [11, 12])) == 0
+  expect ProcessControl.sent_signals.map(sent => sent.pid) == [10]
+}
+
+test "runs find each other's record in the folders that README.md names" {
+  (user, option, has_xdg, folder) = each(
+    (0, "--state /tmp/mine", true, "/tmp/mine"),
+    (0, "", true, "/run/handover"),
+    (1000, "", true, "/xdg/handover"),
+    (1000, "", false, "/home/ann/.local/state/handover"),
+  )
+
+  Process.own_user = user
+  Env.vars["HOME"] = "/home/ann"
+  if has_xdg { Env.vars["XDG_STATE_HOME"] = "/xdg" }
+  expect run_while("10 -w 1 --trial 0s {option}", () => then(50ms, [21], [11, 12])) == 0
+  expect Fs.files.has("{folder}/boot-10-0.json")
+}
+
+test "a run that loses its master or its record gives no verdict" {
+  (lost, code, message) = each(
+    ("/proc/10/stat", 6, "the master isn't running"),
+    ("/run/handover/boot-10-0.json", 1, "the record of reloads was removed or rewritten"),
+  )
+
+  expect run_while("10 -w 1 -q", () => {
+    then(50ms, start: [21], stop: [11, 12])
+    _ = Fs.files.swap_remove(lost)
+  }) == code
+
+  expect printed().is_empty() and Log.lines == ["handover: {message}"]
+}
