@@ -62,3 +62,16 @@ pub fn then(pause: Duration, start: [Pid] = [], stop: [Pid] = []) {
 
   for pid in stop { io.remove("/proc/{pid}/stat", durable: false) }
 }
+
+// Each read of one file takes a second, so a test can change the server in the middle of a scan.
+pub data SlowFile { path: Text }
+
+pub SlowFile is Fs {
+  fn read(self, at: system.At, max_bytes: Int) -> Fs.read {
+    if at is :path(path) and path.display() == @path { _ = tasks.sleep(1s) }
+    Fs.read(at, max_bytes)
+  }
+
+  forward begin, write, list, list_with_stat, stat_path, prefetch
+  forward mkdir, mkdir_above, rename, remove
+}

@@ -29,6 +29,27 @@ pub fn run(server: Server, plan: Plan) -> Verdict {
     last Handover.verdict(_, goal, _) returned verdict and verdict == result and goal == plan.goal
   }
 
+  // Each verdict is on the latest look at this master, and on a history that was read after that
+  // look. An earlier one could miss a reload, whose old workers would then pass for new.
+  claim before procfs.look(master, helpers) { master == server.master and helpers == plan.helpers }
+  claim before Handover.verdict(handover, _, _) {
+    last procfs.look returned some(look) and identical(handover.look, look)
+  }
+
+  claim before Handover.verdict(handover, _, _) {
+    last Server.history returned history and handover.history == history
+  }
+
+  claim before Handover.verdict(_, _, _) {
+    after procfs.look returned _ { Server.history returned _ }
+  }
+
+  // Every look after the first is judged, and the first verdict ends the run.
+  claim before procfs.look(_, _) {
+    procfs.look.calls.size <= Handover.verdict.calls.size + 1
+      and every Handover.verdict returned verdict { verdict is none }
+  }
+
   claim before ProcessControl.signal_exact(pid, started, sent) {
     pid == server.master.pid and started == server.master.started and plan.signal == sent
   }

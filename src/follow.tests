@@ -4,7 +4,7 @@ import fake_net { Network }
 import io
 import sim
 import unix { FakeProcess }
-import ./fake_proc { descriptor_path, disk_with_server, master, socket_info, then }
+import ./fake_proc { SlowFile, descriptor_path, disk_with_server, master, socket_info, then }
 import ./handover { HistoryRewritten }
 import ./processes { Pid }
 
@@ -172,4 +172,22 @@ test "overlapping runs agree on every generation, and both wait for the second h
       if line.contains("worker {pid} ") { expect line.contains("(generation {pid / 10 - 1})") }
     }
   }
+}
+
+// Reloads the server as another run would.
+fn reload_after(pause: Duration) {
+  _ = tasks.sleep(pause)
+  _ = Server.open(master, "state").reload(:hup)
+}
+
+test "a reload in the middle of a look makes that look's workers old" {
+  // The look that would have been complete lasts from about 1.2s to 2.2s.
+  (verdict, _, _) = tasks.all(
+    () => with Fs = (SlowFile { path: "/proc/22/stat" }) { follow() },
+    () => then(50ms, start: [21, 22], stop: [11, 12]),
+    () => reload_after(1.7s),
+  )
+
+  expect verdict == :incomplete
+  expect printed().has("  generation 2: 0 running, 0 of 2 past the 1s trial, 0 died in it")
 }
