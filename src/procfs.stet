@@ -14,6 +14,9 @@ pub fn boot_id() -> Text { io.read_text("/proc/sys/kernel/random/boot_id").trim(
 
 // Returns none if there's no such process.
 pub fn status(pid: Pid) -> Status? {
+  claim if succeeds { (result is none) == (read_if_present returned none) }
+  claim if succeeds { read_if_present never failed }
+
   path: Path = "/proc/{pid}/stat"
   line = try read_if_present(path)
   parse_status(pid, line) else fail io.error(path, :invalid)
@@ -31,10 +34,49 @@ pub fn live_status(process: ProcessId) -> Status? {
 // It reads every process, because /proc/PID/task/TID/children may leave out a live child while its
 // siblings are exiting, and an old worker that's left out would pass for gone.
 pub fn look(master: ProcessId, helpers: [Text] = []) -> Look? {
+  // The time is taken first, so whoever had started by then is listed.
+  claim before io.list_names(_) { now returned _ }
+  claim if succeeds and result is some(seen) {
+    every now returned time { time == seen.at }
+  }
+
+  // Every process that's listed is read, and a read that fails isn't skipped.
+  claim if succeeds and result is not none {
+    last io.list_names returned names and every pid in pids_in(names) { status(pid) returned _ }
+  }
+
+  claim if succeeds { status never failed and state_of never failed }
+
+  // No child of the master is left out, and nobody else is let in.
+  claim if succeeds and result is some(seen) {
+    every status returned found {
+      if found is some(child) and is_child(child, master, seen.at) { seen.children.has(child.id) }
+    }
+  }
+
+  claim if succeeds and result is some(seen) {
+    every id, _ in seen.children {
+      any status returned some(child) { child.id == id and child.parent == master.pid }
+    }
+  }
+
+  claim if succeeds and result is some(seen) {
+    every id, state in seen.children {
+      any state_of(child, given) returned found {
+        child.id == id and given == helpers and found == state
+      }
+    }
+  }
+
+  // The master was still running after all of that.
+  claim if succeeds and result is not none {
+    last status returned some(found) and found.id == master and not found.has_exited
+  }
+
   at = now()
   before = try live_status(master)
   var children = Map<ProcessId, ChildState>()
-  for pid in io.list_names("/proc").filter_map(name => Pid.of(try name.to_int())).sorted() {
+  for pid in pids_in(io.list_names("/proc")) {
     child = status(pid) else continue
     if child.parent != master.pid or child.id.started > at { continue }
     children[child.id] = state_of(child, helpers)
@@ -43,6 +85,18 @@ pub fn look(master: ProcessId, helpers: [Text] = []) -> Look? {
   // A master that exited during the scan has lost its children to another parent.
   after = try live_status(master)
   Look { at, children, reaped_before: before.reaped_faults, reaped_after: after.reaped_faults }
+}
+
+spec fn is_child(process: Status, master: ProcessId, at: Int) -> Bool {
+  process.parent == master.pid and process.id != master and process.id.started <= at
+}
+
+fn pids_in(names: [Text]) -> List<Pid> {
+  claim every name in names {
+    if name.to_int() is some(number) and number > 0 { result.has(number) }
+  }
+
+  names.filter_map(name => Pid.of(try name.to_int())).sorted()
 }
 
 // Returns whether a process has a handler for a signal, or blocks it so as to read it later.
@@ -70,6 +124,13 @@ pub fn labeled_value(lines: [u8], label: Str) -> [u8]? {
 }
 
 fn state_of(child: Status, helpers: [Text]) -> ChildState {
+  claim if succeeds {
+    (result == :exited) == (child.has_exited or read_if_present returned none)
+  }
+
+  claim if succeeds { read_if_present never failed }
+  claim if helpers.is_empty() { succeeds and result != :helping }
+
   if child.has_exited { return :exited }
   if helpers.is_empty() { return :working }
   arguments = read_if_present("/proc/{child.id.pid}/cmdline") else return :exited
@@ -80,6 +141,9 @@ fn state_of(child: Status, helpers: [Text]) -> ChildState {
 // If a process exits between the open and the read, the read fails with ESRCH, which looks like any
 // other error. The second try finds the file missing, if that was the cause.
 pub fn read_if_present(path: Path) -> List<u8>? {
+  // No other failure is taken for an exit.
+  claim if succeeds and result is none { io.read failed io.Error { reason: :missing, .. } }
+
   {
     io.read(path) catch io.Error { reason: :other, .. } { io.read(path) }
   } catch io.Error { reason: :missing, .. } {

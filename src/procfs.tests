@@ -1,6 +1,6 @@
 import tasks
 import unix { FakeProcess }
-import ./fake_proc { FakeStatus, disk_with }
+import ./fake_proc { FakeStatus, SlowFile, disk_with }
 
 const master = ProcessId { pid: 10, started: 0 }
 const worker = ProcessId { pid: 11, started: 0 }
@@ -63,6 +63,39 @@ test "a master is gone if it's missing, a zombie or replaced" {
 test "a worker that can't be read isn't taken for gone" {
   Fs.denied = ["/proc/11/stat"]
   expect look(master) fails io.Error { reason: :denied, .. }
+}
+
+test "nor is one whose files make no sense, or keep failing" {
+  Fs.files["/proc/11/cmdline"] = []
+  Fs.denied = ["/proc/11/cmdline"]
+  expect look(master, ["logger"]) fails io.Error { reason: :denied, .. }
+
+  Fs.files["/proc/11/stat"] = copy each("", "11 (server) S 10").bytes
+  expect look(master) fails io.Error { reason: :invalid, .. }
+
+  for _ in 0..2 { Fs.read.answer_next(:failed(:other)) }
+  expect status(10) fails io.Error { reason: :other, .. }
+}
+
+test "the children of a master that exits during a look aren't taken for gone" {
+  successor = each(
+    FakeStatus { id: master, parent: 1, state: "Z" },
+    FakeStatus { id: ProcessId { pid: 10, started: 50 }, parent: 1 },
+    FakeStatus { id: ProcessId { pid: 9, started: 50 }, parent: 1 },
+  )
+
+  (seen, _) = tasks.all(
+    () => with Fs = (SlowFile { path: "/proc/11/stat" }) { look(master) },
+    () => {
+      _ = tasks.sleep(500ms)
+      _ = Fs.files.swap_remove("/proc/10/stat")
+      for process in [successor, FakeStatus { id: worker, parent: 1 }] {
+        Fs.files[process.path()] = process.line()
+      }
+    },
+  )
+
+  expect seen is none
 }
 
 test "a process may exit while it's being read" {
