@@ -50,6 +50,17 @@ pub fn run(server: Server, plan: Plan) -> Verdict {
       and every Handover.verdict returned verdict { verdict is none }
   }
 
+  // The timeout runs from the first look, or from any later reload.
+  claim before begin(_, _, first) {
+    procfs.look.calls.size == 1 and last procfs.look returned some(look) and look.at == first.at
+  }
+
+  claim before Handover.verdict(handover, _, is_late) {
+    last begin(_, _, first) returned _
+      and is_late
+        == (handover.look.at >= deadline(first.at, handover.history.reloads, plan.timeout))
+  }
+
   claim before ProcessControl.signal_exact(pid, started, sent) {
     pid == server.master.pid and started == server.master.started and plan.signal == sent
   }
@@ -127,8 +138,14 @@ fn look_at(server: Server, plan: Plan) -> Look {
 
 // An overlapping reload restarts the clock, since its workers need time for their own trial.
 fn is_out_of_time(handover: Handover, began: Ticks, timeout: Ticks) -> Bool {
+  claim result == (handover.look.at >= deadline(began, handover.history.reloads, timeout))
+
   at = handover.look.at
   at - began >= timeout and handover.history.reloads.all(sent => at - sent >= timeout)
+}
+
+spec fn deadline(began: Int, reloads: [Ticks], timeout: Int) -> Int {
+  max(began, reloads.max() else began) + timeout
 }
 
 fn print_progress(plan: Plan, elapsed: Int, line: Str) {

@@ -191,3 +191,25 @@ test "a reload in the middle of a look makes that look's workers old" {
   expect verdict == :incomplete
   expect printed().has("  generation 2: 0 running, 0 of 2 past the 1s trial, 0 died in it")
 }
+
+test "an overlapping reload restarts the timeout" {
+  does_linger = each(false, true)
+  began = Clock.monotonic()
+  (verdict, _, _) = tasks.all(
+    () => follow(),
+    () => reload_after(4.5s),
+    () => then(4.7s, start: [31, 32], stop: if does_linger { [11] } else { [11, 12] }),
+  )
+
+  (expected, wait) = if does_linger { (Verdict.stalled, 9.5s) } else { (Verdict.complete, 5.7s) }
+  expect verdict == expected
+  expect wait <= Clock.monotonic() - began < wait + 300ms
+}
+
+test "following an old reload again takes a whole timeout too" {
+  reload_after(0s)
+  then(1h)
+  began = Clock.monotonic()
+  expect follow(Plan { ..plan, signal: none }) == :incomplete
+  expect 5s - tick <= Clock.monotonic() - began <= 5.2s
+}
