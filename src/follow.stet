@@ -44,6 +44,10 @@ pub fn run(server: Server, plan: Plan) -> Verdict {
     after procfs.look returned _ { Server.history returned _ }
   }
 
+  // Generations and deaths are carried from each look to the next.
+  claim Handover.new.calls.size <= 1
+  claim before Handover.observe(_, _, _, trial) { trial == plan.goal.trial }
+
   // Every look after the first is judged, and the first verdict ends the run.
   claim before procfs.look(_, _) {
     procfs.look.calls.size <= Handover.verdict.calls.size + 1

@@ -1,5 +1,5 @@
 // Follows a handover from one look at the server to the next, and decides how it ended.
-import ./history { History }
+import ./history { History, only_grew_after }
 import ./processes { Look, ProcessId, Ticks }
 
 pub type Count = Int where it >= 1, "has to be at least 1"
@@ -43,7 +43,11 @@ pub fn Handover.old_workers(self) -> List<ProcessId> {
 }
 
 pub fn Handover.new_workers(self) -> List<ProcessId> {
-  @look.workers().filter(worker => not @history.is_old(worker.started))
+  claim result.size == newcomer_count(self)
+
+  @look.children.keys().filter(child => {
+    @look.is_working(child) and not @history.is_old(child.started)
+  })
 }
 
 pub fn Handover.survivors(self, trial: Ticks) -> Size {
@@ -71,6 +75,15 @@ pub fn Handover.observe(edit self, take look: Look, take history: History, trial
 
   claim if succeeds { identical(@look, old look) and @history == old history }
 
+  // An overlapping reload is never refused.
+  claim succeeds == only_grew_after(old history, old @history, old @look.at)
+
+  // Each generation starts without deaths, and gains just those since the last look.
+  claim if succeeds {
+    carried = if @history.reloads.size == old @history.reloads.size { old @deaths } else { 0 }
+    @deaths == carried + death_count(old @look, @look, @history, trial)
+  }
+
   if not history.continues(@history, @look.at) { fail HistoryRewritten {} }
   if history.newest_generation() > @history.newest_generation() {
     @deaths = 0
@@ -93,6 +106,13 @@ fn has_unseen_death(earlier: Look, later: Look) -> Bool {
 // Counts the new workers that are gone by `later`, and were never seen to outlive the trial. A
 // helper looks like a worker until it has set its command line, and hasn't died when it does.
 fn Handover.deaths_by(self, later: Look, trial: Ticks) -> Size {
+  claim result == death_count(@look, later, @history, trial)
+
+  // While no worker exits, none has died.
+  claim if every child, _ in @look.children { later.children.has(child) } {
+    result == 0 or later.children.values().has(:exited)
+  }
+
   lost = @new_workers().count(worker => {
     later.children.get(worker) is none | some(:exited) and not has_outlived(worker, trial, @look.at)
   })
@@ -113,11 +133,20 @@ pub fn Handover.verdict(self, goal: Goal, is_out_of_time: Bool) -> Verdict? {
     result == :complete or result == :stalled
   }
 
-  claim if @deaths >= goal.max_deaths and not has_survivors(self, goal) { result == :dying }
-  claim if result == :dying {
-    @deaths + @unseen_deaths > 0 and not has_survivors(self, goal)
+  claim if result == :incomplete { is_out_of_time }
+
+  // The wait only ends early for as many deaths as the user allows.
+  claim (result == :dying)
+    == (not has_survivors(self, goal)
+      and (@deaths >= goal.max_deaths or (is_out_of_time and @deaths + @unseen_deaths >= 2)))
+
+  // Old workers aren't blamed unless there are enough new ones to replace them.
+  claim if result == :stalled or result == :incomplete {
+    (result == :stalled)
+      == (not no_old_worker_is_left(self) and newcomer_count(self) >= goal.workers)
   }
 
+  prove survivor_count(self, goal.trial) <= newcomer_count(self)
   has_drained = @has_drained()
   has_passed_trial = @survivors(goal.trial) >= goal.workers
   if has_drained and has_passed_trial { return :complete }
@@ -150,4 +179,30 @@ pub spec fn survivor_count(handover: Handover, trial: Int) -> Int {
       and handover.history.reloads.all(sent => sent <= child.started)
       and child.started + trial < handover.look.at
   })
+}
+
+pub spec fn newcomer_count(handover: Handover) -> Int {
+  handover.look.children.keys().count(child => {
+    handover.look.children.get(child) == :working and is_newest(child, handover.history)
+  })
+}
+
+// A death is a new worker that was last seen within its trial, or that's first seen as a zombie.
+pub spec fn death_count(earlier: Look, later: Look, history: History, trial: Int) -> Int {
+  last_seen_on_trial = earlier.children.keys().count(child => {
+    earlier.children.get(child) == :working
+      and is_newest(child, history)
+      and earlier.at <= child.started + trial
+      and (later.children.get(child) else :exited) == :exited
+  })
+
+  first_seen_dead = later.children.count((child, state) => {
+    state == :exited and is_newest(child, history) and not earlier.children.has(child)
+  })
+
+  last_seen_on_trial + first_seen_dead
+}
+
+pub spec fn is_newest(child: ProcessId, history: History) -> Bool {
+  history.reloads.all(sent => sent <= child.started)
 }

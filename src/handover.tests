@@ -64,6 +64,11 @@ test "a generation that keeps dying is reported without waiting" {
   expect handover.verdict(goal, false) == :dying
 }
 
+test "once the time is up, one death is bad luck, and two are a dying generation" {
+  expect after([look(110, [101, 102]), look(120, [101])]).verdict(goal, true) == :incomplete
+  expect after([look(110, [101, 102]), look(120, [])]).verdict(goal, true) == :dying
+}
+
 test "a worker that's only ever seen dead counts once" {
   expect after([look(110, [], [101]), look(120, [], [101]), look(130, [])]).deaths == 1
 }
@@ -96,6 +101,16 @@ test "workers that die between looks are noticed, but don't end the wait early" 
   handover = after(List.filled_by(9, n => after_reaping(n + 1, look(110 + n, [1, 2]))))
   expect handover.unseen_deaths == 9 and handover.verdict(goal, false) is none
   expect handover.verdict(goal, true) == :dying
+}
+
+test "a quiet master has no unseen deaths, and a new generation starts with none" {
+  expect after([look(110, [1, 2]), look(120, [1, 2])]).unseen_deaths == 0
+
+  var handover = after([after_reaping(5, look(110, [1, 2]))])
+  expect handover.unseen_deaths == 1
+  again = handover.history.with_reload_after(115)
+  handover.observe(after_reaping(5, look(120, [1, 2])), again, goal.trial)
+  expect handover.unseen_deaths == 0
 }
 
 test "reaping a child that we knew of isn't an unseen death" {

@@ -39,6 +39,7 @@ pub fn History.with_reload_after(self, now: Ticks) -> History {
 
 // Returns whether this is `earlier`, with nothing added but reloads that were sent after `time`.
 pub fn History.continues(self, earlier: History, time: Ticks) -> Bool {
+  claim result == only_grew_after(self, earlier, time)
   claim if result {
     every started in 0..=time { @generation_of(started) == earlier.generation_of(started) }
   }
@@ -47,4 +48,9 @@ pub fn History.continues(self, earlier: History, time: Ticks) -> Bool {
   known <= @reloads.size
     and @reloads[..known] == earlier.reloads
     and @reloads[known..].all(sent => sent > time)
+}
+
+pub spec fn only_grew_after(later: History, earlier: History, time: Int) -> Bool {
+  earlier.reloads.is_prefix_of(later.reloads)
+    and every at in earlier.reloads.size..later.reloads.size { later.reloads[at] > time }
 }
