@@ -1,34 +1,111 @@
 // Finds out what each old worker is still finishing. It only explains a drain, so a descriptor list
 // that can't be read is reported, and doesn't stop the run.
-import ./descriptors { Holdings, SharedSockets, sockets_of }
+import ./descriptors { Holdings, Inode, SharedSockets, sockets_of }
 import ./processes { ProcessId }
 
 pub type Finding = holds(Holdings) | just_exited | unknown(reason: Text)
 pub type Census = Map<ProcessId, Finding>
 
+type Listing = held(List<Inode>) | exited | unreadable(reason: Text)
+
+// The master's list is read both before and after the workers', since in between it may close a
+// socket, or open one and hand it out, as nginx does for each worker that it starts.
 pub fn take_census(edit shared: SharedSockets, master: ProcessId, workers: [ProcessId]) -> Census {
-  // Without the master's list, its listeners would pass for connections.
-  problem = read_master(edit shared, master)
-  var census = Census()
-  for worker in workers {
-    census[worker] = if problem is some(reason) {
-      :unknown(reason)
-    } else {
-      inspect(worker, shared)
+  claim before read_master(_, process) { process == master }
+  claim before list_sockets(_) { read_master returned _ }
+  claim after list_sockets returned _ { read_master returned _ }
+
+  // No socket is forgotten, and none is shared unless the master was seen to hold it.
+  claim never uses SharedSockets.remember except [read_master]
+  claim every socket: Inode {
+    shared.inodes.has(socket) == ((old shared.inodes).has(socket) or was_seen_in_master(socket))
+  }
+
+  // Every worker is reported. Its connections are its sockets that aren't shared.
+  claim every worker in workers { result.has(worker) }
+  claim every worker, finding in result {
+    if finding is :holds(holdings) {
+      any list_sockets(process) returned :held(sockets) {
+        process == worker and are_connections(holdings.connections, sockets, shared)
+      }
     }
+  }
+
+  // Without the master's list, its listeners would pass for connections.
+  claim if read_master returned some(_) {
+    every _, finding in result { finding is :unknown(_) }
+  }
+
+  problem_before = read_master(edit shared, master)
+  var listings = Map<ProcessId, Listing>()
+  for at, worker in workers {
+    invariant every listed in workers[..at] { listings.has(listed) }
+    invariant every listed, listing in listings {
+      any list_sockets(process) returned found { process == listed and found == listing }
+    }
+
+    listings[worker] = list_sockets(worker)
+  }
+
+  problem = read_master(edit shared, master) else problem_before
+  var census = Census()
+  for worker, listing in listings {
+    invariant every listed, _ in listings { _rest.has(listed) or census.has(listed) }
+    invariant every judged, finding in census {
+      if finding is :holds(holdings) {
+        listings.get(judged) is some(:held(sockets))
+          and are_connections(holdings.connections, sockets, shared)
+      }
+    }
+
+    census[worker] = if problem is some(reason) { :unknown(reason) } else { judge(listing, shared) }
   }
 
   census
 }
 
+spec fn was_seen_in_master(socket: Inode) -> Bool {
+  any SharedSockets.remember(_, held) returned _ { held.has(socket) }
+}
+
+spec fn are_connections(connections: [Inode], sockets: [Inode], shared: SharedSockets) -> Bool {
+  every socket: Inode {
+    connections.has(socket) == (sockets.has(socket) and not shared.inodes.has(socket))
+  }
+}
+
 // Returns the reason if the master's sockets couldn't be read.
 pub fn read_master(edit shared: SharedSockets, master: ProcessId) -> Text? {
+  claim before sockets_of(process) { process == master }
+  claim (result is none) == (sockets_of returned some(_))
+  claim every socket: Inode {
+    shared.inodes.has(socket)
+      == ((old shared.inodes).has(socket)
+        or any sockets_of returned some(held) { held.has(socket) })
+  }
+
   held = sockets_of(master) catch e { return "{e}" }
   shared.remember(held else return "the master has exited")
   none
 }
 
-fn inspect(worker: ProcessId, shared: SharedSockets) -> Finding {
-  held = sockets_of(worker) catch e { return :unknown("{e}") }
-  :holds(shared.sort_out(held else return :just_exited))
+fn list_sockets(worker: ProcessId) -> Listing {
+  claim if result is :held(sockets) { sockets_of(worker) returned some(sockets) }
+  claim (result is :exited) == (sockets_of(worker) returned none)
+
+  held = sockets_of(worker) catch e { return :unreadable("{e}") }
+  :held(held else return :exited)
+}
+
+fn judge(listing: Listing, shared: SharedSockets) -> Finding {
+  claim (result is :holds(_)) == (listing is :held(_))
+  claim if result is :holds(holdings) and listing is :held(sockets) {
+    are_connections(holdings.connections, sockets, shared)
+  }
+
+  match listing {
+    :held(sockets) => :holds(shared.sort_out(sockets))
+    :exited => :just_exited
+    :unreadable(reason) => :unknown(reason)
+  }
 }

@@ -65,6 +65,15 @@ pub fn run(server: Server, plan: Plan) -> Verdict {
         == (handover.look.at >= deadline(first.at, handover.history.reloads, plan.timeout))
   }
 
+  // The master's sockets are read before the signal, and none of them is ever forgotten.
+  claim before ProcessControl.signal_exact(_, _, _) { read_master returned _ }
+  claim before read_master(_, master) { master == server.master }
+  claim before take_census(shared, _, _) {
+    every SharedSockets.remember(_, held) returned _ {
+      every socket in held { shared.inodes.has(socket) }
+    }
+  }
+
   claim before ProcessControl.signal_exact(pid, started, sent) {
     pid == server.master.pid and started == server.master.started and plan.signal == sent
   }

@@ -98,6 +98,41 @@ test "a drain is counted down, without the listener that the reload closed" {
   ]
 }
 
+test "a socket that the master opens later is shared, even after it's closed again" {
+  open_sockets(12, [901])
+  expect follow_while(() => {
+    then(50ms, start: [21, 22], stop: [11])
+    for pid in [10, 12] { open_sockets(pid, [443]) }
+    then(2s)
+    io.remove("/proc/10/task/10/fdinfo/443", durable: false)
+  }) == :stalled
+
+  expect printed().count(line => line.contains("is finishing")) == 1
+  expect printed().last() == "    1 connection (ino:901), and 1 socket shared with the master"
+}
+
+test "so is one that the master hands out, or closes, in the middle of a census" {
+  is_closed = each(false, true)
+  open_sockets(11, [900])
+  open_sockets(12, [901])
+
+  // The one census is at the end, and spends about 5s to 6s on worker 11.
+  quiet = Plan { ..plan, is_quiet: true }
+  _ = tasks.all(
+    () => with Fs = (SlowFile { path: descriptor_path(11, 900) }) { follow(quiet) },
+    () => {
+      then(if is_closed { 1s } else { 5.6s })
+      for pid in [10, 12] { open_sockets(pid, [443]) }
+      if is_closed {
+        then(4.6s)
+        io.remove("/proc/10/task/10/fdinfo/443", durable: false)
+      }
+    },
+  )
+
+  expect printed().last() == "    1 connection (ino:901), and 1 socket shared with the master"
+}
+
 test "if either list can't be read, no connections are counted, and the verdict stands" {
   open_sockets(10, [80])
   open_sockets(12, [80])
@@ -106,6 +141,20 @@ test "if either list can't be read, no connections are counted, and the verdict 
   expect follow_while(() => then(50ms, start: [21, 22], stop: [11])) == :stalled
   expect printed().filter(line => line.contains("connection"))
     == ["    its connections are unknown: \"{hidden}\": access is denied"]
+}
+
+test "a worker or a master that exits during the last census isn't said to hold nothing" {
+  (leaver, finding) =
+    each((12, "it has just exited"), (10, "its connections are unknown: the master has exited"))
+
+  open_sockets(12, [901])
+  quiet = Plan { ..plan, is_quiet: true }
+  _ = tasks.all(
+    () => with Fs = (SlowFile { path: descriptor_path(12, 901) }) { follow(quiet) },
+    () => then(5.6s, stop: [leaver]),
+  )
+
+  expect printed().last() == "    {finding}"
 }
 
 test "a generation that keeps dying" {
