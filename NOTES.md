@@ -35,9 +35,11 @@
 - Once the time is up, two deaths are enough to call a generation dying, if too few of its workers
   have outlived the trial. Only then do children that died between two looks count as deaths.
 - If the master exits, so does the run, with 6. An upgrade that starts a new master isn't followed.
-- A socket that the master has held at any census, or just before the signal, stays shared for the
-  rest of the run. A socket that's open under several descriptors counts once.
+- A socket that the master has held at the start or the end of any census, or just before the signal,
+  stays shared for the rest of the run. A socket that's open under several descriptors counts once.
 - A process that has no children, and neither catches nor blocks the signal, isn't signaled.
 - A reload that couldn't be sent is taken out of the record. If a run is killed in the few
   milliseconds between recording and sending, that generation stays empty until the next reload.
+- A generation begins with the tick (10 ms) in which its signal is sent. If saving the record held
+  the signal up, it's saved again with the later time. If that fails, so does the run, with 1.
 - If the record is removed or rewritten during a run, the run fails and gives no verdict.

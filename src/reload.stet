@@ -37,21 +37,36 @@ pub fn Server.reload(self, signal: SignalKind) -> History {
     pid == @master.pid and started == @master.started and sent == signal and io.save returned _
   }
 
+  // The record gains one reload, whose time is the last that was read before the signal.
+  claim before procfs.now() { ProcessControl.signal_exact never called }
+  claim if succeeds {
+    last Server.load returned earlier
+      and last procfs.now returned sent
+      and result.reloads == earlier.reloads + [sent]
+  }
+
+  claim if succeeds { last Server.save(_, saved) returned _ and saved == result }
+
   if @master.pid == 1 {
     fail error.other("pid 1 can't be signaled: run this outside the container")
   }
 
   _lock = io.lock("{@folder}/", lock_wait)
   earlier = @load()
-  now = procfs.now()
-  history = earlier.with_reload_after(now)
+  intended = earlier.with_reload_after(procfs.now())
 
   // If we're killed after this, other runs wait for a generation that never comes, and say so. In
   // the other order, they could take draining workers for new ones.
-  @save(history)
-  wait_until_after(now)
+  @save(intended)
+
+  // If the save or the wait took longer than a tick, a worker that started meanwhile is old too.
+  // The lock keeps other runs from seeing the record until it's corrected.
+  history = earlier.with_reload_after(wait_for_next_tick() - 1)
   match ProcessControl.signal_exact(@master.pid, @master.started, signal) {
-    :done => history
+    :done => {
+      if history != intended { @save(history) }
+      history
+    }
     :failed(reason) => {
       @save(earlier)
       if reason == :missing { fail MasterGone {} }
@@ -80,9 +95,12 @@ fn Server.damaged(self, reason: Str) -> error.Error {
 fn Server.save(self, history: History) { io.save(@file(), json.encode(history), durable: false) }
 
 // A worker that started in the same tick as the signal couldn't be told from an old one.
-fn wait_until_after(time: Ticks) {
-  while procfs.now() <= time {
-    left = tick * (time + 1) - procfs.since_boot()
+fn wait_for_next_tick() -> Ticks {
+  start = procfs.now()
+  loop {
+    now = procfs.now()
+    if now > start { return now }
+    left = tick * (start + 1) - procfs.since_boot()
     if tasks.sleep(left) is not :woke { fail NoAnswer {} }
   }
 }

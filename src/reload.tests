@@ -1,3 +1,4 @@
+import sim
 import unix { FakeProcess, SentSignal }
 import ./fake_proc { disk_with }
 
@@ -18,6 +19,15 @@ test "a reload is sent once its generation has begun, and later runs know of it"
   expect ProcessControl.sent_signals == [SentSignal { pid: 10, what: :usr1, group: false }]
   expect history.is_old(before) and not history.is_old(procfs.now())
   expect server().history() == history
+}
+
+test "a worker that starts while the signal is held up is old" {
+  sim.set_max_delay(0ms)  // The times are exact, so the fakes mustn't take any.
+  _ = tasks.sleep(3ms)
+  saved_at = procfs.now() + 100
+  history = simulate(replay: "slow(Disk.publish, 1, 1s)", () => server().reload(:hup))
+  expect history.is_old(saved_at) and not history.is_old(saved_at + 1)
+  expect server().history() == history and history.newest_generation() == 1
 }
 
 test "reloads at the same time each get a generation" {
