@@ -128,6 +128,10 @@ fn main() -> u8 {
 
   claim before follow.run(server, _) { last master_pid returned pid and server.master.pid == pid }
 
+  // The one signal of follow.run is all that it does to any process.
+  claim never uses programs except [ProcessControl.signal_exact]
+  claim never uses ProcessControl.signal_exact except [follow.run]
+
   // Each verdict has its own exit code, and nothing else gives that code.
   claim follow.run.calls.size <= 1
   claim (result == 0) == (follow.run returned :complete)

@@ -25,6 +25,9 @@ pub fn Server.open(master: ProcessId, folder: Path) -> Server {
 // Any reload that this leaves out will begin after the present tick. So call it after a look, and
 // that look's workers have their final generations.
 pub fn Server.history(self) -> History {
+  claim before Server.load(_) { io.lock returned _ }
+  claim if succeeds { last Server.load returned loaded and loaded == result }
+
   _lock = io.lock("{@folder}/", lock_wait, shared: true)
   @load()
 }
@@ -35,6 +38,16 @@ pub fn Server.reload(self, signal: SignalKind) -> History {
   claim if succeeds { ProcessControl.signal_exact returned :done }
   claim before ProcessControl.signal_exact(pid, started, sent) {
     pid == @master.pid and started == @master.started and sent == signal and io.save returned _
+  }
+
+  // It's read and timed under the lock, and saved with the new reload before that's sent.
+  claim before io.lock(_, _, is_shared) { not is_shared }
+  claim before Server.load(_) { io.lock returned _ }
+  claim before procfs.now() { io.lock returned _ }
+  claim before ProcessControl.signal_exact(_, _, _) {
+    last Server.load returned earlier
+      and last Server.save(_, saved) returned _
+      and saved.newest_generation() == earlier.newest_generation() + 1
   }
 
   // The record gains one reload, whose time is the last that was read before the signal.

@@ -70,6 +70,29 @@ test "a damaged history is left alone, and nothing is sent" {
   expect ProcessControl.sent_signals.is_empty() and io.read_text("state/boot-10-0.json") == damaged
 }
 
+test "a history that can't be read isn't taken for an empty one" {
+  _ = server().reload(:hup)
+  Fs.denied = ["state/boot-10-0.json"]
+  expect server().history() fails io.Error { reason: :denied, .. }
+  expect server().reload(:hup) fails io.Error { reason: :denied, .. }
+  expect ProcessControl.sent_signals.size == 1
+}
+
+test "a run that's suspended with the lock doesn't hold up the others for ever" {
+  held = server()
+  _lock = io.lock("state/")
+  began = Clock.monotonic()
+  expect held.history() fails io.Error { reason: :busy, .. }
+  expect held.reload(:hup) fails io.Error { reason: :busy, .. }
+  expect Clock.monotonic() - began < 21s and ProcessControl.sent_signals.is_empty()
+}
+
+test "pid 1 is refused, and nothing is recorded" {
+  init = Server.open(ProcessId { pid: 1, started: 0 }, "state")
+  expect init.reload(:hup) fails error.Error { .. }
+  expect init.history() == History.new()
+}
+
 test "another master, or another boot, has its own history" {
   _ = server().reload(:hup)
   expect Server.open(ProcessId { pid: 10, started: 5 }, "state").history() == History.new()
