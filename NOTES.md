@@ -29,6 +29,8 @@
 ## Other rules
 - A worker is any direct child of the master. It's named by its pid and its start, so a reused pid is
   another worker. A zombie is gone, and a stopped process is still there.
+- A child without a command line, as one that's exiting is, stays a helper if it was one at the last
+  look. Otherwise it's a worker.
 - A trial is counted from the worker's own start, so a replacement serves a whole one. A worker that
   exits after its trial isn't a death, but no longer counts toward success.
 - Success comes before any other verdict, however many workers died on the way.

@@ -93,7 +93,7 @@ pub fn run(server: Server, plan: Plan) -> Verdict {
   loop {
     _ = tasks.sleep(pause_between_looks)
     before = copy handover
-    later = look_at(server, plan)
+    later = look_at(server, plan, handover.look)
     handover.observe(later, server.history(), plan.goal.trial)
     for line in report.changes(before, handover) {
       print_progress(plan, handover.look.at - began, line)
@@ -145,8 +145,8 @@ fn begin(server: Server, plan: Plan, take first: Look) -> Handover {
   Handover.new(history, first)
 }
 
-fn look_at(server: Server, plan: Plan) -> Look {
-  procfs.look(server.master, plan.helpers) else fail MasterGone {}
+fn look_at(server: Server, plan: Plan, earlier: read Look? = none) -> Look {
+  procfs.look(server.master, plan.helpers, earlier) else fail MasterGone {}
 }
 
 // An overlapping reload restarts the clock, since its workers need time for their own trial.

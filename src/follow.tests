@@ -166,6 +166,25 @@ test "a generation that keeps dying" {
   expect printed().last() == "  generation 1: 2 running, 0 of 2 past the 1s trial, 6 died in it"
 }
 
+test "a helper that's exiting, and has lost its command line, doesn't stand in for a worker" {
+  for (pid, command) in [(11, "server"), (12, "server"), (21, "server"), (22, "loader")] {
+    Fs.files["/proc/{pid}/cmdline"] = copy command.bytes
+  }
+
+  (verdict, _) = tasks.all(
+    () => follow(Plan { ..plan, helpers: ["loader"] }),
+    () => {
+      then(50ms, start: [21, 22], stop: [11, 12])
+      then(2s)
+      io.save("/proc/22/cmdline", "", durable: false)
+      then(300ms, stop: [22])
+    },
+  )
+
+  expect verdict == :incomplete
+  expect not printed().any(line => line.contains("22"))
+}
+
 test "a master that ignores the reload" {
   began = Clock.monotonic()
   expect follow() == :incomplete

@@ -29,11 +29,11 @@ pub fn live_status(process: ProcessId) -> Status? {
 }
 
 // Returns none if the master has exited. A child is a helper if its command line contains one of
-// `helpers`.
+// `helpers`, or if it was one in the `earlier` look and no longer has a command line.
 //
 // It reads every process, because /proc/PID/task/TID/children may leave out a live child while its
 // siblings are exiting, and an old worker that's left out would pass for gone.
-pub fn look(master: ProcessId, helpers: [Text] = []) -> Look? {
+pub fn look(master: ProcessId, helpers: [Text] = [], earlier: read Look? = none) -> Look? {
   // The time is taken first, so whoever had started by then is listed.
   claim before io.list_names(_) { now returned _ }
   claim if succeeds and result is some(seen) {
@@ -79,7 +79,8 @@ pub fn look(master: ProcessId, helpers: [Text] = []) -> Look? {
   for pid in pids_in(io.list_names("/proc")) {
     child = status(pid) else continue
     if child.parent != master.pid or child.id.started > at { continue }
-    children[child.id] = state_of(child, helpers)
+    was_helper = earlier is some(seen) and seen.children.get(child.id) == :helping
+    children[child.id] = state_of(child, helpers, was_helper)
   }
 
   // A master that exited during the scan has lost its children to another parent.
@@ -123,7 +124,7 @@ pub fn labeled_value(lines: [u8], label: Str) -> [u8]? {
   line[label.size..].trim()
 }
 
-fn state_of(child: Status, helpers: [Text]) -> ChildState {
+fn state_of(child: Status, helpers: [Text], was_helper: Bool) -> ChildState {
   claim if succeeds {
     (result == :exited) == (child.has_exited or read_if_present returned none)
   }
@@ -134,6 +135,9 @@ fn state_of(child: Status, helpers: [Text]) -> ChildState {
   if child.has_exited { return :exited }
   if helpers.is_empty() { return :working }
   arguments = read_if_present("/proc/{child.id.pid}/cmdline") else return :exited
+
+  // A process that's exiting loses its command line first, and may take a while to become a zombie.
+  if arguments.is_empty() and was_helper { return :helping }
   command = arguments.replace([0], " ")
   if helpers.any(text => command.contains(text)) { :helping } else { :working }
 }

@@ -109,6 +109,18 @@ test "a helper is known by its command line" {
   expect look(master, ["logger"])?.children.get(worker) == :working
 }
 
+test "a child without a command line stays what it was" {
+  Fs.files["/proc/11/cmdline"] = copy "logger".bytes
+  as_helper = look(master, ["logger"]) else panic("the master is running")
+  Fs.files["/proc/11/cmdline"] = copy "server".bytes
+  as_worker = look(master, ["logger"], as_helper) else panic("the master is running")
+  expect as_worker.is_working(worker)
+
+  Fs.files["/proc/11/cmdline"] = []
+  expect look(master, ["logger"], as_helper)?.children.get(worker) == :helping
+  expect look(master, ["logger"], as_worker)?.children.get(worker) == :working
+}
+
 test "each bit of a signal mask is found" (mask: u64) {
   for bit in 0..64 {
     expect has_bit(mask.hex(16), bit) == ((mask >> bit) % 2 == 1)
