@@ -1,0 +1,123 @@
+// Plays generated stories on a fake /proc, and compares each whole run with a plain model. The
+// model knows what really happened, and numbers generations by counting, without any clock.
+import fake_net { Network }
+import sim
+import tasks
+import unix { FakeProcess }
+import ./fake_proc { FakeStatus, disk_with_server, master, then }
+import ./follow { Plan }
+import ./handover { Goal, Verdict }
+import ./processes { ProcessId, tick }
+import ./procfs
+import ./reload { Server }
+
+with Process, ProcessControl = FakeProcess { live_pids: [10] },
+  Network = fake_net.new_fake_network(fake_net.no_faults),
+  Net = fake_net.FakeNet {},
+  Sockets = fake_net.FakeSockets {},
+  Fs, Disk, FileInfo, FileControl = disk_with_server()
+
+// There are only three pids, so they're often reused.
+table Slot | pid: Int {
+  a        | 11
+  b        | 12
+  c        | 13
+}
+
+// To start a worker ends the one that had its pid. One that exits stays as a zombie.
+type Step = start(Slot) | exit(Slot) | reload | wait
+type Story = List<Step> where it.size <= 12
+type Few = Int where 1 <= it <= 3
+
+// Each step comes between two looks, and lasts for three.
+const step_length = 300ms
+const trial_steps = 2
+const timeout_steps = 13
+
+data Worker { generation: Int, born: Int }
+data Ending { verdict: Verdict, step: Int, generation: Int }
+
+fn expected_ending(story: Story, wanted: Int, max_deaths: Int) -> Ending {
+  original = Worker { generation: 0, born: -1 }
+  var running = Map.of_pairs([(Slot.a, original), (Slot.b, original)])
+  var generation = 1, deaths = 0, last_step = timeout_steps - 1, step = 0
+  loop {
+    action = story.get(step) else :wait
+    if action is :start(slot) | :exit(slot) and running.swap_remove(slot) is some(ended) {
+      if ended.generation == generation and step - ended.born <= trial_steps { deaths += 1 }
+    }
+
+    if action is :start(slot) { running[slot] = Worker { generation, born: step } }
+    if action is :reload {
+      (generation, deaths, last_step) = (generation + 1, 0, step + timeout_steps)
+    }
+
+    newest = running.values().filter(worker => worker.generation == generation)
+    is_up = newest.count(worker => step - worker.born >= trial_steps) >= wanted
+    is_drained = newest.size == running.size
+    if is_up and is_drained { return Ending { verdict: :complete, step, generation } }
+    if not is_up and deaths >= max_deaths { return Ending { verdict: :dying, step, generation } }
+    if step == last_step {
+      verdict: Verdict = if not is_up and deaths >= 2 {
+        :dying
+      } else if newest.size >= wanted and not is_drained {
+        :stalled
+      } else {
+        :incomplete
+      }
+
+      return Ending { verdict, step, generation }
+    }
+
+    step += 1
+  }
+}
+
+fn play(story: Story, began: MonotonicTime) {
+  for step, action in story {
+    _ = tasks.sleep(began + step_length * step - Clock.monotonic())
+    match action {
+      :start(slot) => then(0s, start: [slot.pid])
+      :exit(slot) => if procfs.status(slot.pid) is some(worker) {
+        zombie = FakeStatus { id: worker.id, parent: 10, state: "Z" }
+        Fs.files[zombie.path()] = zombie.line()
+      }
+      :reload => _ = Server.open(master, "state").reload(:hup)
+      :wait => {}
+    }
+  }
+}
+
+test "a run ends when the model does, and in the same way" (
+  story: Story,
+  workers: Few,
+  max_deaths: Few,
+) {
+  sim.set_max_delay(0ms)  // The times are exact, so the fakes mustn't take any.
+  goal = Goal { workers, trial: step_length * trial_steps / tick, max_deaths }
+  plan = Plan { goal, signal: :hup, timeout: step_length * timeout_steps / tick, is_quiet: true }
+  began = Clock.monotonic() + 50ms
+  ((verdict, ended), _) = tasks.all(
+    () => (follow.run(Server.open(master, "state"), plan), Clock.monotonic()),
+    () => play(story, began),
+  )
+
+  expected = expected_ending(story, workers, max_deaths)
+  expect verdict == expected.verdict and (ended - began) / step_length == expected.step
+  expect Console.print.calls[1].args.t.starts_with("  generation {expected.generation}: ")
+}
+
+test "whatever fails, a run that has an old worker left never succeeds" {
+  plan = Plan { goal: Goal { workers: 1, trial: 1, max_deaths: 3 }, signal: :hup, timeout: 1 }
+  expect follow.run(Server.open(master, "state"), plan) == :incomplete
+  then(0s, start: [21], stop: [11])
+  then(1s)
+
+  again = Plan { ..plan, signal: none, timeout: 0 }
+  expect follow.run(Server.open(master, "state"), again) == :stalled
+  verdict: Verdict? = simulate(() => {
+    some(follow.run(Server.open(master, "state"), again)) catch _ { none }
+  })
+
+  expect verdict is none | some(:stalled)
+}
