@@ -31,6 +31,8 @@ pub fn SharedSockets.sort_out(self, worker_sockets: [Inode]) -> Holdings {
     result.connections.has(socket) == (worker_sockets.has(socket) and not @inodes.has(socket))
   }
 
+  claim result.connections.size + result.shared == worker_sockets.size
+
   Holdings {
     connections: worker_sockets.filter(socket => not @inodes.has(socket)),
     shared: worker_sockets.count(socket => @inodes.has(socket)),

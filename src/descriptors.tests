@@ -1,6 +1,9 @@
 import fake_net { Network }
+import tasks
 import unix { FakeProcess }
-import ./fake_proc { FakeStatus, descriptor_info, descriptor_path, disk_with, socket_info }
+import ./fake_proc {
+  FakeStatus, SlowFile, descriptor_info, descriptor_path, disk_with, socket_info,
+}
 
 const worker = ProcessId { pid: 11, started: 0 }
 
@@ -38,6 +41,38 @@ test "a list that can't be read isn't taken for an empty one" {
   expect sockets_of(worker) fails error.Error { .. }
   Fs.denied = [descriptor_path(11, 3)]
   expect sockets_of(worker) fails io.Error { reason: :denied, .. }
+}
+
+test "nor is a folder of descriptors that can't be listed" {
+  Fs.files[descriptor_path(11, 3)] = socket_info(900)
+  Fs.denied = [each("/proc/11/task", "/proc/11/task/11/fdinfo")]
+  expect sockets_of(worker) fails io.Error { reason: :denied, .. }
+}
+
+test "a descriptor that's closed as it's read doesn't cut the list short" {
+  for number in 3..6 {
+    Fs.files[descriptor_path(11, number)] = socket_info(900 + number)
+  }
+
+  (held, _) = tasks.all(
+    () => with Fs = (SlowFile { path: descriptor_path(11, 4) }) { sockets_of(worker) },
+    () => {
+      _ = tasks.sleep(500ms)
+      _ = Fs.files.swap_remove(descriptor_path(11, 4))
+    },
+  )
+
+  expect held == [903, 905]
+}
+
+test "our own files don't pass for the socket that we compare with" {
+  Fs.files[descriptor_path(Process.pid(), 0)] = descriptor_info(32, 5)
+  Fs.files[descriptor_path(11, 0)] = descriptor_info(32, 700)
+  Fs.files[descriptor_path(11, 3)] = socket_info(900)
+  expect sockets_of(worker) == [900]
+
+  _ = Fs.files.swap_remove(descriptor_path(Process.pid(), 3))
+  expect sockets_of(worker) fails error.Error { .. }
 }
 
 test "a listener stays shared after the master has closed it" {

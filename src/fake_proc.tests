@@ -11,14 +11,16 @@ pub data FakeStatus {
   name: Text = "server",
   state: Text = "S",
   threads: Int = 1,
+  reaped_faults: Int = 0,
 }
 
 pub fn FakeStatus.path(self) -> Text { "/proc/{@id.pid}/stat" }
 
 pub fn FakeStatus.line(self) -> List<u8> {
   concat([
-    "{@id.pid} ({@name}) {@state} {@parent} 7 7 0 -1 4194304 2965 0 1 0 6 0 4 2 20 0 {@threads} 0 ",
-    "{@id.started} 17178624 3485 18446744073709551615 1 1 1 0 0 0 0 0 1 0 0 17 2 0 0 0 0 0\n",
+    "{@id.pid} ({@name}) {@state} {@parent} 7 7 0 -1 4194304 2965 {@reaped_faults} 1 0 6 0 4 2 ",
+    "20 0 {@threads} 0 {@id.started} ",
+    "17178624 3485 18446744073709551615 1 1 1 0 0 0 0 0 1 0 0 17 2 0 0 0 0 0\n",
   ])
 }
 

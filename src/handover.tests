@@ -121,6 +121,12 @@ test "reaping a child that we knew of isn't an unseen death" {
   ]).unseen_deaths == 0
 }
 
+test "nor is reaping one during the look that last saw it" {
+  later = Look { ..look(110, [1, 2]), reaped_after: 5 }
+  expect after([later]).unseen_deaths == 0
+  expect after([later, after_reaping(5, look(120, [2]))]).unseen_deaths == 0
+}
+
 test "a helper is neither old nor new, even if it first looked like a worker" {
   var handover = after([look(110, [1, 101, 102])]), later = look(900, [101])
   for pid in [1, 102] { later.children[ProcessId { pid, started: pid }] = :helping }

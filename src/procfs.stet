@@ -157,6 +157,10 @@ pub fn read_if_present(path: Path) -> List<u8>? {
 
 // A process that has exited has no threads or descriptors to list.
 pub fn list_if_present(folder: Path) -> List<Text> {
+  claim if succeeds {
+    io.list_names returned result or io.list_names failed io.Error { reason: :missing, .. }
+  }
+
   io.list_names(folder) catch io.Error { reason: :missing, .. } { [] }
 }
 

@@ -38,8 +38,33 @@ test "a process's name can't pose as its other fields" (name: Text) {
 test "damaged lines don't panic" (line: List<u8>) { _ = parse_status(1, line) }
 
 test "a process lives on after its main thread" {
-  line = FakeStatus { id: worker, parent: 10, state: "Z", threads: 3 }.line()
+  line = FakeStatus { id: worker, parent: 10, state: "Z", threads: each(2, 3) }.line()
   expect parse_status(11, line)?.has_exited == false
+}
+
+test "a process that's stopped or stuck is still there, and only a dead one has exited" {
+  state = each("R", "S", "D", "T", "t", "I", "P", "Z", "X")
+  line = FakeStatus { id: worker, parent: 10, state }.line()
+  expect parse_status(11, line)?.has_exited == (state == "Z" or state == "X")
+}
+
+test "the clock counts time asleep, as a process's start does" {
+  before = now()
+  Process.time_asleep = 1h
+  expect now() - before == 360_000
+}
+
+test "a look notes what the master had reaped before it and after it" {
+  Fs.files["/proc/10/stat"] = FakeStatus { id: master, parent: 1, reaped_faults: 3 }.line()
+  (seen, _) = tasks.all(
+    () => with Fs = (SlowFile { path: "/proc/11/stat" }) { look(master) },
+    () => {
+      _ = tasks.sleep(500ms)
+      Fs.files["/proc/10/stat"] = FakeStatus { id: master, parent: 1, reaped_faults: 8 }.line()
+    },
+  )
+
+  expect seen?.reaped_before == 3 and seen?.reaped_after == 8
 }
 
 test "a look finds the master's own children" {
@@ -106,6 +131,7 @@ test "a process may exit while it's being read" {
 test "a helper is known by its command line" {
   Fs.files["/proc/11/cmdline"] = concat(["server", [0], "--cache", [0]])
   expect look(master, ["logger", "server --cache"])?.children.get(worker) == :helping
+  expect look(master, ["cache"])?.children.get(worker) == :helping
   expect look(master, ["logger"])?.children.get(worker) == :working
 }
 
@@ -119,6 +145,11 @@ test "a child without a command line stays what it was" {
   Fs.files["/proc/11/cmdline"] = []
   expect look(master, ["logger"], as_helper)?.children.get(worker) == :helping
   expect look(master, ["logger"], as_worker)?.children.get(worker) == :working
+}
+
+test "a handler for one signal doesn't vouch for another" {
+  Fs.files["/proc/10/status"] = concat(["SigBlk:\t0000000000000000\nSigCgt:\t0000000000000800\n"])
+  expect SignalKind.all.filter(signal => expects_signal(10, signal)) == [SignalKind.usr2]
 }
 
 test "each bit of a signal mask is found" (mask: u64) {
