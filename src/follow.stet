@@ -29,6 +29,10 @@ pub fn run(server: Server, plan: Plan) -> Verdict {
     last Handover.verdict(_, goal, _) returned verdict and verdict == result and goal == plan.goal
   }
 
+  claim before report.summary(_, goal, reported, _) {
+    last Handover.verdict returned some(verdict) and verdict == reported and goal == plan.goal
+  }
+
   // Each verdict is on the latest look at this master, and on a history that was read after that
   // look. An earlier one could miss a reload, whose old workers would then pass for new.
   claim before procfs.look(master, helpers) { master == server.master and helpers == plan.helpers }

@@ -204,6 +204,12 @@ test "a process without children is only signaled if it's ready for the signal" 
   }
 }
 
+test "a master with even one child is signaled without a look at its handlers" {
+  then(0s, stop: [11])
+  Fs.files["/proc/10/status"] = concat(["SigBlk:\t0\nSigCgt:\t0\n"])
+  expect follow() == :incomplete and ProcessControl.sent_signals.size == 1
+}
+
 test "a master that exits" {
   expect follow_while(() => then(50ms, stop: [10, 11, 12])) fails MasterGone {}
 }

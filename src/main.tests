@@ -42,6 +42,14 @@ test "pid files that don't lead to a master" with scenarios {
 
 expect signal_named("SIGUSR2") == :usr2 and signal_named("hup") == :hup and signal_named("") is none
 
+test "each signal that a server can handle is known by its own name, and no other is" {
+  for signal in SignalKind.all {
+    expected: SignalKind? = if signal.can_be_received { signal } else { none }
+    expect signal_named(signal.name) == expected
+    expect signal_named("SIG{signal.name.upper_ascii()}") == expected
+  }
+}
+
 test "a wait is never rounded down" (wait: Wait) { expect tick * ticks_for(wait) >= wait }
 
 // This is for command.tests, whose fakes can't share a file with a scenario's.

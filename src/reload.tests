@@ -1,6 +1,7 @@
+import file_details
 import sim
 import unix { FakeProcess, SentSignal }
-import ./fake_proc { disk_with }
+import ./fake_proc { SlowFile, disk_with }
 
 const master = ProcessId { pid: 10, started: 0 }
 
@@ -61,6 +62,31 @@ test "nobody sees a reload that couldn't be sent" {
   )
 
   expect seen == History.new()
+}
+
+test "no reload is recorded while another run is reading the history" {
+  (seen, _) = tasks.all(
+    () => with Fs = (SlowFile { path: "state/boot-10-0.json" }) { server().history() },
+    () => {
+      _ = tasks.sleep(500ms)
+      server().reload(:hup)
+    },
+  )
+
+  expect seen == History.new() and server().history().newest_generation() == 1
+}
+
+test "a run that was killed just before its signal leaves a record that others can read" {
+  sim.set_max_delay(0ms)  // The times are exact, so the fakes mustn't take any.
+  server().save(History.new().with_reload_after(procfs.now()))
+  expect server().history().newest_generation() == 1
+  server().save(History.new().with_reload_after(procfs.now() + 1))
+  expect server().history() fails error.Error { .. }
+}
+
+test "other users can't forge a record in the folder that a run makes" {
+  _ = server()
+  expect file_details.metadata("state", true)?.mode == 0o700
 }
 
 test "a damaged history is left alone, and nothing is sent" {
