@@ -131,6 +131,7 @@ fn main() -> u8 {
   // The one signal of follow.run is all that it does to any process.
   claim never uses programs except [ProcessControl.signal_exact]
   claim never uses ProcessControl.signal_exact except [follow.run]
+  claim never uses ProcessControl.signal_exact except [Server.reload]
 
   // Each verdict has its own exit code, and nothing else gives that code.
   claim follow.run.calls.size <= 1
