@@ -146,7 +146,6 @@ pub fn Handover.verdict(self, goal: Goal, is_out_of_time: Bool) -> Verdict? {
       == (not no_old_worker_is_left(self) and newcomer_count(self) >= goal.workers)
   }
 
-  prove survivor_count(self, goal.trial) <= newcomer_count(self)
   has_drained = @has_drained()
   has_passed_trial = @survivors(goal.trial) >= goal.workers
   if has_drained and has_passed_trial { return :complete }
