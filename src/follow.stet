@@ -85,6 +85,11 @@ pub fn run(server: Server, plan: Plan) -> Verdict {
   claim ProcessControl.signal_exact.calls.size <= 1
   claim if plan.signal is none { ProcessControl.signal_exact never called }
 
+  // Otherwise the verdict could be on an earlier reload's workers.
+  claim before Handover.verdict(_, _, _) {
+    plan.signal is none or ProcessControl.signal_exact returned :done
+  }
+
   first = look_at(server, plan)
   began = first.at
 
