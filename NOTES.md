@@ -14,6 +14,9 @@
 - **Are the worker's own sockets connections?** Descriptor lists can't tell a client's socket from one
   to a database, or from a listener that the master doesn't hold. They all count. The count explains
   a stall, and never decides the verdict.
+- **What if /proc hides processes?** With `hidepid=invisible`, a process that the user may not inspect
+  looks just like one that has exited, so rules 1 and 6 only hold for a user who can see the whole
+  server.
 
 ## Rules that must always hold
 1. I'm never told that the reload finished while an old worker is still there.
