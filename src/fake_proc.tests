@@ -5,11 +5,17 @@ import tasks
 import ./processes { Pid, ProcessId }
 import ./procfs
 
+// A real kernel gave these flags for a process that was running, one that was freeing its memory
+// after exit(), one that was dumping core, and one that was waiting for another thread's dump.
+pub const running_flags = 0x400040
+pub const exiting_flags = [0x40000c, 0xc00640, 0x400448]
+
 pub data FakeStatus {
   id: ProcessId,
   parent: Int,
   name: Text = "server",
   state: Text = "S",
+  flags: Int = running_flags,
   threads: Int = 1,
   reaped_faults: Int = 0,
 }
@@ -18,7 +24,7 @@ pub fn FakeStatus.path(self) -> Text { "/proc/{@id.pid}/stat" }
 
 pub fn FakeStatus.line(self) -> List<u8> {
   concat([
-    "{@id.pid} ({@name}) {@state} {@parent} 7 7 0 -1 4194304 2965 {@reaped_faults} 1 0 6 0 4 2 ",
+    "{@id.pid} ({@name}) {@state} {@parent} 7 7 0 -1 {@flags} 2965 {@reaped_faults} 1 0 6 0 4 2 ",
     "20 0 {@threads} 0 {@id.started} ",
     "17178624 3485 18446744073709551615 1 1 1 0 0 0 0 0 1 0 0 17 2 0 0 0 0 0\n",
   ])
@@ -63,6 +69,14 @@ pub fn then(pause: Duration, start: [Pid] = [], stop: [Pid] = []) {
   }
 
   for pid in stop { io.remove("/proc/{pid}/stat", durable: false) }
+}
+
+// The child will run no more of its code, but isn't a zombie yet.
+pub fn begin_exit(pid: Pid, flags: Int) {
+  child = procfs.status(pid) else return
+  if child.has_exited { return }
+  line = FakeStatus { id: child.id, parent: 10, flags }.line()
+  io.save("/proc/{pid}/stat", line, durable: false)
 }
 
 // Each read of one file takes a second, so a test can change the server in the middle of a scan.

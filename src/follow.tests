@@ -4,7 +4,9 @@ import fake_net { Network }
 import io
 import sim
 import unix { FakeProcess }
-import ./fake_proc { SlowFile, descriptor_path, disk_with_server, master, socket_info, then }
+import ./fake_proc {
+  SlowFile, begin_exit, descriptor_path, disk_with_server, exiting_flags, master, socket_info, then,
+}
 import ./handover { HistoryRewritten }
 import ./processes { Pid }
 
@@ -183,6 +185,28 @@ test "a helper that's exiting, and has lost its command line, doesn't stand in f
 
   expect verdict == :incomplete
   expect not printed().any(line => line.contains("22"))
+}
+
+test "a worker that crashes within its trial doesn't outlive it by dumping core" {
+  flags = each(exiting_flags)
+  expect follow_while(() => {
+    then(50ms, start: [21, 22], stop: [11, 12])
+    then(500ms)
+    begin_exit(22, flags)
+    then(2s, stop: [22])
+  }) == :incomplete
+
+  expect printed().last() == "  generation 1: 1 running, 1 of 2 past the 1s trial, 1 died in it"
+}
+
+test "a helper that's already exiting at the first look doesn't stand in for a worker" {
+  reload_after(0s)
+  then(50ms, start: [21, 22], stop: [11, 12])
+  then(1h)
+  begin_exit(22, exiting_flags[0])
+  Fs.files["/proc/21/cmdline"] = copy "server".bytes
+  Fs.files["/proc/22/cmdline"] = []
+  expect follow(Plan { ..plan, signal: none, timeout: 0, helpers: ["loader"] }) == :incomplete
 }
 
 test "a master that ignores the reload" {
