@@ -4,7 +4,7 @@ import fake_net { Network }
 import sim
 import tasks
 import unix { FakeProcess }
-import ./fake_proc { FakeStatus, disk_with_server, master, then }
+import ./fake_proc { FakeStatus, begin_exit, disk_with_server, exiting_flags, master, then }
 import ./follow { Plan }
 import ./handover { Goal, Verdict }
 import ./processes { ProcessId, tick }
@@ -24,8 +24,9 @@ table Slot | pid: Int {
   c        | 13
 }
 
-// To start a worker ends the one that had its pid. One that exits stays as a zombie.
-type Step = start(Slot) | exit(Slot) | reload | wait
+// To start a worker ends the one that had its pid. One that exits stays as a zombie. One that
+// crashes is dead from then on, but is still there until it exits.
+type Step = start(Slot) | crash(Slot) | exit(Slot) | reload | wait
 type Story = List<Step> where it.size <= 12
 type Few = Int where 1 <= it <= 3
 
@@ -34,7 +35,7 @@ const step_length = 300ms
 const trial_steps = 2
 const timeout_steps = 13
 
-data Worker { generation: Int, born: Int }
+data Worker { generation: Int, born: Int, has_crashed: Bool = false }
 data Ending { verdict: Verdict, step: Int, generation: Int }
 
 fn expected_ending(story: Story, wanted: Int, max_deaths: Int) -> Ending {
@@ -43,8 +44,11 @@ fn expected_ending(story: Story, wanted: Int, max_deaths: Int) -> Ending {
   var generation = 1, deaths = 0, last_step = timeout_steps - 1, step = 0
   loop {
     action = story.get(step) else :wait
-    if action is :start(slot) | :exit(slot) and running.swap_remove(slot) is some(ended) {
-      if ended.generation == generation and step - ended.born <= trial_steps { deaths += 1 }
+    if action is :start(slot) | :crash(slot) | :exit(slot)
+        and running.swap_remove(slot) is some(ended) {
+      is_on_trial = ended.generation == generation and step - ended.born <= trial_steps
+      if is_on_trial and not ended.has_crashed { deaths += 1 }
+      if action is :crash(_) { running[slot] = Worker { ..ended, has_crashed: true } }
     }
 
     if action is :start(slot) { running[slot] = Worker { generation, born: step } }
@@ -52,9 +56,10 @@ fn expected_ending(story: Story, wanted: Int, max_deaths: Int) -> Ending {
       (generation, deaths, last_step) = (generation + 1, 0, step + timeout_steps)
     }
 
-    newest = running.values().filter(worker => worker.generation == generation)
+    newest =
+      running.values().filter(worker => worker.generation == generation and not worker.has_crashed)
     is_up = newest.count(worker => step - worker.born >= trial_steps) >= wanted
-    is_drained = newest.size == running.size
+    is_drained = running.values().all(worker => worker.generation == generation)
     if is_up and is_drained { return Ending { verdict: :complete, step, generation } }
     if not is_up and deaths >= max_deaths { return Ending { verdict: :dying, step, generation } }
     if step == last_step {
@@ -78,6 +83,7 @@ fn play(story: Story, began: MonotonicTime) {
     _ = tasks.sleep(began + step_length * step - Clock.monotonic())
     match action {
       :start(slot) => then(0s, start: [slot.pid])
+      :crash(slot) => begin_exit(slot.pid, exiting_flags[step % exiting_flags.size])
       :exit(slot) => if procfs.status(slot.pid) is some(worker) {
         zombie = FakeStatus { id: worker.id, parent: 10, state: "Z" }
         Fs.files[zombie.path()] = zombie.line()
