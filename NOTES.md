@@ -32,6 +32,7 @@
 ## Other rules
 - A worker is any direct child of the master. It's named by its pid and its start, so a reused pid is
   another worker. A zombie is gone, and a stopped process is still there.
+- A worker that's exiting or dumping core is dead if it's new, and still there if it's old.
 - A child without a command line, as one that's exiting is, stays a helper if it was one at the last
   look. Otherwise it's a worker.
 - A trial is counted from the worker's own start, so a replacement serves a whole one. A worker that

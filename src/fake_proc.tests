@@ -8,7 +8,7 @@ import ./procfs
 // A real kernel gave these flags for a process that was running, one that was freeing its memory
 // after exit(), one that was dumping core, and one that was waiting for another thread's dump.
 pub const running_flags = 0x400040
-pub const exiting_flags = [0x40000c, 0xc00640, 0x400448]
+pub const exiting_flags: List<Int> = [0x40000c, 0xc00640, 0x400448]
 
 pub data FakeStatus {
   id: ProcessId,

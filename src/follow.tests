@@ -199,6 +199,17 @@ test "a worker that crashes within its trial doesn't outlive it by dumping core"
   expect printed().last() == "  generation 1: 1 running, 1 of 2 past the 1s trial, 1 died in it"
 }
 
+test "an old worker isn't gone until it has finished exiting" {
+  open_sockets(12, [901])
+  expect follow_while(() => {
+    then(50ms, start: [21, 22], stop: [11])
+    begin_exit(12, exiting_flags[1])
+  }) == :stalled
+
+  expect printed().count(line => line.contains("worker 12 ")) == 2
+  expect printed().last() == "    1 connection (ino:901), and 0 sockets shared with the master"
+}
+
 test "a helper that's already exiting at the first look doesn't stand in for a worker" {
   reload_after(0s)
   then(50ms, start: [21, 22], stop: [11, 12])

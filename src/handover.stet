@@ -36,7 +36,7 @@ pub fn has_outlived(worker: ProcessId, trial: Ticks, at: Ticks) -> Bool {
 
 pub fn Handover.old_workers(self) -> List<ProcessId> {
   claim every child: ProcessId {
-    result.has(child) == (@look.is_working(child) and @history.is_old(child.started))
+    result.has(child) == (@look.has_worker(child) and @history.is_old(child.started))
   }
 
   @look.workers().filter(worker => @history.is_old(worker.started))
@@ -63,7 +63,9 @@ pub fn Handover.survivors(self, trial: Ticks) -> Size {
 pub fn Handover.has_drained(self) -> Bool {
   claim result == no_old_worker_is_left(self)
 
-  not @look.children.any((child, state) => state == :working and @history.is_old(child.started))
+  not @look.children.any((child, state) => {
+    state is :working | :exiting and @history.is_old(child.started)
+  })
 }
 
 // Moves on to a later look, and to the history as it was after that look.
@@ -103,22 +105,25 @@ fn has_unseen_death(earlier: Look, later: Look) -> Bool {
     and earlier.children.all((child, _) => later.children.has(child))
 }
 
-// Counts the new workers that are gone by `later`, and were never seen to outlive the trial. A
+// Counts the new workers that are dead by `later`, and were never seen to outlive the trial. A
 // helper looks like a worker until it has set its command line, and hasn't died when it does.
 fn Handover.deaths_by(self, later: Look, trial: Ticks) -> Size {
   claim result == death_count(@look, later, @history, trial)
 
   // While no worker exits, none has died.
   claim if every child, _ in @look.children { later.children.has(child) } {
-    result == 0 or later.children.values().has(:exited)
+    result == 0 or later.children.values().has(:exiting) or later.children.values().has(:exited)
   }
 
   lost = @new_workers().count(worker => {
-    later.children.get(worker) is none | some(:exited) and not has_outlived(worker, trial, @look.at)
+    later.children.get(worker) is none | some(:exiting | :exited)
+      and not has_outlived(worker, trial, @look.at)
   })
 
   dead_on_arrival = later.children.count((child, state) => {
-    state == :exited and not @look.children.has(child) and not @history.is_old(child.started)
+    state is :exiting | :exited
+      and not @look.children.has(child)
+      and not @history.is_old(child.started)
   })
 
   lost + dead_on_arrival
@@ -164,7 +169,7 @@ pub fn Handover.verdict(self, goal: Goal, is_out_of_time: Bool) -> Verdict? {
 // The two conditions of success, from the spec's words. They use none of the helpers above.
 pub spec fn no_old_worker_is_left(handover: Handover) -> Bool {
   every child, state in handover.look.children {
-    state != :working or every sent in handover.history.reloads { sent <= child.started }
+    state is :helping | :exited or every sent in handover.history.reloads { sent <= child.started }
   }
 }
 
@@ -186,17 +191,17 @@ pub spec fn newcomer_count(handover: Handover) -> Int {
   })
 }
 
-// A death is a new worker that was last seen within its trial, or that's first seen as a zombie.
+// A death is a new worker that was last seen within its trial, or that's first seen dead.
 pub spec fn death_count(earlier: Look, later: Look, history: History, trial: Int) -> Int {
   last_seen_on_trial = earlier.children.keys().count(child => {
     earlier.children.get(child) == :working
       and is_newest(child, history)
       and earlier.at <= child.started + trial
-      and (later.children.get(child) else :exited) == :exited
+      and (later.children.get(child) else :exited) is :exiting | :exited
   })
 
   first_seen_dead = later.children.count((child, state) => {
-    state == :exited and is_newest(child, history) and not earlier.children.has(child)
+    state is :exiting | :exited and is_newest(child, history) and not earlier.children.has(child)
   })
 
   last_seen_on_trial + first_seen_dead

@@ -10,9 +10,11 @@ pub type Pid = Int where it > 0
 // Pids are reused, so it takes the start time too to name a process.
 pub data ProcessId { pid: Pid, started: Ticks }
 
-// A child that has exited is listed until the master reaps it, but holds nothing open. A helper is
-// one that the user has said isn't a worker, such as a cache manager.
-pub type ChildState = working | helping | exited
+// A worker that's exiting will serve nobody again, but keeps its sockets while it dumps core or
+// frees its memory, which can take seconds. A child that has exited is listed until the master
+// reaps it, but holds nothing open. A helper is one that the user has said isn't a worker, such as
+// a cache manager.
+pub type ChildState = working | exiting | helping | exited
 
 // A master's children. Each had started by `at`, and was in that state at some time after it.
 pub data Look {
@@ -26,6 +28,10 @@ pub data Look {
 
 pub fn Look.is_working(self, child: ProcessId) -> Bool { @children.get(child) == :working }
 
+pub fn Look.has_worker(self, child: ProcessId) -> Bool {
+  @children.get(child) is some(:working | :exiting)
+}
+
 pub fn Look.workers(self) -> List<ProcessId> {
-  @children.keys().filter(child => @is_working(child))
+  @children.keys().filter(child => @has_worker(child))
 }

@@ -4,7 +4,17 @@ import unix { SignalKind }
 import ./processes { ChildState, Look, Pid, ProcessId, Ticks, tick }
 
 // The fields of /proc/PID/stat that matter here.
-pub data Status { id: ProcessId, parent: Int, has_exited: Bool, reaped_faults: Int }
+pub data Status {
+  id: ProcessId,
+  parent: Int,
+  is_thread_exiting: Bool,  // A process's own file gives this for its main thread.
+  has_exited: Bool,
+  reaped_faults: Int,
+}
+
+// The kernel's PF_EXITING and PF_SIGNALED. A thread that crashes has just the second of them until
+// its core is dumped.
+const exit_flags = 0x4 | 0x400
 
 pub fn now() -> Ticks { since_boot() / tick }
 
@@ -42,7 +52,7 @@ pub fn look(master: ProcessId, helpers: [Text] = [], earlier: read Look? = none)
 
   // Every process that's listed is read, and a read that fails isn't skipped.
   claim if succeeds and result is not none {
-    last io.list_names returned names and every pid in pids_in(names) { status(pid) returned _ }
+    last list_pids returned pids and every pid in pids { status(pid) returned _ }
   }
 
   claim if succeeds { status never failed and state_of never failed }
@@ -76,7 +86,7 @@ pub fn look(master: ProcessId, helpers: [Text] = [], earlier: read Look? = none)
   at = now()
   before = try live_status(master)
   var children = Map<ProcessId, ChildState>()
-  for pid in pids_in(io.list_names("/proc")) {
+  for pid in list_pids() {
     child = status(pid) else continue
     if child.parent != master.pid or child.id.started > at { continue }
     was_helper = earlier is some(seen) and seen.children.get(child.id) == :helping
@@ -90,6 +100,14 @@ pub fn look(master: ProcessId, helpers: [Text] = [], earlier: read Look? = none)
 
 spec fn is_child(process: Status, master: ProcessId, at: Int) -> Bool {
   process.parent == master.pid and process.id != master and process.id.started <= at
+}
+
+fn list_pids() -> List<Pid> {
+  claim if succeeds {
+    last io.list_names returned names and result == pids_in(names)
+  }
+
+  pids_in(io.list_names("/proc"))
 }
 
 fn pids_in(names: [Text]) -> List<Pid> {
@@ -126,20 +144,43 @@ pub fn labeled_value(lines: [u8], label: Str) -> [u8]? {
 
 fn state_of(child: Status, helpers: [Text], was_helper: Bool) -> ChildState {
   claim if succeeds {
-    (result == :exited) == (child.has_exited or read_if_present returned none)
+    (result == :exited) == (child.has_exited or command_line returned none)
   }
 
   claim if succeeds { read_if_present never failed }
-  claim if helpers.is_empty() { succeeds and result != :helping }
+  claim if helpers.is_empty() and succeeds { result != :helping }
+  claim if helpers.is_empty() and not child.is_thread_exiting { succeeds }
+  claim if succeeds and result is :working | :exiting {
+    last is_exiting(child) returned answer and answer == (result == :exiting)
+  }
 
   if child.has_exited { return :exited }
-  if helpers.is_empty() { return :working }
-  arguments = read_if_present("/proc/{child.id.pid}/cmdline") else return :exited
+  as_worker: ChildState = if is_exiting(child) { :exiting } else { :working }
+  if helpers.is_empty() { return as_worker }
+  command = command_line(child.id.pid) else return :exited
 
   // A process that's exiting loses its command line first, and may take a while to become a zombie.
-  if arguments.is_empty() and was_helper { return :helping }
-  command = arguments.replace([0], " ")
-  if helpers.any(text => command.contains(text)) { :helping } else { :working }
+  if command.is_empty() and was_helper { return :helping }
+  if helpers.any(text => command.contains(text)) { :helping } else { as_worker }
+}
+
+fn command_line(pid: Pid) -> List<u8>? {
+  claim if succeeds { (result is none) == (read_if_present returned none) }
+
+  (try read_if_present("/proc/{pid}/cmdline")).replace([0], " ")
+}
+
+// A process can outlive its main thread, so it's only exiting once all of its threads are.
+fn is_exiting(process: Status) -> Bool {
+  claim if succeeds { read_if_present never failed }
+
+  if not process.is_thread_exiting { return false }
+  threads: Path = "/proc/{process.id.pid}/task"
+  list_if_present(threads).all(thread => {
+    path: Path = "{threads}/{thread}/stat"
+    line = read_if_present(path) else return true
+    (parse_status(process.id.pid, line) else fail io.error(path, :invalid)).is_thread_exiting
+  })
 }
 
 // If a process exits between the open and the read, the read fails with ESRCH, which looks like any
@@ -173,6 +214,7 @@ fn parse_status(pid: Pid, line: [u8]) -> Status? {
   Status {
     id: ProcessId { pid, started: try Ticks.of(try number_at(fields, 22)) },
     parent: try number_at(fields, 4),
+    is_thread_exiting: ((try number_at(fields, 9)) & exit_flags) != 0,
     // The state is the main thread's, and other threads may outlive that one.
     has_exited: is_dead and (try number_at(fields, 20)) <= 1,
     reaped_faults: try number_at(fields, 11),

@@ -1,6 +1,6 @@
 import tasks
 import unix { FakeProcess }
-import ./fake_proc { FakeStatus, SlowFile, disk_with }
+import ./fake_proc { FakeStatus, SlowFile, disk_with, exiting_flags, running_flags }
 
 const master = ProcessId { pid: 10, started: 0 }
 const worker = ProcessId { pid: 11, started: 0 }
@@ -24,6 +24,7 @@ test "a line from a real kernel" {
   expect parse_status(2297, line) == Status {
     id: ProcessId { pid: 2297, started: 11425 },
     parent: 2289,
+    is_thread_exiting: false,
     has_exited: false,
     reaped_faults: 6624,
   }
@@ -31,8 +32,13 @@ test "a line from a real kernel" {
 
 test "a process's name can't pose as its other fields" (name: Text) {
   line = FakeStatus { id: worker, parent: 10, name: "{name}) Z 1 (\n{name}" }.line()
-  expect parse_status(11, line)
-    == Status { id: worker, parent: 10, has_exited: false, reaped_faults: 0 }
+  expect parse_status(11, line) == Status {
+    id: worker,
+    parent: 10,
+    is_thread_exiting: false,
+    has_exited: false,
+    reaped_faults: 0,
+  }
 }
 
 test "damaged lines don't panic" (line: List<u8>) { _ = parse_status(1, line) }
@@ -40,6 +46,23 @@ test "damaged lines don't panic" (line: List<u8>) { _ = parse_status(1, line) }
 test "a process lives on after its main thread" {
   line = FakeStatus { id: worker, parent: 10, state: "Z", threads: each(2, 3) }.line()
   expect parse_status(11, line)?.has_exited == false
+}
+
+test "a process is only exiting once all of its threads are" {
+  main_thread = FakeStatus {
+    id: worker,
+    parent: 10,
+    state: "Z",
+    flags: exiting_flags[0],
+    threads: 2,
+  }
+
+  flags = each([running_flags] + exiting_flags)
+  Fs.files["/proc/11/stat"] = main_thread.line()
+  Fs.files["/proc/11/task/11/stat"] = main_thread.line()
+  Fs.files["/proc/11/task/12/stat"] = FakeStatus { ..main_thread, state: "S", flags }.line()
+  expected: ChildState = if flags == running_flags { :working } else { :exiting }
+  expect look(master)?.children.get(worker) == expected
 }
 
 test "a process that's stopped or stuck is still there, and only a dead one has exited" {

@@ -14,12 +14,12 @@ pub fn changes(before: Handover, after: Handover) -> List<Text> {
   }
 
   for worker in after.look.workers() {
-    if not before.look.is_working(worker) { lines.push("{name(after, worker)} started") }
+    if not before.look.has_worker(worker) { lines.push("{name(after, worker)} started") }
   }
 
   for worker in before.look.workers() {
     match after.look.children.get(worker) {
-      some(:working) => {}
+      some(:working | :exiting) => {}
       some(:helping) => lines.push("process {worker.pid} is a helper, and not a worker")
       some(:exited) | none => lines.push("{name(after, worker)} is gone")
     }
