@@ -77,6 +77,16 @@ class Reloads(ServerTest):
         self.assertIn("so it wasn't signaled", self.handover(1))
         self.assertIsNone(bystander.poll())
 
+    def test_a_stale_pid_file_that_names_a_busy_script(self):
+        script = self.start(["sh", "-c", "sleep 60; exit"])
+        time.sleep(0.2)
+        pid_file = self.folder / "pid"
+        pid_file.write_text(f"{script.pid}\n")
+        yesterday = time.time() - 86_400
+        os.utime(pid_file, (yesterday, yesterday))
+        self.assertIn("is stale", self.handover(1))
+        self.assertIsNone(script.poll())
+
     def test_overlapping_reloads(self):
         oldest_client, oldest = self.connect()
         first = self.start_handover()
