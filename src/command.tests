@@ -1,11 +1,14 @@
 // These tests play a server by changing a fake /proc, while the real main follows its reload.
 import fake_net { Network }
 import io
+import sim
 import system { FakeEnv, FakeLog, FakeStdout }
 import tasks
 import unix { FakeProcess, SentSignal, SignalKind }
-import ./fake_proc { disk_with_server, then }
+import ./fake_proc { FakeStatus, disk_with_server, then }
 import ./main { run_main }
+import ./processes { ProcessId }
+import ./procfs
 
 with Process, ProcessControl = FakeProcess { live_pids: [10] },
   Network = fake_net.new_fake_network(fake_net.no_faults),
@@ -79,6 +82,25 @@ test "the master is the first line of the pid file" {
   Fs.files["pid"] = copy " 10\r\n11\n".bytes
   expect run_while("--pid-file pid -w 1 --trial 0s", () => then(50ms, [21], [11, 12])) == 0
   expect ProcessControl.sent_signals.map(sent => sent.pid) == [10]
+}
+
+// However much a process looks like a server, it can't have written a file before it started.
+test "a process is signaled unless its pid file was written over a minute before it started" (
+  started_after_seconds: u8,
+  uptime_hours: u16,
+  has_children: Bool,
+) {
+  sim.set_max_delay(0ms)  // The times are exact, so the fakes mustn't take any.
+  Fs.files["pid"] = copy "10\n".bytes
+  Fs.files["/proc/10/status"] = concat(["SigBlk:\t0\nSigCgt:\t1\n"])
+  gap = 1s * started_after_seconds + 500ms
+  then(gap, stop: [11, 12])
+  process = FakeStatus { id: ProcessId { pid: 10, started: procfs.now() }, parent: 1 }
+  Fs.files[process.path()] = process.line()
+  then(1h * uptime_hours, start: if has_children { [11] } else { [] })
+
+  code = run_while("--pid-file pid -w 1 --trial 0s --timeout 100ms", () => {})
+  expect (code, ProcessControl.sent_signals.size) == if gap > 1m { (1, 0) } else { (5, 1) }
 }
 
 test "runs find each other's record in the folders that README.md names" {
