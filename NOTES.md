@@ -17,6 +17,9 @@
 - **What if /proc hides processes?** With `hidepid=invisible`, a process that the user may not inspect
   looks just like one that has exited, so rules 1 and 6 only hold for a user who can see the whole
   server.
+- **Is a pid file's date to be trusted?** It's what tells a stale file from a live one. If the
+  machine's date jumps forward by over a minute after the server starts, a good file is refused too,
+  until it's touched or the PID is given instead. The alternative is to risk signaling a stranger.
 
 ## Rules that must always hold
 1. I'm never told that the reload finished while an old worker is still there.
@@ -43,6 +46,8 @@
 - If the master exits, so does the run, with 6. An upgrade that starts a new master isn't followed.
 - A socket that the master has held at the start or the end of any census, or just before the signal,
   stays shared for the rest of the run. A socket that's open under several descriptors counts once.
+- A pid file that was written over a minute before its process started is stale, and the run exits
+  with 1 without sending anything.
 - A process that has no children, and neither catches nor blocks the signal, isn't signaled.
 - A reload that couldn't be sent is taken out of the record. If a run is killed in the few
   milliseconds between recording and sending, that generation stays empty until the next reload.

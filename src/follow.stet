@@ -139,8 +139,8 @@ fn begin(server: Server, plan: Plan, take first: Look) -> Handover {
     return Handover.new(history, first)
   }
 
-  // A stale pid file may name a bystander, which the signal would kill. Having no children isn't
-  // enough to go by, since a server whose workers keep dying needs a reload most of all.
+  // A wrong pid may name a bystander, which the signal would kill. Having no children isn't enough
+  // to go by, since a server whose workers keep dying needs a reload most of all.
   name = "SIG{signal.name.upper_ascii()}"
   if first.children.is_empty() and not procfs.expects_signal(server.master.pid, signal) {
     fail error.other(

@@ -7,9 +7,12 @@ import system
 import unix { SignalKind }
 import ./follow { Plan }
 import ./handover { Count, Goal, HistoryRewritten, Verdict }
-import ./processes { Pid, Ticks, tick }
+import ./processes { Pid, ProcessId, Ticks, tick }
 import ./procfs
 import ./reload { MasterGone, Server }
+
+// A file's time may be coarse, and the date is often corrected a little after a server has started.
+const pid_file_slack = 1m
 
 // Reloads a server, and reports when its new workers have really taken over.
 //
@@ -99,6 +102,23 @@ fn master_pid(options: Options) -> Pid {
   Pid.of(number) else fail error.other("{file} doesn't begin with a pid")
 }
 
+// A pipe's time says nothing about the pid that comes through it.
+fn pid_file_time(options: Options) -> Moment? {
+  stat = try io.stat((try options.pid_file).path())
+  if stat.kind == :file { stat.modified.moment() } else { none }
+}
+
+fn find_master(options: Options) -> ProcessId {
+  // The time is read first, so that a server that starts meanwhile can't vouch for a stale pid.
+  written = pid_file_time(options)
+  master = (procfs.status(master_pid(options)) else fail MasterGone {}).id
+  if written is some(time) and procfs.start_date(master) - time > pid_file_slack {
+    fail error.other("the pid file is stale: it was written before process {master.pid} started")
+  }
+
+  master
+}
+
 // Root's doesn't depend on HOME, which differs between sudo, cron and a service.
 fn state_folder(options: Options) -> Path {
   if options.state is some(folder) { return folder.path() }
@@ -109,8 +129,7 @@ fn state_folder(options: Options) -> Path {
 }
 
 fn run(options: Options) -> Verdict {
-  master = procfs.status(master_pid(options)) else fail MasterGone {}
-  follow.run(Server.open(master.id, state_folder(options)), plan_for(options))
+  follow.run(Server.open(find_master(options), state_folder(options)), plan_for(options))
 }
 
 table exit_code(verdict: Verdict) -> u8 {

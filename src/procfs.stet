@@ -20,6 +20,11 @@ pub fn now() -> Ticks { since_boot() / tick }
 
 pub fn since_boot() -> Duration { Process.read_clock(:since_boot) / 1000 * 1us }
 
+// Linux doesn't keep this, so it moves whenever the date is set.
+pub fn start_date(process: ProcessId) -> Moment {
+  Clock.now() - (since_boot() - tick * process.started)
+}
+
 pub fn boot_id() -> Text { io.read_text("/proc/sys/kernel/random/boot_id").trim() }
 
 // Returns none if there's no such process.
