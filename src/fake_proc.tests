@@ -79,6 +79,13 @@ pub fn begin_exit(pid: Pid, flags: Int) {
   io.save("/proc/{pid}/stat", line, durable: false)
 }
 
+// The child has exited, and the master hasn't reaped it yet.
+pub fn leave_zombie(pid: Pid) {
+  child = procfs.status(pid) else return
+  line = FakeStatus { id: child.id, parent: 10, state: "Z" }.line()
+  io.save("/proc/{pid}/stat", line, durable: false)
+}
+
 // Each read of one file takes a second, so a test can change the server in the middle of a scan.
 pub data SlowFile { path: Text }
 

@@ -5,7 +5,8 @@ import io
 import sim
 import unix { FakeProcess }
 import ./fake_proc {
-  SlowFile, begin_exit, descriptor_path, disk_with_server, exiting_flags, master, socket_info, then,
+  SlowFile, begin_exit, descriptor_path, disk_with_server, exiting_flags, leave_zombie, master,
+  socket_info, then,
 }
 import ./handover { HistoryRewritten }
 import ./processes { Pid }
@@ -218,6 +219,22 @@ test "a helper that's already exiting at the first look doesn't stand in for a w
   Fs.files["/proc/21/cmdline"] = copy "server".bytes
   Fs.files["/proc/22/cmdline"] = []
   expect follow(Plan { ..plan, signal: none, timeout: 0, helpers: ["loader"] }) == :incomplete
+}
+
+test "brief helpers that are only seen as zombies don't make a healthy generation dying" {
+  for pid in [11, 12, 21, 22] { Fs.files["/proc/{pid}/cmdline"] = copy "server".bytes }
+  (verdict, _) = tasks.all(
+    () => follow(Plan { ..plan, helpers: ["health check"] }),
+    () => {
+      then(50ms, start: [21, 22], stop: [11, 12])
+      for pid in 31..38 {
+        then(100ms, start: [pid])
+        leave_zombie(pid)
+      }
+    },
+  )
+
+  expect verdict == :complete
 }
 
 test "a master that ignores the reload" {

@@ -4,11 +4,10 @@ import fake_net { Network }
 import sim
 import tasks
 import unix { FakeProcess }
-import ./fake_proc { FakeStatus, begin_exit, disk_with_server, exiting_flags, master, then }
+import ./fake_proc { begin_exit, disk_with_server, exiting_flags, leave_zombie, master, then }
 import ./follow { Plan }
 import ./handover { Goal, Verdict }
-import ./processes { ProcessId, tick }
-import ./procfs
+import ./processes { tick }
 import ./reload { Server }
 
 with Process, ProcessControl = FakeProcess { live_pids: [10] },
@@ -84,10 +83,7 @@ fn play(story: Story, began: MonotonicTime) {
     match action {
       :start(slot) => then(0s, start: [slot.pid])
       :crash(slot) => begin_exit(slot.pid, exiting_flags[step % exiting_flags.size])
-      :exit(slot) => if procfs.status(slot.pid) is some(worker) {
-        zombie = FakeStatus { id: worker.id, parent: 10, state: "Z" }
-        Fs.files[zombie.path()] = zombie.line()
-      }
+      :exit(slot) => leave_zombie(slot.pid)
       :reload => _ = Server.open(master, "state").reload(:hup)
       :wait => {}
     }
