@@ -109,6 +109,52 @@ test "a run ends when the model does, and in the same way" (
   expect Console.print.calls[1].args.t.starts_with("  generation {expected.generation}: ")
 }
 
+type HelperStep = start(Slot) | crash(Slot) | exit(Slot) | reap(Slot)
+type HelperStory = List<HelperStep> where it.size <= 20
+
+// Two or three steps come between two looks, so a helper may first be seen at any stage.
+fn play_helpers(story: HelperStory) {
+  for action in story {
+    _ = tasks.sleep(40ms)
+    if action is :start(slot) | :crash(slot) | :exit(slot) {
+      command = if action is :start(_) { "helper" } else { "" }
+      Fs.files["/proc/{slot.pid}/cmdline"] = copy command.bytes
+    }
+
+    match action {
+      :start(slot) => then(0s, start: [slot.pid])
+      :crash(slot) => begin_exit(slot.pid, exiting_flags[0])
+      :exit(slot) => leave_zombie(slot.pid)
+      :reap(slot) => then(0s, stop: [slot.pid])
+    }
+  }
+}
+
+test "whatever its helpers do, a reload takes as long, and no worker is said to have died" (
+  story: HelperStory,
+  is_one_short: Bool,
+) {
+  sim.set_max_delay(0ms)  // The times are exact, so the fakes mustn't take any.
+  for pid in [11, 12, 21] { Fs.files["/proc/{pid}/cmdline"] = copy "server".bytes }
+  goal = Goal { workers: if is_one_short { 2 } else { 1 }, trial: 100, max_deaths: 1 }
+  plan = Plan { goal, signal: :hup, timeout: 300, helpers: ["helper"], is_quiet: true }
+  began = Clock.monotonic()
+  ((verdict, ended), _) = tasks.all(
+    () => (follow.run(Server.open(master, "state"), plan), Clock.monotonic()),
+    () => {
+      then(55ms, start: [21], stop: [11, 12])
+      play_helpers(story)
+    },
+  )
+
+  // Once the time is up, children that nobody could identify may explain the missing worker.
+  expect if is_one_short { verdict is :incomplete | :dying } else { verdict == :complete }
+  expect (ended - began) / 100ms == if is_one_short { 30 } else { 11 }
+  expect Console.print.calls[1].args.t.contains(
+    "1 running, 1 of {goal.workers} past the 1s trial, 0 died"
+  )
+}
+
 test "whatever fails, a run that has an old worker left never succeeds" {
   plan = Plan { goal: Goal { workers: 1, trial: 1, max_deaths: 3 }, signal: :hup, timeout: 1 }
   expect follow.run(Server.open(master, "state"), plan) == :incomplete
