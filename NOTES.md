@@ -42,7 +42,8 @@
   exits after its trial isn't a death, but no longer counts toward success.
 - Success comes before any other verdict, however many workers died on the way.
 - Once the time is up, two deaths are enough to call a generation dying, if too few of its workers
-  have outlived the trial. Only then do children that died between two looks count as deaths.
+  have outlived the trial. Only then do children that died between two looks count as deaths. With
+  `--ignore`, that goes for those that were first seen dead too, since they may have been helpers.
 - If the master exits, so does the run, with 6. An upgrade that starts a new master isn't followed.
 - A socket that the master has held at the start or the end of any census, or just before the signal,
   stays shared for the rest of the run. A socket that's open under several descriptors counts once.

@@ -94,6 +94,7 @@ pub fn Handover.observe(edit self, take look: Look, take history: History, trial
 
   @history = history
   @deaths += @deaths_by(look, trial)
+  if look.may_have_helpers { @unseen_deaths += @dead_on_arrival(look) }
   if has_unseen_death(@look, look) { @unseen_deaths += 1 }
   @look = look
 }
@@ -120,13 +121,16 @@ fn Handover.deaths_by(self, later: Look, trial: Ticks) -> Size {
       and not has_outlived(worker, trial, @look.at)
   })
 
-  dead_on_arrival = later.children.count((child, state) => {
+  // A dead child has no command line, so it can't be told from a helper.
+  if later.may_have_helpers { lost } else { lost + @dead_on_arrival(later) }
+}
+
+fn Handover.dead_on_arrival(self, later: Look) -> Size {
+  later.children.count((child, state) => {
     state is :exiting | :exited
       and not @look.children.has(child)
       and not @history.is_old(child.started)
   })
-
-  lost + dead_on_arrival
 }
 
 // Returns none while it's too early to say.
@@ -191,7 +195,8 @@ pub spec fn newcomer_count(handover: Handover) -> Int {
   })
 }
 
-// A death is a new worker that was last seen within its trial, or that's first seen dead.
+// A death is a new worker that was last seen within its trial, or that's first seen dead where
+// there are no helpers.
 pub spec fn death_count(earlier: Look, later: Look, history: History, trial: Int) -> Int {
   last_seen_on_trial = earlier.children.keys().count(child => {
     earlier.children.get(child) == :working
@@ -204,7 +209,7 @@ pub spec fn death_count(earlier: Look, later: Look, history: History, trial: Int
     state is :exiting | :exited and is_newest(child, history) and not earlier.children.has(child)
   })
 
-  last_seen_on_trial + first_seen_dead
+  last_seen_on_trial + if later.may_have_helpers { 0 } else { first_seen_dead }
 }
 
 pub spec fn is_newest(child: ProcessId, history: History) -> Bool {

@@ -73,6 +73,13 @@ test "a worker that's only ever seen dead counts once" {
   expect after([look(110, [], [101]), look(120, [], [101]), look(130, [])]).deaths == 1
 }
 
+test "where it could be a helper, it only counts once the time is up" {
+  dead = Look { ..look(110, [], List.filled_by(9, n => 101 + n)), may_have_helpers: true }
+  handover = after([dead, Look { ..dead, at: 120 }])
+  expect handover.deaths == 0 and handover.unseen_deaths == 9
+  expect handover.verdict(goal, false) is none and handover.verdict(goal, true) == :dying
+}
+
 test "a worker that retires after its trial hasn't died, but no longer counts" {
   handover = after([look(200, [1, 101, 102]), look(210, [101, 205])])
   expect handover.deaths == 0 and handover.verdict(goal, false) is none

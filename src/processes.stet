@@ -20,6 +20,7 @@ pub type ChildState = working | exiting | helping | exited
 pub data Look {
   at: Ticks,
   children: Map<ProcessId, ChildState>,
+  may_have_helpers: Bool = false,
   // The page faults of all the children that the master has reaped, before and after the look.
   // Every child has some, so this changes whenever one is reaped, however briefly it lived.
   reaped_before: Int = 0,

@@ -83,6 +83,8 @@ pub fn look(master: ProcessId, helpers: [Text] = [], earlier: read Look? = none)
     }
   }
 
+  claim if succeeds and result is some(seen) { seen.may_have_helpers == (helpers.size > 0) }
+
   // The master was still running after all of that.
   claim if succeeds and result is not none {
     last status returned some(found) and found.id == master and not found.has_exited
@@ -100,7 +102,13 @@ pub fn look(master: ProcessId, helpers: [Text] = [], earlier: read Look? = none)
 
   // A master that exited during the scan has lost its children to another parent.
   after = try live_status(master)
-  Look { at, children, reaped_before: before.reaped_faults, reaped_after: after.reaped_faults }
+  Look {
+    at,
+    children,
+    may_have_helpers: not helpers.is_empty(),
+    reaped_before: before.reaped_faults,
+    reaped_after: after.reaped_faults,
+  }
 }
 
 spec fn is_child(process: Status, master: ProcessId, at: Int) -> Bool {
