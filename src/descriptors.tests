@@ -65,6 +65,25 @@ test "a descriptor that's closed as it's read doesn't cut the list short" {
   expect held == [903, 905]
 }
 
+test "nor does a thread that exits as its list is read" {
+  // The pids have wrapped around, so that this thread is listed before the main one.
+  for thread in [11, 100] {
+    for number in 3..6 {
+      Fs.files["/proc/11/task/{thread}/fdinfo/{number}"] = socket_info(900 + number)
+    }
+  }
+
+  (held, _) = tasks.all(
+    () => with Fs = (SlowFile { path: "/proc/11/task/100/fdinfo/4" }) { sockets_of(worker) },
+    () => {
+      _ = tasks.sleep(500ms)
+      io.remove_tree("/proc/11/task/100")
+    },
+  )
+
+  expect held == [903, 904, 905]
+}
+
 test "our own files don't pass for the socket that we compare with" {
   Fs.files[descriptor_path(Process.pid(), 0)] = descriptor_info(32, 5)
   Fs.files[descriptor_path(11, 0)] = descriptor_info(32, 700)
