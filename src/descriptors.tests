@@ -84,6 +84,32 @@ test "nor does a thread that exits as its list is read" {
   expect held == [903, 904, 905]
 }
 
+test "every socket is listed as long as one thread is left, whenever the others exit" {
+  threads = [11, 100, 12]
+  for thread in threads {
+    for number in 3..6 {
+      Fs.files["/proc/11/task/{thread}/fdinfo/{number}"] = socket_info(900 + number)
+    }
+  }
+
+  survivor = each(threads)
+  slow = SlowFile { path: "/proc/11/task/{each(threads)}/fdinfo/{each(3..6)}" }
+  (held, _) = tasks.all(
+    () => with Fs = slow { sockets_of(worker) },
+    () => {
+      _ = tasks.sleep(500ms)
+      for thread in threads.filter(other => other != survivor) {
+        io.remove_tree("/proc/11/task/{thread}")
+
+        // The main thread stays as a zombie, without any descriptors.
+        if thread == 11 { io.make_folders("/proc/11/task/11/fdinfo") }
+      }
+    },
+  )
+
+  expect held == [903, 904, 905]
+}
+
 test "our own files don't pass for the socket that we compare with" {
   Fs.files[descriptor_path(Process.pid(), 0)] = descriptor_info(32, 5)
   Fs.files[descriptor_path(11, 0)] = descriptor_info(32, 700)
