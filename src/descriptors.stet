@@ -60,9 +60,10 @@ fn socket_mount() -> Int {
 }
 
 // Threads share their descriptors, but a thread that has exited lists none, even if it's the main
-// one.
+// one. That one is tried first, since it usually lasts longest.
 fn descriptors_of(pid: Pid) -> List<Descriptor> {
-  for thread in procfs.list_if_present("/proc/{pid}/task") {
+  threads = procfs.list_if_present("/proc/{pid}/task")
+  for thread in threads.sorted_by(name => name.to_int() != pid) {
     folder: Path = "/proc/{pid}/task/{thread}/fdinfo"
     var found = List<Descriptor>()
     for number in procfs.list_if_present(folder) {
@@ -70,7 +71,8 @@ fn descriptors_of(pid: Pid) -> List<Descriptor> {
       found.push(parse_descriptor(info) else fail error.other("that takes Linux 5.14 or later"))
     }
 
-    if not found.is_empty() { return found }
+    // If the thread exited meanwhile, the rest of its descriptors only seemed to be closed.
+    if not procfs.list_if_present(folder).is_empty() { return found }
   }
 
   []
