@@ -25,6 +25,13 @@ test "only sockets are listed, and each of them once" {
   expect sockets_of(worker) == [800, 900]
 }
 
+test "a file's inode may take all 64 bits" {
+  inode = each("9223372036854775808", "18446744073709551615")
+  Fs.files[descriptor_path(11, 2)] = concat(["pos:\t0\nflags:\t02\nmnt_id:\t32\nino:\t{inode}\n"])
+  Fs.files[descriptor_path(11, 3)] = socket_info(900)
+  expect sockets_of(worker) == [900]
+}
+
 test "a process whose main thread has exited still has its sockets" {
   io.make_folders("/proc/11/task/11/fdinfo")
   Fs.files["/proc/11/task/12/fdinfo/3"] = socket_info(900)
