@@ -8,7 +8,7 @@ import ./processes { Pid, ProcessId }
 import ./procfs
 
 // A socket is named by its inode, which is the same in every process and descriptor that holds it.
-pub type Inode = Int
+pub type Inode = u64
 
 pub data Holdings { connections: List<Inode>, shared: Size }
 
@@ -49,11 +49,11 @@ pub fn sockets_of(process: ProcessId) -> List<Inode>? {
   Set.of(held).keys().sorted()
 }
 
-data Descriptor { mount: Int, inode: Inode, is_unix_socket: Bool }
+data Descriptor { mount: u64, inode: Inode, is_unix_socket: Bool }
 
 // All sockets are on one internal mount, which isn't listed anywhere. But a Unix socket can be
 // recognized by itself, so we make one and see where it is.
-fn socket_mount() -> Int {
+fn socket_mount() -> u64 {
   :ok(_one, _other) = Sockets.pair() else fail error.other("no socket could be opened")
   own = descriptors_of(Process.pid()).first_where(each => each.is_unix_socket)?.mount
   own else fail error.other("this kernel doesn't describe sockets in fdinfo")
@@ -86,4 +86,4 @@ fn parse_descriptor(info: [u8]) -> Descriptor? {
   }
 }
 
-fn field(info: [u8], label: Str) -> Int? { (try procfs.labeled_value(info, label)).to_int() }
+fn field(info: [u8], label: Str) -> u64? { (try procfs.labeled_value(info, label)).to_u64() }
