@@ -185,7 +185,9 @@ fn command_line(pid: Pid) -> List<u8>? {
 
 // A process can outlive its main thread, so it's only exiting once all of its threads are.
 fn is_exiting(process: Status) -> Bool {
-  claim if succeeds { read_if_present never failed }
+  claim if succeeds {
+    list_if_present never failed and read_if_present never failed
+  }
 
   if not process.is_thread_exiting { return false }
   threads: Path = "/proc/{process.id.pid}/task"
