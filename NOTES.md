@@ -4,11 +4,16 @@
 - **How is an overlapping reload recognized?** Linux doesn't show the signals that a process gets,
   and a newcomer may as well be a replacement as the first of a new generation. So nothing is
   guessed: a generation begins when a run of this command reloads the server, and runs share a record
-  of those times. The workers of a reload that's sent some other way join the newest generation.
+  of those times. The workers of a reload that's sent some other way join the newest generation. After
+  one of those, `--no-signal` can say "complete" while the workers that it replaced are still
+  draining. Should it refuse while more new workers are running than `-w` expects?
 - **What about a reload that the master is slow to act on?** A worker belongs to the last reload that
   was sent before it started, even if the master hadn't read that signal yet. Nothing outside the
   server can tell the difference. Likewise, if a master rejects its new configuration and then
-  recycles all of its workers anyway, they pass for new.
+  recycles all of its workers anyway, they pass for new. So if a second reload is sent while the
+  master is still loading the first, and is then rejected, both runs say "complete" on the strength
+  of the first one's workers. Should a run wait until the last reload has all of its workers before
+  it sends another? That would also hold up the reload that mends a broken configuration.
 - **How many new workers are expected?** The user has to say. The number that's running is no guide,
   since it includes any that linger from earlier reloads.
 - **Are the worker's own sockets connections?** Descriptor lists can't tell a client's socket from one
@@ -17,6 +22,12 @@
 - **What if /proc hides processes?** With `hidepid=invisible`, a process that the user may not inspect
   looks just like one that has exited, so rules 1 and 6 only hold for a user who can see the whole
   server.
+- **Should a stopped worker count toward success?** A new one that's stopped, as by SIGSTOP or a
+  debugger, serves nobody, but counts as running. So does one that hangs, which can't be seen at all.
+- **Should a signal that the master doesn't handle be refused?** A wrong `-s`, or a mistyped PID, kills
+  a process that has children, as `kill` would. Refusing would also lock out a master that waits in
+  `sigwait`, which /proc shows as neither catching nor blocking the signal. Today such a master is
+  only refused while it has no children.
 - **Is a pid file's date to be trusted?** It's what tells a stale file from a live one. If the
   machine's date jumps forward by over a minute after the server starts, a good file is refused too,
   until it's touched or the PID is given instead. The alternative is to risk signaling a stranger.
@@ -37,7 +48,7 @@
   another worker. A zombie is gone, and a stopped process is still there.
 - A worker that's exiting or dumping core is dead if it's new, and still there if it's old.
 - A child without a command line, as one that's exiting is, stays a helper if it was one at the last
-  look. Otherwise it's a worker.
+  look. Otherwise it's a worker. So is a helper that hasn't yet set its own command line.
 - A trial is counted from the worker's own start, so a replacement serves a whole one. A worker that
   exits after its trial isn't a death, but no longer counts toward success.
 - Success comes before any other verdict, however many workers died on the way.
