@@ -37,6 +37,20 @@ test "success takes as many new workers as -w asks for" {
   expect code == if workers <= 4 { 0 } else { 5 }
 }
 
+test "workers that were replaced by somebody else's reload don't pass for new ones" {
+  expect run_while("10 -w 2 --trial 1s", () => then(50ms, [21, 22], [11, 12])) == 0
+  then(1h, start: [31, 32])
+  then(2s)
+  expect run_while("10 -w 2 --trial 1s --no-signal --timeout 0s", () => {}) == 5
+}
+
+test "nor do they if that reload interrupts their trial" {
+  expect run_while("10 -w 2 --trial 1s --timeout 3s", () => {
+    then(50ms, start: [21, 22], stop: [11, 12])
+    then(400ms, start: [31, 32])
+  }) == 5
+}
+
 test "the signal is HUP, or the one that -s names" {
   (option, signal) = each(("", SignalKind.hup), ("-s USR2", :usr2), ("--signal sigusr1", :usr1))
   expect run_while("10 -w 1 --trial 0s {option}", () => then(50ms, [21], [11, 12])) == 0

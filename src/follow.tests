@@ -300,6 +300,22 @@ test "overlapping runs agree on every generation, and both wait for the second h
   }
 }
 
+test "workers that a slow master starts for the first of two reloads don't complete the second" {
+  (first, second, _) = tasks.all(
+    () => follow(),
+    () => {
+      then(300ms)
+      follow()
+    },
+    () => {
+      then(600ms, start: [21, 22], stop: [11, 12])
+      then(600ms, start: [31, 32])
+    },
+  )
+
+  expect first == :incomplete and second == :incomplete
+}
+
 // Reloads the server as another run would.
 fn reload_after(pause: Duration) {
   _ = tasks.sleep(pause)

@@ -44,6 +44,17 @@ class ServerTest(unittest.TestCase):
         self.addCleanup(client.close)
         return client, int(client.recv(100))
 
+    def occupy_workers(self):
+        """Returns an open connection to each worker that's accepting them, by the worker's pid."""
+        clients = {}
+        end = time.monotonic() + 30
+        while len(clients) < self.workers:
+            self.assertLess(time.monotonic(), end, "a worker accepts no connections")
+            client, worker = self.connect()
+            if clients.setdefault(worker, client) is not client:
+                client.close()
+        return clients
+
     def start_handover(self, *options, trial="500ms", timeout="30s"):
         command = [os.environ["PROGRAM"], "--pid-file", self.folder / "pid"]
         command += ["--state", self.folder / "state", "-w", str(self.workers)]

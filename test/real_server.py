@@ -46,6 +46,20 @@ class Reloads(ServerTest):
         client.close()
         self.assertIn("complete: generation 1 ", self.handover(0, "--no-signal"))
 
+    def test_a_reload_that_was_sent_some_other_way(self):
+        self.handover(0, trial="1s")
+        clients = self.occupy_workers()
+        os.kill(self.master.pid, signal.SIGHUP)
+        time.sleep(2)
+        self.handover(5, "--no-signal", trial="1s", timeout="0s")
+
+        run = self.start_handover("--no-signal", trial="1s")
+        for client in clients.values():
+            time.sleep(0.5)
+            self.assertIsNone(run.poll())
+            client.close()
+        self.assertIn("generation 1: 2 running", self.finish(run, 0))
+
     def test_a_generation_that_keeps_dying(self):
         self.configure("crash")
         self.assertIn("dying: ", self.handover(4, trial="5s"))
