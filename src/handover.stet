@@ -136,6 +136,7 @@ fn Handover.dead_on_arrival(self, later: Look) -> Size {
 // Returns none while it's too early to say.
 pub fn Handover.verdict(self, goal: Goal, is_out_of_time: Bool) -> Verdict? {
   claim (result == :complete) == (no_old_worker_is_left(self) and has_survivors(self, goal))
+  claim if result == :complete { newcomer_count(self) <= goal.workers }
   claim if is_out_of_time { result is not none }
   claim if result == :stalled { is_out_of_time and not no_old_worker_is_left(self) }
   claim if is_out_of_time and has_survivors(self, goal) {

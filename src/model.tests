@@ -59,7 +59,10 @@ fn expected_ending(story: Story, wanted: Int, max_deaths: Int) -> Ending {
       running.values().filter(worker => worker.generation == generation and not worker.has_crashed)
     is_up = newest.count(worker => step - worker.born >= trial_steps) >= wanted
     is_drained = running.values().all(worker => worker.generation == generation)
-    if is_up and is_drained { return Ending { verdict: :complete, step, generation } }
+    if is_up and is_drained and newest.size <= wanted {
+      return Ending { verdict: :complete, step, generation }
+    }
+
     if not is_up and deaths >= max_deaths { return Ending { verdict: :dying, step, generation } }
     if step == last_step {
       verdict: Verdict = if not is_up and deaths >= 2 {
