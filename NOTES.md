@@ -1,19 +1,6 @@
 # Notes
 
 ## Open questions about the spec
-- **How is an overlapping reload recognized?** Linux doesn't show the signals that a process gets,
-  and a newcomer may as well be a replacement as the first of a new generation. So nothing is
-  guessed: a generation begins when a run of this command reloads the server, and runs share a record
-  of those times. The workers of a reload that's sent some other way join the newest generation. After
-  one of those, `--no-signal` can say "complete" while the workers that it replaced are still
-  draining. Should it refuse while more new workers are running than `-w` expects?
-- **What about a reload that the master is slow to act on?** A worker belongs to the last reload that
-  was sent before it started, even if the master hadn't read that signal yet. Nothing outside the
-  server can tell the difference. Likewise, if a master rejects its new configuration and then
-  recycles all of its workers anyway, they pass for new. So if a second reload is sent while the
-  master is still loading the first, and is then rejected, both runs say "complete" on the strength
-  of the first one's workers. Should a run wait until the last reload has all of its workers before
-  it sends another? That would also hold up the reload that mends a broken configuration.
 - **How many new workers are expected?** The user has to say. The number that's running is no guide,
   since it includes any that linger from earlier reloads.
 - **Are the worker's own sockets connections?** Descriptor lists can't tell a client's socket from one
@@ -34,8 +21,8 @@
 
 ## Rules that must always hold
 1. I'm never told that the reload finished while an old worker is still there.
-2. I'm never told that it finished until as many new workers as I expect have outlived the trial
-   period, and are still running. Once both hold, I am told.
+2. I'm told "complete" exactly when every old worker is gone, enough new ones are running past their
+   trial, and there are no more new ones than I allowed.
 3. A worker's generation never changes, even when reloads overlap.
 4. A socket that's shared with the master is never counted as an unfinished request, and every other
    socket of an old worker is.
@@ -49,6 +36,11 @@
 - A worker that's exiting or dumping core is dead if it's new, and still there if it's old.
 - A child without a command line, as one that's exiting is, stays a helper if it was one at the last
   look. Otherwise it's a worker. So is a helper that hasn't yet set its own command line.
+- A worker belongs to the last recorded reload before its start, even if the master hadn't read that
+  signal yet. The workers of a reload that's sent some other way join the newest generation.
+- A reload never waits for an earlier one to finish.
+- Every new worker counts toward the number allowed, even within its trial. Exiting or dead ones and
+  helpers don't. Having too many only holds up success, and changes no other verdict.
 - A trial is counted from the worker's own start, so a replacement serves a whole one. A worker that
   exits after its trial isn't a death, but no longer counts toward success.
 - Success comes before any other verdict, however many workers died on the way.

@@ -28,20 +28,48 @@ fn run_while(arguments: Str, server: concurrent fn() fails io.Error) -> u8 {
 
 fn printed() -> List<Text> { Stdout.out.utf8_lossy().lines().map(line => copy line) }
 
-test "success takes as many new workers as -w asks for" {
-  workers = each(3, 4, 5)
-  code = run_while("10 -w {workers} --trial 1s --timeout 2s", () => {
+test "success takes as many new workers as -w asks for, and no more than are allowed" {
+  (options, expected) = each(
+    ("-w 3", 5),
+    ("-w 4", 0),
+    ("-w 5", 5),
+    ("-w 2 --max-workers 3", 5),
+    ("-w 3 --max-workers 4", 0),
+    ("-w 3 --max-workers 50", 0),
+    ("-w 5 --max-workers 50", 5),
+  )
+
+  code = run_while("10 {options} --trial 1s --timeout 2s", () => {
     then(50ms, start: [21, 22, 23, 24], stop: [11, 12])
   })
 
-  expect code == if workers <= 4 { 0 } else { 5 }
+  expect code == expected
 }
 
 test "workers that were replaced by somebody else's reload don't pass for new ones" {
   expect run_while("10 -w 2 --trial 1s", () => then(50ms, [21, 22], [11, 12])) == 0
   then(1h, start: [31, 32])
   then(2s)
-  expect run_while("10 -w 2 --trial 1s --no-signal --timeout 0s", () => {}) == 5
+  again = "10 -w 2 --trial 1s --no-signal"
+  for (option, allowed) in [("", 2), ("--max-workers 3", 3)] {
+    expect run_while("{again} --timeout 0s {option}", () => {}) == 5
+    expect printed().last_items(3) == [
+      "incomplete: generation 1 has 4 workers, more than the {allowed} allowed",
+      "  generation 1: 4 running, 4 of 2 past the 1s trial, 0 died in it",
+      "  likely causes: another reload, a helper that needs --ignore, "
+        + "or a pool that needs --max-workers",
+    ]
+  }
+
+  expect run_while("{again} --timeout 0s --max-workers 4", () => {}) == 0
+
+  began = Clock.monotonic()
+  expect run_while("{again} --timeout 5s", () => {
+    then(1s, stop: [21])
+    then(1s, stop: [22])
+  }) == 0
+
+  expect 2s <= Clock.monotonic() - began < 2.3s
 }
 
 test "nor do they if that reload interrupts their trial" {

@@ -12,7 +12,7 @@ import ./handover { HistoryRewritten }
 import ./processes { Pid }
 
 const plan = Plan {
-  goal: Goal { workers: 2, trial: 100, max_deaths: 6 },
+  goal: Goal { workers: 2, max_workers: 2, trial: 100, max_deaths: 6 },
   signal: :hup,
   timeout: 500,
 }
@@ -313,7 +313,7 @@ test "workers that a slow master starts for the first of two reloads don't compl
     },
   )
 
-  expect first == :incomplete and second == :incomplete
+  expect first == :crowded and second == :crowded
 }
 
 // Reloads the server as another run would.

@@ -5,12 +5,14 @@ import ./processes { Look, ProcessId, Ticks }
 pub type Count = Int where it >= 1, "has to be at least 1"
 
 pub data Goal {
-  workers: Count,  // how many new workers have to outlive the trial
+  workers: Count,      // how many new workers have to outlive the trial
+  max_workers: Count,  // any more, and some may have been replaced by a reload that we can't see
   trial: Ticks,
   max_deaths: Count,  // at this many deaths within the trial, there's no point in waiting
 }
 
-pub type Verdict = complete | stalled | dying | incomplete
+// A generation is crowded if all that's wrong with it is that it has more workers than allowed.
+pub type Verdict = complete | stalled | dying | incomplete | crowded
 
 // The history lost a reload, or gained one in the past, which would change workers' generations.
 pub data HistoryRewritten {}
@@ -135,12 +137,19 @@ fn Handover.dead_on_arrival(self, later: Look) -> Size {
 
 // Returns none while it's too early to say.
 pub fn Handover.verdict(self, goal: Goal, is_out_of_time: Bool) -> Verdict? {
-  claim (result == :complete) == (no_old_worker_is_left(self) and has_survivors(self, goal))
-  claim if result == :complete { newcomer_count(self) <= goal.workers }
+  claim (result == :complete)
+    == (no_old_worker_is_left(self) and has_survivors(self, goal) and fits(self, goal))
+
+  claim (result == :crowded)
+    == (is_out_of_time
+      and no_old_worker_is_left(self)
+      and has_survivors(self, goal)
+      and not fits(self, goal))
+
   claim if is_out_of_time { result is not none }
   claim if result == :stalled { is_out_of_time and not no_old_worker_is_left(self) }
   claim if is_out_of_time and has_survivors(self, goal) {
-    result == :complete or result == :stalled
+    result == :complete or result == :stalled or result == :crowded
   }
 
   claim if result == :incomplete { is_out_of_time }
@@ -158,7 +167,11 @@ pub fn Handover.verdict(self, goal: Goal, is_out_of_time: Bool) -> Verdict? {
 
   has_drained = @has_drained()
   has_passed_trial = @survivors(goal.trial) >= goal.workers
-  if has_drained and has_passed_trial { return :complete }
+  if has_drained and has_passed_trial {
+    if @new_workers().size <= goal.max_workers { return :complete }
+    return if is_out_of_time { :crowded } else { none }
+  }
+
   if not has_passed_trial and @deaths >= goal.max_deaths { return :dying }
   if not is_out_of_time { return none }
 
@@ -171,7 +184,7 @@ pub fn Handover.verdict(self, goal: Goal, is_out_of_time: Bool) -> Verdict? {
   if not has_drained and has_new_generation { :stalled } else { :incomplete }
 }
 
-// The two conditions of success, from the spec's words. They use none of the helpers above.
+// The three conditions of success, from the spec's words. They use none of the helpers above.
 pub spec fn no_old_worker_is_left(handover: Handover) -> Bool {
   every child, state in handover.look.children {
     state is :helping | :exited or every sent in handover.history.reloads { sent <= child.started }
@@ -180,6 +193,10 @@ pub spec fn no_old_worker_is_left(handover: Handover) -> Bool {
 
 pub spec fn has_survivors(handover: Handover, goal: Goal) -> Bool {
   survivor_count(handover, goal.trial) >= goal.workers
+}
+
+pub spec fn fits(handover: Handover, goal: Goal) -> Bool {
+  newcomer_count(handover) <= goal.max_workers
 }
 
 pub spec fn survivor_count(handover: Handover, trial: Int) -> Int {

@@ -1,6 +1,6 @@
 import ./processes { ChildState }
 
-const goal = Goal { workers: 2, trial: 50, max_deaths: 6 }
+const goal = Goal { workers: 2, max_workers: 2, trial: 50, max_deaths: 6 }
 
 // Each child is given by its start, which serves as its pid too.
 fn look(at: Ticks, working: [Ticks], exited: [Ticks] = []) -> Look {
@@ -32,6 +32,24 @@ test "one old worker holds up success, and is a stall once the time is up" {
   handover = after([look(900, [2, 101, 102])])
   expect handover.verdict(goal, false) is none
   expect handover.verdict(goal, true) == :stalled
+}
+
+test "one worker too many holds up success, even within its trial, until the time is up" {
+  handover = after([look(900, [101, 102, each(103, 899)])])
+  expect handover.verdict(goal, false) is none and handover.verdict(goal, true) == :crowded
+  expect handover.verdict(Goal { ..goal, max_workers: 3 }, false) == :complete
+}
+
+test "too many workers change no other verdict" {
+  expect after([look(900, [1, 101, 102, 103])]).verdict(goal, true) == :stalled
+  expect after([look(900, [101, 898, 899])]).verdict(goal, true) == :incomplete
+  expect after([look(120, [111, 112, 113], [101, 102])]).verdict(goal, true) == :dying
+}
+
+test "a child that's exiting, dead or a helper isn't one too many" {
+  var later = look(900, [101, 102])
+  later.children[ProcessId { pid: 103, started: 103 }] = each(ChildState.exiting, :exited, :helping)
+  expect after([later]).verdict(goal, false) == :complete
 }
 
 test "a zombie is neither an old worker nor a survivor" {

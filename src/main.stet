@@ -17,11 +17,12 @@ const pid_file_slack = 1m
 // Reloads a server, and reports when its new workers have really taken over.
 //
 // Exits with 0 if they have, 3 for a stalled drain, 4 if they keep dying, 5 if too few outlived
-// their trial in time, and 6 if the master is gone.
+// their trial in time or there are too many, and 6 if the master is gone.
 data Options {
   pid: Pid?,  // the server's master process
   pid_file: cli.File?,  // read the master's pid from this file
   workers: WorkerCount,  // how many new workers to expect
+  max_workers: Count?,  // how many new workers to allow, if the pool grows (default: --workers)
   signal: SignalName = "HUP",  // the signal that reloads the server
   no_signal: Bool,  // don't reload, but follow the last reload again
   trial: Wait = 5s,  // how long each new worker has to stay up
@@ -32,12 +33,14 @@ data Options {
   quiet: Bool,  // print only the final report
 }
   where (pid is none) != (pid_file is none), "give either a PID or --pid-file",
+    (max_workers else workers) >= workers, "--max-workers can't be below --workers",
     no_signal or trial < timeout, "--timeout has to be longer than --trial",
     ignore.all(text => not text.is_blank()), "a blank --ignore would match every worker"
 
 Options is cli.Cli {
   pid as "PID",
   workers as "-w --workers N",
+  max_workers as "--max-workers N",
   signal as "-s --signal NAME",
   max_deaths as "--max-deaths N",
   ignore as "--ignore TEXT",
@@ -66,6 +69,7 @@ fn plan_for(options: Options) -> Plan {
   Plan {
     goal: Goal {
       workers: options.workers,
+      max_workers: options.max_workers else options.workers,
       trial: ticks_for(options.trial),
       max_deaths: options.max_deaths else (3 * options.workers),
     },
@@ -78,6 +82,7 @@ fn plan_for(options: Options) -> Plan {
 
 spec fn is_asked_for(plan: Plan, options: Options) -> Bool {
   plan.goal.workers == options.workers
+    and plan.goal.max_workers == (options.max_workers else options.workers)
     and is_rounded_up(plan.goal.trial, options.trial)
     and plan.goal.max_deaths == (options.max_deaths else (3 * options.workers))
     and (plan.signal is none) == options.no_signal
@@ -137,6 +142,7 @@ table exit_code(verdict: Verdict) -> u8 {
   :stalled    => 3
   :dying      => 4
   :incomplete => 5
+  :crowded    => 5
 }
 
 fn main() -> u8 {
@@ -152,12 +158,12 @@ fn main() -> u8 {
   claim never uses ProcessControl.signal_exact except [follow.run]
   claim never uses ProcessControl.signal_exact except [Server.reload]
 
-  // Each verdict has its own exit code, and nothing else gives that code.
+  // Each verdict has its exit code, and nothing else gives that code.
   claim follow.run.calls.size <= 1
   claim (result == 0) == (follow.run returned :complete)
   claim (result == 3) == (follow.run returned :stalled)
   claim (result == 4) == (follow.run returned :dying)
-  claim (result == 5) == (follow.run returned :incomplete)
+  claim (result == 5) == (follow.run returned :incomplete or follow.run returned :crowded)
 
   options = cli.read<Options>("handover") catch e { return cli.report(e) }
   verdict = run(options) catch e {

@@ -27,6 +27,14 @@ test "wrong command lines" with scenarios {
     expect is_refused("-w 2 77 --trial 1m", 2, "--timeout has to be longer than --trial")
     expect is_refused("-w 2 77 --ignore=", 2, "would match every worker")
     expect is_refused("-w 2 77 --max-deaths 0", 2, "has to be at least 1")
+    expect is_refused("4194304 -w 4 --max-workers 3", 2, "--max-workers can't be below")
+    expect is_refused("4194304 -w 4 --max-workers 0", 2, "--max-workers")
+  })
+}
+
+test "right command lines get as far as looking for the master" with scenarios {
+  with_tool(() => {
+    expect is_refused("4194304 -w 4 --max-workers 4", 6, "running")
   })
 }
 

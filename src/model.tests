@@ -28,6 +28,7 @@ table Slot | pid: Int {
 type Step = start(Slot) | crash(Slot) | exit(Slot) | reload | wait
 type Story = List<Step> where it.size <= 12
 type Few = Int where 1 <= it <= 3
+type Spare = Int where 0 <= it <= 2
 
 // Each step comes between two looks, and lasts for three.
 const step_length = 300ms
@@ -37,7 +38,7 @@ const timeout_steps = 13
 data Worker { generation: Int, born: Int, has_crashed: Bool = false }
 data Ending { verdict: Verdict, step: Int, generation: Int }
 
-fn expected_ending(story: Story, wanted: Int, max_deaths: Int) -> Ending {
+fn expected_ending(story: Story, wanted: Int, allowed: Int, max_deaths: Int) -> Ending {
   original = Worker { generation: 0, born: -1 }
   var running = Map.of_pairs([(Slot.a, original), (Slot.b, original)])
   var generation = 1, deaths = 0, last_step = timeout_steps - 1, step = 0
@@ -59,7 +60,7 @@ fn expected_ending(story: Story, wanted: Int, max_deaths: Int) -> Ending {
       running.values().filter(worker => worker.generation == generation and not worker.has_crashed)
     is_up = newest.count(worker => step - worker.born >= trial_steps) >= wanted
     is_drained = running.values().all(worker => worker.generation == generation)
-    if is_up and is_drained and newest.size <= wanted {
+    if is_up and is_drained and newest.size <= allowed {
       return Ending { verdict: :complete, step, generation }
     }
 
@@ -67,6 +68,8 @@ fn expected_ending(story: Story, wanted: Int, max_deaths: Int) -> Ending {
     if step == last_step {
       verdict: Verdict = if not is_up and deaths >= 2 {
         :dying
+      } else if is_up and is_drained {
+        :crowded
       } else if newest.size >= wanted and not is_drained {
         :stalled
       } else {
@@ -96,10 +99,12 @@ fn play(story: Story, began: MonotonicTime) {
 test "a run ends when the model does, and in the same way" (
   story: Story,
   workers: Few,
+  spare: Spare,
   max_deaths: Few,
 ) {
   sim.set_max_delay(0ms)  // The times are exact, so the fakes mustn't take any.
-  goal = Goal { workers, trial: step_length * trial_steps / tick, max_deaths }
+  max_workers = workers + spare
+  goal = Goal { workers, max_workers, trial: step_length * trial_steps / tick, max_deaths }
   plan = Plan { goal, signal: :hup, timeout: step_length * timeout_steps / tick, is_quiet: true }
   began = Clock.monotonic() + 50ms
   ((verdict, ended), _) = tasks.all(
@@ -107,7 +112,7 @@ test "a run ends when the model does, and in the same way" (
     () => play(story, began),
   )
 
-  expected = expected_ending(story, workers, max_deaths)
+  expected = expected_ending(story, workers, max_workers, max_deaths)
   expect verdict == expected.verdict and (ended - began) / step_length == expected.step
   expect Console.print.calls[1].args.t.starts_with("  generation {expected.generation}: ")
 }
@@ -139,7 +144,8 @@ test "whatever its helpers do, a reload takes as long, and no worker is said to 
 ) {
   sim.set_max_delay(0ms)  // The times are exact, so the fakes mustn't take any.
   for pid in [11, 12, 21] { Fs.files["/proc/{pid}/cmdline"] = copy "server".bytes }
-  goal = Goal { workers: if is_one_short { 2 } else { 1 }, trial: 100, max_deaths: 1 }
+  workers = if is_one_short { 2 } else { 1 }
+  goal = Goal { workers, max_workers: workers, trial: 100, max_deaths: 1 }
   plan = Plan { goal, signal: :hup, timeout: 300, helpers: ["helper"], is_quiet: true }
   began = Clock.monotonic()
   ((verdict, ended), _) = tasks.all(
@@ -159,7 +165,8 @@ test "whatever its helpers do, a reload takes as long, and no worker is said to 
 }
 
 test "whatever fails, a run that has an old worker left never succeeds" {
-  plan = Plan { goal: Goal { workers: 1, trial: 1, max_deaths: 3 }, signal: :hup, timeout: 1 }
+  goal = Goal { workers: 1, max_workers: 1, trial: 1, max_deaths: 3 }
+  plan = Plan { goal, signal: :hup, timeout: 1 }
   expect follow.run(Server.open(master, "state"), plan) == :incomplete
   then(0s, start: [21], stop: [11])
   then(1s)

@@ -5,6 +5,9 @@ import ./processes { ProcessId, Ticks, tick }
 
 const max_sockets_named = 5
 
+const causes_of_crowding = "likely causes: another reload, a helper that needs --ignore, "
+  + "or a pool that needs --max-workers"
+
 // Returns a line for each thing that happened between two looks.
 pub fn changes(before: Handover, after: Handover) -> List<Text> {
   var lines = List<Text>()
@@ -50,6 +53,8 @@ pub fn summary(handover: Handover, goal: Goal, verdict: Verdict, census: Census)
     :stalled => "stalled drain: {workers(old_workers.size)} from before the reload won't leave"
     :dying => "dying: the workers of generation {newest} keep dying within their trial"
     :incomplete => "incomplete: too few workers of generation {newest} outlived their trial in time"
+    :crowded => "incomplete: generation {newest} has {workers(handover.new_workers().size)}, "
+      + "more than the {goal.max_workers} allowed"
   }
 
   unseen = if verdict == :dying and handover.unseen_deaths > 0 {
@@ -62,6 +67,7 @@ pub fn summary(handover: Handover, goal: Goal, verdict: Verdict, census: Census)
     + "{handover.survivors(goal.trial)} of {goal.workers} past the {span(goal.trial)} trial, "
     + "{handover.deaths} died in it{unseen}"
   var lines: List<Text> = [headline, standing]
+  if verdict == :crowded { lines.push("  {causes_of_crowding}") }
   for worker, finding in census {
     lines.push("  {lingering(handover, worker)}")
     lines.push("    {describe(finding)}")

@@ -1,7 +1,7 @@
 import ./history { History }
 import ./processes { ChildState, Look }
 
-const goal = Goal { workers: 1, trial: 50, max_deaths: 3 }
+const goal = Goal { workers: 1, max_workers: 1, trial: 50, max_deaths: 3 }
 const newcomer = ProcessId { pid: 21, started: 101 }
 
 fn reloaded() -> Handover {

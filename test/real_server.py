@@ -51,7 +51,11 @@ class Reloads(ServerTest):
         clients = self.occupy_workers()
         os.kill(self.master.pid, signal.SIGHUP)
         time.sleep(2)
-        self.handover(5, "--no-signal", trial="1s", timeout="0s")
+        at_once = {"trial": "1s", "timeout": "0s"}
+        self.assertIn("incomplete: generation 1 has 4 workers, more than the 2 allowed\n",
+                      self.handover(5, "--no-signal", **at_once))
+        self.assertIn("the 3 allowed", self.handover(5, "--no-signal", "--max-workers=3", **at_once))
+        self.handover(0, "--no-signal", "--max-workers=4", **at_once)
 
         run = self.start_handover("--no-signal", trial="1s")
         for client in clients.values():
