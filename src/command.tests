@@ -5,7 +5,7 @@ import sim
 import system { FakeEnv, FakeLog, FakeStdout }
 import tasks
 import unix { FakeProcess, SentSignal, SignalKind }
-import ./fake_proc { FakeStatus, disk_with_server, then }
+import ./fake_proc { FakeStatus, disk_with_server, set_state, then }
 import ./main { run_main }
 import ./processes { ProcessId }
 import ./procfs
@@ -77,6 +77,30 @@ test "nor do they if that reload interrupts their trial" {
     then(50ms, start: [21, 22], stop: [11, 12])
     then(400ms, start: [31, 32])
   }) == 5
+}
+
+test "a new worker that's stopped isn't running, until it continues" {
+  (state, does_continue) = (each("T", "t"), each(false, true))
+  began = Clock.monotonic()
+  code = run_while("10 -w 2 --trial 1s --timeout 3s -q", () => {
+    then(50ms, start: [21, 22], stop: [11, 12])
+    then(350ms)
+    set_state(22, state)
+    then(1.6s)
+    if does_continue { set_state(22, "S") }
+  })
+
+  waited = Clock.monotonic() - began
+  if does_continue {
+    expect code == 0 and 2s <= waited < 2.3s and printed().size == 2
+  } else {
+    expect code == 5 and 3s - 10ms <= waited < 3.3s
+    expect printed() == [
+      "incomplete: too few workers of generation 1 outlived their trial in time",
+      "  generation 1: 1 running, 1 of 2 past the 1s trial, 0 died in it",
+      "  worker 22 (generation 1) is stopped",
+    ]
+  }
 }
 
 test "the signal is HUP, or the one that -s names" {

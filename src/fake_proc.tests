@@ -79,6 +79,14 @@ pub fn begin_exit(pid: Pid, flags: Int) {
   io.save("/proc/{pid}/stat", line, durable: false)
 }
 
+// The state is "T" for a stop by a signal, "t" for one by a debugger, and "S" to continue.
+pub fn set_state(pid: Pid, state: Str) {
+  child = procfs.status(pid) else return
+  if child.has_exited or child.is_thread_exiting { return }
+  line = FakeStatus { id: child.id, parent: 10, state }.line()
+  io.save("/proc/{pid}/stat", line, durable: false)
+}
+
 // The child has exited, and the master hasn't reaped it yet.
 pub fn leave_zombie(pid: Pid) {
   child = procfs.status(pid) else return

@@ -64,6 +64,21 @@ class Reloads(ServerTest):
             client.close()
         self.assertIn("generation 1: 2 running", self.finish(run, 0))
 
+    def test_a_new_worker_that_is_stopped(self):
+        run = self.start_handover(trial="2s", timeout="4s")
+        worker = int(re.search(r"worker (\d+) .* started", self.read_until(run, "started"))[1])
+        os.kill(worker, signal.SIGSTOP)
+        self.assertEqual(self.finish(run, 5).splitlines()[-2:], [
+            "  generation 1: 1 running, 1 of 2 past the 2s trial, 0 died in it",
+            f"  worker {worker} (generation 1) is stopped",
+        ])
+
+        run = self.start_handover("--no-signal", trial="2s")
+        time.sleep(0.5)
+        self.assertIsNone(run.poll())
+        os.kill(worker, signal.SIGCONT)
+        self.assertIn("2 running, 2 of 2", self.finish(run, 0))
+
     def test_a_generation_that_keeps_dying(self):
         self.configure("crash")
         self.assertIn("dying: ", self.handover(4, trial="5s"))
