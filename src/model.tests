@@ -4,7 +4,9 @@ import fake_net { Network }
 import sim
 import tasks
 import unix { FakeProcess }
-import ./fake_proc { begin_exit, disk_with_server, exiting_flags, leave_zombie, master, then }
+import ./fake_proc {
+  begin_exit, disk_with_server, exiting_flags, leave_zombie, master, set_state, then,
+}
 import ./follow { Plan }
 import ./handover { Goal, Verdict }
 import ./processes { tick }
@@ -24,8 +26,9 @@ table Slot | pid: Int {
 }
 
 // To start a worker ends the one that had its pid. One that exits stays as a zombie. One that
-// crashes is dead from then on, but is still there until it exits.
-type Step = start(Slot) | crash(Slot) | exit(Slot) | reload | wait
+// crashes is dead from then on, but is still there until it exits. One that's stopped serves nobody
+// until it resumes, but is alive, and goes on aging.
+type Step = start(Slot) | crash(Slot) | exit(Slot) | stop(Slot) | resume(Slot) | reload | wait
 type Story = List<Step> where it.size <= 12
 type Few = Int where 1 <= it <= 3
 type Spare = Int where 0 <= it <= 2
@@ -35,8 +38,8 @@ const step_length = 300ms
 const trial_steps = 2
 const timeout_steps = 13
 
-data Worker { generation: Int, born: Int, has_crashed: Bool = false }
-data Ending { verdict: Verdict, step: Int, generation: Int }
+data Worker { generation: Int, born: Int, has_crashed: Bool = false, is_stopped: Bool = false }
+data Ending { verdict: Verdict, step: Int, standing: Text, stopped: Int }
 
 fn expected_ending(story: Story, wanted: Int, allowed: Int, max_deaths: Int) -> Ending {
   original = Worker { generation: 0, born: -1 }
@@ -52,31 +55,43 @@ fn expected_ending(story: Story, wanted: Int, allowed: Int, max_deaths: Int) -> 
     }
 
     if action is :start(slot) { running[slot] = Worker { generation, born: step } }
+    if action is :stop(slot) | :resume(slot) and running.get(slot) is some(worker) {
+      running[slot] = Worker { ..worker, is_stopped: action is :stop(_) }
+    }
+
     if action is :reload {
       (generation, deaths, last_step) = (generation + 1, 0, step + timeout_steps)
     }
 
     newest =
       running.values().filter(worker => worker.generation == generation and not worker.has_crashed)
-    is_up = newest.count(worker => step - worker.born >= trial_steps) >= wanted
+    serving = newest.filter(worker => not worker.is_stopped)
+    survivors = serving.count(worker => step - worker.born >= trial_steps)
+    is_up = survivors >= wanted
     is_drained = running.values().all(worker => worker.generation == generation)
+    standing = "  generation {generation}: {serving.size} running, "
+      + "{survivors} of {wanted} past the 600ms trial, {deaths} died in it"
+    stopped = newest.size - serving.size
     if is_up and is_drained and newest.size <= allowed {
-      return Ending { verdict: :complete, step, generation }
+      return Ending { verdict: :complete, step, standing, stopped }
     }
 
-    if not is_up and deaths >= max_deaths { return Ending { verdict: :dying, step, generation } }
+    if not is_up and deaths >= max_deaths {
+      return Ending { verdict: :dying, step, standing, stopped }
+    }
+
     if step == last_step {
       verdict: Verdict = if not is_up and deaths >= 2 {
         :dying
       } else if is_up and is_drained {
         :crowded
-      } else if newest.size >= wanted and not is_drained {
+      } else if serving.size >= wanted and not is_drained {
         :stalled
       } else {
         :incomplete
       }
 
-      return Ending { verdict, step, generation }
+      return Ending { verdict, step, standing, stopped }
     }
 
     step += 1
@@ -90,6 +105,8 @@ fn play(story: Story, began: MonotonicTime) {
       :start(slot) => then(0s, start: [slot.pid])
       :crash(slot) => begin_exit(slot.pid, exiting_flags[step % exiting_flags.size])
       :exit(slot) => leave_zombie(slot.pid)
+      :stop(slot) => set_state(slot.pid, if step % 2 == 0 { "T" } else { "t" })
+      :resume(slot) => set_state(slot.pid, "S")
       :reload => _ = Server.open(master, "state").reload(:hup)
       :wait => {}
     }
@@ -114,7 +131,8 @@ test "a run ends when the model does, and in the same way" (
 
   expected = expected_ending(story, workers, max_workers, max_deaths)
   expect verdict == expected.verdict and (ended - began) / step_length == expected.step
-  expect Console.print.calls[1].args.t.starts_with("  generation {expected.generation}: ")
+  expect Console.print.calls[1].args.t == expected.standing
+  expect Console.print.calls.count(call => call.args.t.ends_with(" is stopped")) == expected.stopped
 }
 
 type HelperStep = start(Slot) | crash(Slot) | exit(Slot) | reap(Slot)

@@ -71,6 +71,17 @@ test "a process that's stopped or stuck is still there, and only a dead one has 
   expect parse_status(11, line)?.has_exited == (state == "Z" or state == "X")
 }
 
+test "a live worker is working unless it's stopped, even if it has outlived its main thread" {
+  thread = FakeStatus { id: worker, parent: 10, state: each("R", "S", "D", "T", "t"), threads: 2 }
+  main_thread = each(thread, FakeStatus { ..thread, state: "Z", flags: exiting_flags[0] })
+  Fs.files["/proc/11/stat"] = main_thread.line()
+  Fs.files["/proc/11/task/11/stat"] = main_thread.line()
+  Fs.files["/proc/11/task/12/stat"] = thread.line()
+  seen = look(master) else panic("the master is running")
+  expect seen.has_worker(worker)
+  expect seen.is_working(worker) == (thread.state is not "T" | "t")
+}
+
 test "the clock counts time asleep, as a process's start does" {
   before = now()
   Process.time_asleep = 1h
