@@ -9,8 +9,6 @@
 - **What if /proc hides processes?** With `hidepid=invisible`, a process that the user may not inspect
   looks just like one that has exited, so rules 1 and 6 only hold for a user who can see the whole
   server.
-- **Should a stopped worker count toward success?** A new one that's stopped, as by SIGSTOP or a
-  debugger, serves nobody, but counts as running. So does one that hangs, which can't be seen at all.
 - **Should a signal that the master doesn't handle be refused?** A wrong `-s`, or a mistyped PID, kills
   a process that has children, as `kill` would. Refusing would also lock out a master that waits in
   `sigwait`, which /proc shows as neither catching nor blocking the signal. Today such a master is
@@ -32,15 +30,20 @@
 
 ## Other rules
 - A worker is any direct child of the master. It's named by its pid and its start, so a reused pid is
-  another worker. A zombie is gone, and a stopped process is still there.
+  another worker. A zombie is gone.
+- A worker that's stopped, by a signal or a debugger, is still there if it's old. If it's new, it's
+  neither running nor past its trial until it continues, and the report names it. Its trial runs on
+  meanwhile, so it's a death only if it dies within that time.
+- A worker is stopped if its main thread is, or the first that's left if it has outlived that one.
 - A worker that's exiting or dumping core is dead if it's new, and still there if it's old.
 - A child without a command line, as one that's exiting is, stays a helper if it was one at the last
   look. Otherwise it's a worker. So is a helper that hasn't yet set its own command line.
 - A worker belongs to the last recorded reload before its start, even if the master hadn't read that
   signal yet. The workers of a reload that's sent some other way join the newest generation.
 - A reload never waits for an earlier one to finish.
-- Every new worker counts toward the number allowed, even within its trial. Exiting or dead ones and
-  helpers don't. Having too many only holds up success, and changes no other verdict.
+- Every new worker counts toward the number allowed, even if it's stopped or within its trial.
+  Exiting or dead ones and helpers don't. Having too many only holds up success, and changes no other
+  verdict.
 - A trial is counted from the worker's own start, so a replacement serves a whole one. A worker that
   exits after its trial isn't a death, but no longer counts toward success.
 - Success comes before any other verdict, however many workers died on the way.

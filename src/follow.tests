@@ -6,7 +6,7 @@ import sim
 import unix { FakeProcess }
 import ./fake_proc {
   SlowFile, begin_exit, descriptor_path, disk_with_server, exiting_flags, leave_zombie, master,
-  socket_info, then,
+  set_state, socket_info, then,
 }
 import ./handover { HistoryRewritten }
 import ./processes { Pid }
@@ -209,6 +209,49 @@ test "an old worker isn't gone until it has finished exiting" {
 
   expect printed().count(line => line.contains("worker 12 ")) == 2
   expect printed().last() == "    1 connection (ino:901), and 0 sockets shared with the master"
+}
+
+test "stopped new workers are listed before old ones, and a stopped old one is still there" {
+  sim.set_max_delay(0ms)  // The times are exact, so the fakes mustn't take any.
+  expect follow_while(() => {
+    then(50ms, start: [21, 22], stop: [11])
+    then(2s)
+    for pid in [12, 21, 22] { set_state(pid, "T") }
+  }) == :incomplete
+
+  expect printed().last_items(7) == [
+    "  0.1s  worker 12 (generation 0) is finishing 0 connections",
+    "incomplete: too few workers of generation 1 outlived their trial in time",
+    "  generation 1: 0 running, 0 of 2 past the 1s trial, 0 died in it",
+    "  worker 21 (generation 1) is stopped",
+    "  worker 22 (generation 1) is stopped",
+    "  worker 12 (generation 0) is still there 5s after its reload",
+    "    no connections, and 0 sockets shared with the master",
+  ]
+}
+
+test "a stopped worker counts toward the number allowed" {
+  expect follow_while(() => {
+    then(50ms, start: [21, 22, 23], stop: [11, 12])
+    set_state(23, "T")
+  }) == :crowded
+
+  expect printed().last_items(4) is [headline, standing, causes, stopped]
+    and headline == "incomplete: generation 1 has 3 workers, more than the 2 allowed"
+    and standing.contains("2 running, 2 of 2 past")
+    and causes.contains("likely causes")
+    and stopped == "  worker 23 (generation 1) is stopped"
+}
+
+test "a stopped worker that's killed is a death only within its trial" {
+  (wait, deaths) = each((300ms, 1), (2s, 0))
+  expect follow_while(() => {
+    then(50ms, start: [21, 22], stop: [11, 12])
+    set_state(22, "T")
+    then(wait, stop: [22])
+  }) == :incomplete
+
+  expect printed().last() is some(line) and line.ends_with("trial, {deaths} died in it")
 }
 
 test "a helper that's already exiting at the first look doesn't stand in for a worker" {

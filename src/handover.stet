@@ -44,10 +44,19 @@ pub fn Handover.old_workers(self) -> List<ProcessId> {
   @look.workers().filter(worker => @history.is_old(worker.started))
 }
 
+// Includes those that are stopped.
 pub fn Handover.new_workers(self) -> List<ProcessId> {
   claim result.size == newcomer_count(self)
 
   @look.children.keys().filter(child => {
+    @look.has_live_worker(child) and not @history.is_old(child.started)
+  })
+}
+
+pub fn Handover.running(self) -> Size {
+  claim result == running_count(self)
+
+  @look.children.keys().count(child => {
     @look.is_working(child) and not @history.is_old(child.started)
   })
 }
@@ -66,7 +75,7 @@ pub fn Handover.has_drained(self) -> Bool {
   claim result == no_old_worker_is_left(self)
 
   not @look.children.any((child, state) => {
-    state is :working | :exiting and @history.is_old(child.started)
+    state is :working | :stopped | :exiting and @history.is_old(child.started)
   })
 }
 
@@ -162,7 +171,7 @@ pub fn Handover.verdict(self, goal: Goal, is_out_of_time: Bool) -> Verdict? {
   // Old workers aren't blamed unless there are enough new ones to replace them.
   claim if result == :stalled or result == :incomplete {
     (result == :stalled)
-      == (not no_old_worker_is_left(self) and newcomer_count(self) >= goal.workers)
+      == (not no_old_worker_is_left(self) and running_count(self) >= goal.workers)
   }
 
   has_drained = @has_drained()
@@ -180,7 +189,7 @@ pub fn Handover.verdict(self, goal: Goal, is_out_of_time: Bool) -> Verdict? {
   if not has_passed_trial and @deaths + @unseen_deaths >= 2 { return :dying }
 
   // If the master never started a new generation, its old workers aren't draining at all.
-  has_new_generation = has_passed_trial or @new_workers().size >= goal.workers
+  has_new_generation = has_passed_trial or @running() >= goal.workers
   if not has_drained and has_new_generation { :stalled } else { :incomplete }
 }
 
@@ -207,9 +216,16 @@ pub spec fn survivor_count(handover: Handover, trial: Int) -> Int {
   })
 }
 
-pub spec fn newcomer_count(handover: Handover) -> Int {
+pub spec fn running_count(handover: Handover) -> Int {
   handover.look.children.keys().count(child => {
     handover.look.children.get(child) == :working and is_newest(child, handover.history)
+  })
+}
+
+pub spec fn newcomer_count(handover: Handover) -> Int {
+  handover.look.children.keys().count(child => {
+    handover.look.children.get(child) is some(:working | :stopped)
+      and is_newest(child, handover.history)
   })
 }
 
@@ -217,7 +233,7 @@ pub spec fn newcomer_count(handover: Handover) -> Int {
 // there are no helpers.
 pub spec fn death_count(earlier: Look, later: Look, history: History, trial: Int) -> Int {
   last_seen_on_trial = earlier.children.keys().count(child => {
-    earlier.children.get(child) == :working
+    earlier.children.get(child) is some(:working | :stopped)
       and is_newest(child, history)
       and earlier.at <= child.started + trial
       and (later.children.get(child) else :exited) is :exiting | :exited

@@ -10,11 +10,11 @@ pub type Pid = Int where it > 0
 // Pids are reused, so it takes the start time too to name a process.
 pub data ProcessId { pid: Pid, started: Ticks }
 
-// A worker that's exiting will serve nobody again, but keeps its sockets while it dumps core or
-// frees its memory, which can take seconds. A child that has exited is listed until the master
-// reaps it, but holds nothing open. A helper is one that the user has said isn't a worker, such as
-// a cache manager.
-pub type ChildState = working | exiting | helping | exited
+// A worker that's stopped, by a signal or a debugger, serves nobody until it continues. One that's
+// exiting will serve nobody again, but keeps its sockets while it dumps core or frees its memory,
+// which can take seconds. A child that has exited is listed until the master reaps it, but holds
+// nothing open. A helper is one that the user has said isn't a worker, such as a cache manager.
+pub type ChildState = working | stopped | exiting | helping | exited
 
 // A master's children. Each had started by `at`, and was in that state at some time after it.
 pub data Look {
@@ -29,8 +29,12 @@ pub data Look {
 
 pub fn Look.is_working(self, child: ProcessId) -> Bool { @children.get(child) == :working }
 
+pub fn Look.has_live_worker(self, child: ProcessId) -> Bool {
+  @children.get(child) is some(:working | :stopped)
+}
+
 pub fn Look.has_worker(self, child: ProcessId) -> Bool {
-  @children.get(child) is some(:working | :exiting)
+  @children.get(child) is some(:working | :stopped | :exiting)
 }
 
 pub fn Look.workers(self) -> List<ProcessId> {

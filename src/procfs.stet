@@ -7,7 +7,9 @@ import ./processes { ChildState, Look, Pid, ProcessId, Ticks, tick }
 pub data Status {
   id: ProcessId,
   parent: Int,
-  is_thread_exiting: Bool,  // A process's own file gives this for its main thread.
+  // A process's own file gives these two for its main thread.
+  is_thread_exiting: Bool,
+  is_thread_stopped: Bool,
   has_exited: Bool,
   reaped_faults: Int,
 }
@@ -163,12 +165,18 @@ fn state_of(child: Status, helpers: [Text], was_helper: Bool) -> ChildState {
   claim if succeeds { read_if_present never failed }
   claim if helpers.is_empty() and succeeds { result != :helping }
   claim if helpers.is_empty() and not child.is_thread_exiting { succeeds }
-  claim if succeeds and result is :working | :exiting {
-    last is_exiting(child) returned answer and answer == (result == :exiting)
+  claim if succeeds and result is :working | :stopped | :exiting {
+    last live_thread(child) returned thread
+      and (result == :exiting) == (thread is none)
+      and (result == :stopped) == (thread?.is_thread_stopped == true)
   }
 
   if child.has_exited { return :exited }
-  as_worker: ChildState = if is_exiting(child) { :exiting } else { :working }
+  as_worker: ChildState = match live_thread(child) {
+    some(thread) => if thread.is_thread_stopped { :stopped } else { :working }
+    none => :exiting
+  }
+
   if helpers.is_empty() { return as_worker }
   command = command_line(child.id.pid) else return :exited
 
@@ -183,19 +191,23 @@ fn command_line(pid: Pid) -> List<u8>? {
   (try read_if_present("/proc/{pid}/cmdline")).replace([0], " ")
 }
 
-// A process can outlive its main thread, so it's only exiting once all of its threads are.
-fn is_exiting(process: Status) -> Bool {
+// Returns the main thread, or another if the process has outlived that one. With none, it's
+// exiting.
+fn live_thread(process: Status) -> Status? {
   claim if succeeds {
     list_if_present never failed and read_if_present never failed
   }
 
-  if not process.is_thread_exiting { return false }
+  if not process.is_thread_exiting { return process }
   threads: Path = "/proc/{process.id.pid}/task"
-  list_if_present(threads).all(thread => {
-    path: Path = "{threads}/{thread}/stat"
-    line = read_if_present(path) else return true
-    (parse_status(process.id.pid, line) else fail io.error(path, :invalid)).is_thread_exiting
-  })
+  for name in list_if_present(threads) {
+    path: Path = "{threads}/{name}/stat"
+    line = read_if_present(path) else continue
+    thread = parse_status(process.id.pid, line) else fail io.error(path, :invalid)
+    if not thread.is_thread_exiting { return thread }
+  }
+
+  none
 }
 
 // If a process exits between the open and the read, the read fails with ESRCH, which looks like any
@@ -225,11 +237,13 @@ pub fn list_if_present(folder: Path) -> List<Text> {
 fn parse_status(pid: Pid, line: [u8]) -> Status? {
   (_, some(rest)) = line.cut_last(')') else return none
   fields = rest.words().list()
-  is_dead = (try fields.first()) is ['Z'] | ['X']
+  state = try fields.first()
+  is_dead = state is ['Z'] | ['X']
   Status {
     id: ProcessId { pid, started: try Ticks.of(try number_at(fields, 22)) },
     parent: try number_at(fields, 4),
     is_thread_exiting: ((try number_at(fields, 9)) & exit_flags) != 0,
+    is_thread_stopped: state is ['T'] | ['t'],
     // The state is the main thread's, and other threads may outlive that one.
     has_exited: is_dead and (try number_at(fields, 20)) <= 1,
     reaped_faults: try number_at(fields, 11),

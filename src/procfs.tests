@@ -25,6 +25,7 @@ test "a line from a real kernel" {
     id: ProcessId { pid: 2297, started: 11425 },
     parent: 2289,
     is_thread_exiting: false,
+    is_thread_stopped: false,
     has_exited: false,
     reaped_faults: 6624,
   }
@@ -36,6 +37,7 @@ test "a process's name can't pose as its other fields" (name: Text) {
     id: worker,
     parent: 10,
     is_thread_exiting: false,
+    is_thread_stopped: false,
     has_exited: false,
     reaped_faults: 0,
   }
@@ -167,6 +169,12 @@ test "a helper is known by its command line" {
   expect look(master, ["logger", "server --cache"])?.children.get(worker) == :helping
   expect look(master, ["cache"])?.children.get(worker) == :helping
   expect look(master, ["logger"])?.children.get(worker) == :working
+}
+
+test "a helper that's stopped is still a helper" {
+  Fs.files["/proc/11/stat"] = FakeStatus { id: worker, parent: 10, state: "T" }.line()
+  Fs.files["/proc/11/cmdline"] = copy "logger".bytes
+  expect look(master, ["logger"])?.children.get(worker) == :helping
 }
 
 test "a child without a command line stays what it was" {

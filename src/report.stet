@@ -22,7 +22,7 @@ pub fn changes(before: Handover, after: Handover) -> List<Text> {
 
   for worker in before.look.workers() {
     match after.look.children.get(worker) {
-      some(:working | :exiting) => {}
+      some(:working | :stopped | :exiting) => {}
       some(:helping) => lines.push("process {worker.pid} is a helper, and not a worker")
       some(:exited) | none => lines.push("{name(after, worker)} is gone")
     }
@@ -63,11 +63,15 @@ pub fn summary(handover: Handover, goal: Goal, verdict: Verdict, census: Census)
     ""
   }
 
-  standing = "  generation {newest}: {handover.new_workers().size} running, "
+  standing = "  generation {newest}: {handover.running()} running, "
     + "{handover.survivors(goal.trial)} of {goal.workers} past the {span(goal.trial)} trial, "
     + "{handover.deaths} died in it{unseen}"
   var lines: List<Text> = [headline, standing]
   if verdict == :crowded { lines.push("  {causes_of_crowding}") }
+  for worker in handover.new_workers() {
+    if not handover.look.is_working(worker) { lines.push("  {name(handover, worker)} is stopped") }
+  }
+
   for worker, finding in census {
     lines.push("  {lingering(handover, worker)}")
     lines.push("    {describe(finding)}")
