@@ -109,6 +109,16 @@ test "the signal is HUP, or the one that -s names" {
   expect ProcessControl.sent_signals == [SentSignal { pid: 10, what: signal, group: false }]
 }
 
+test "a signal that would kill a master with workers is neither sent nor recorded" {
+  Fs.files["/proc/10/status"] = concat(["SigBlk:\t0\nSigCgt:\t1\n"])
+  expect run_while("10 -w 2 -s USR2", () => {}) == 1
+  expect Log.lines is [line] and line.contains("SIGUSR2") and line.contains("--signal-anyway")
+  expect ProcessControl.sent_signals.is_empty() and not Fs.files.has("/run/handover/boot-10-0.json")
+
+  expect run_while("10 -w 2 --trial 1s -q", () => then(50ms, [21, 22], [11, 12])) == 0
+  expect printed().first() is some(headline) and headline.starts_with("complete: generation 1 ")
+}
+
 test "it gives up at --max-deaths, or at three deaths for each worker" {
   (option, deaths) = each(("-w 1", 3), ("-w 2", 6), ("-w 2 --max-deaths 1", 1))
   code = run_while("10 {option}", () => {

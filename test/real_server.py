@@ -104,6 +104,13 @@ class Reloads(ServerTest):
         os.kill(self.master.pid, signal.SIGKILL)
         self.assertIn("the master isn't running", self.finish(run, 6))
 
+    def test_a_signal_that_the_master_does_not_handle(self):
+        output = self.handover(1, "-s", "USR2")
+        self.assertIn("SIGUSR2", output)
+        self.assertIn("--signal-anyway", output)
+        self.assertIsNone(self.master.poll())
+        self.assertIn("which has 2 workers: generation 1 begins", self.handover(0))
+
     def test_a_stale_pid_file(self):
         bystander = self.start(["sleep", "60"])
         (self.folder / "pid").write_text(f"{bystander.pid}\n")
