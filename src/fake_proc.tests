@@ -30,6 +30,11 @@ pub fn FakeStatus.line(self) -> List<u8> {
   ])
 }
 
+// What /proc/PID/status says about signals, where signal 1 is a mask's lowest bit.
+pub fn signal_status(blocked: u64, caught: u64, state: Str = "S (sleeping)") -> List<u8> {
+  concat(["Name:\tserver\nState:\t{state}\nSigBlk:\t{blocked.hex(16)}\nSigCgt:\t{caught.hex(16)}\n"])
+}
+
 const own_pid = 4242  // This is FakeProcess's.
 
 pub fn descriptor_path(pid: Int, number: Int) -> Text { "/proc/{pid}/task/{pid}/fdinfo/{number}" }

@@ -82,6 +82,10 @@ pub fn run(server: Server, plan: Plan) -> Verdict {
     pid == server.master.pid and started == server.master.started and plan.signal == sent
   }
 
+  claim before ProcessControl.signal_exact(pid, _, sent) {
+    last procfs.expects_signal(pid, sent) returned true
+  }
+
   claim ProcessControl.signal_exact.calls.size <= 1
   claim if plan.signal is none { ProcessControl.signal_exact never called }
 

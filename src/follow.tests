@@ -6,7 +6,7 @@ import sim
 import unix { FakeProcess }
 import ./fake_proc {
   SlowFile, begin_exit, descriptor_path, disk_with_server, exiting_flags, leave_zombie, master,
-  set_state, socket_info, then,
+  set_state, signal_status, socket_info, then,
 }
 import ./handover { HistoryRewritten }
 import ./processes { Pid }
@@ -303,6 +303,63 @@ test "a master with even one child is signaled without a look at its handlers" {
   then(0s, stop: [11])
   Fs.files["/proc/10/status"] = concat(["SigBlk:\t0\nSigCgt:\t0\n"])
   expect follow() == :incomplete and ProcessControl.sent_signals.size == 1
+}
+
+data Thread { does_block: Bool, has_exited: Bool }
+type Threads = List<Thread> where 1 <= it.size <= 3
+
+// The kernel hands a signal to any live thread that doesn't block it, and without a handler, that
+// can end the whole process.
+test "a signal is sent, and recorded, exactly if it would be caught or left waiting" (
+  signal: SignalKind,
+  is_caught: Bool,
+  threads: Threads,
+  other_signals: u64,
+  has_children: Bool,
+) {
+  if not has_children { then(0s, stop: [11, 12]) }
+  bit = u64(1) << (signal.number - 1)
+  mask_without = other_signals & ~bit
+  for at, thread in threads {
+    status = signal_status(
+      if thread.does_block { mask_without | bit } else { mask_without },
+      if is_caught { mask_without | bit } else { mask_without },
+      if thread.has_exited { "Z (zombie)" } else { "S (sleeping)" },
+    )
+
+    if at == 0 { Fs.files["/proc/10/status"] = status }
+    Fs.files["/proc/10/task/{10 + 100 * at}/status"] = status
+  }
+
+  live = threads.filter(thread => not thread.has_exited)
+  is_ready = is_caught or (not live.is_empty() and live.all(thread => thread.does_block))
+  brief = Plan { ..plan, signal, timeout: 0 }
+  if is_ready {
+    expect follow(brief) == :incomplete
+  } else {
+    expect follow(brief) fails error.Error { .. }
+  }
+
+  expect ProcessControl.sent_signals.size == if is_ready { 1 } else { 0 }
+  expect Fs.files.has("state/boot-10-0.json") == is_ready
+}
+
+test "a master that drops its handler while we wait for another run isn't signaled" {
+  Fs.files["/proc/10/status"] = signal_status(0, 1)
+  io.make_folders("state")
+  _ = tasks.all(
+    () => {
+      _lock = io.lock("state/")
+      then(2s)
+      Fs.files["/proc/10/status"] = signal_status(0, 0)
+    },
+    () => {
+      then(1s)
+      expect follow() fails error.Error { .. }
+    },
+  )
+
+  expect ProcessControl.sent_signals.is_empty()
 }
 
 test "a master that exits" {
