@@ -9,10 +9,6 @@
 - **What if /proc hides processes?** With `hidepid=invisible`, a process that the user may not inspect
   looks just like one that has exited, so rules 1 and 6 only hold for a user who can see the whole
   server.
-- **Should a signal that the master doesn't handle be refused?** A wrong `-s`, or a mistyped PID, kills
-  a process that has children, as `kill` would. Refusing would also lock out a master that waits in
-  `sigwait`, which /proc shows as neither catching nor blocking the signal. Today such a master is
-  only refused while it has no children.
 - **Is a pid file's date to be trusted?** It's what tells a stale file from a live one. If the
   machine's date jumps forward by over a minute after the server starts, a good file is refused too,
   until it's touched or the PID is given instead. The alternative is to risk signaling a stranger.
@@ -27,6 +23,7 @@
 5. Only the master is signaled, at most once in a run, and never a stranger that takes its pid
    during the run.
 6. I always get an answer once the time is up, and what couldn't be read is never taken for "gone".
+7. A signal that the process isn't ready for is never sent unless I insist.
 
 ## Other rules
 - A worker is any direct child of the master. It's named by its pid and its start, so a reused pid is
@@ -55,7 +52,8 @@
   stays shared for the rest of the run. A socket that's open under several descriptors counts once.
 - A pid file that was written over a minute before its process started is stale, and the run exits
   with 1 without sending anything.
-- A process that has no children, and neither catches nor blocks the signal, isn't signaled.
+- A process is ready for a signal if it catches it, or if all of its live threads block it. One that
+  ignores it isn't. `--signal-anyway` skips just this check, so a stale pid file is still refused.
 - A reload that couldn't be sent is taken out of the record. If a run is killed in the few
   milliseconds between recording and sending, that generation stays empty until the next reload.
 - A generation begins with the tick (10 ms) in which its signal is sent. If saving the record held

@@ -5,7 +5,7 @@ import sim
 import system { FakeEnv, FakeLog, FakeStdout }
 import tasks
 import unix { FakeProcess, SentSignal, SignalKind }
-import ./fake_proc { FakeStatus, disk_with_server, set_state, then }
+import ./fake_proc { FakeStatus, disk_with_server, set_state, signal_status, then }
 import ./main { run_main }
 import ./processes { ProcessId }
 import ./procfs
@@ -110,13 +110,22 @@ test "the signal is HUP, or the one that -s names" {
 }
 
 test "a signal that would kill a master with workers is neither sent nor recorded" {
-  Fs.files["/proc/10/status"] = concat(["SigBlk:\t0\nSigCgt:\t1\n"])
+  Fs.files["/proc/10/status"] = signal_status(0, 1)
   expect run_while("10 -w 2 -s USR2", () => {}) == 1
   expect Log.lines is [line] and line.contains("SIGUSR2") and line.contains("--signal-anyway")
   expect ProcessControl.sent_signals.is_empty() and not Fs.files.has("/run/handover/boot-10-0.json")
 
   expect run_while("10 -w 2 --trial 1s -q", () => then(50ms, [21, 22], [11, 12])) == 0
   expect printed().first() is some(headline) and headline.starts_with("complete: generation 1 ")
+}
+
+test "--signal-anyway sends it once, with or without children, but not with --no-signal" {
+  Fs.files["/proc/10/status"] = signal_status(0, 0)
+  then(0s, stop: if each(false, true) { [11, 12] } else { [] })
+  command = "10 -w 1 --trial 0s --signal-anyway"
+  expect run_while(command, () => then(50ms, [21], [11, 12])) == 0
+  expect run_while("{command} --no-signal", () => {}) == 0
+  expect ProcessControl.sent_signals == [SentSignal { pid: 10, what: :hup, group: false }]
 }
 
 test "it gives up at --max-deaths, or at three deaths for each worker" {
@@ -165,6 +174,7 @@ test "a process is signaled unless its pid file was written over a minute before
   started_after_seconds: u8,
   uptime_hours: u16,
   has_children: Bool,
+  insists: Bool,
 ) {
   sim.set_max_delay(0ms)  // The times are exact, so the fakes mustn't take any.
   Fs.files["pid"] = copy "10\n".bytes
@@ -175,7 +185,8 @@ test "a process is signaled unless its pid file was written over a minute before
   Fs.files[process.path()] = process.line()
   then(1h * uptime_hours, start: if has_children { [11] } else { [] })
 
-  code = run_while("--pid-file pid -w 1 --trial 0s --timeout 100ms", () => {})
+  option = if insists { "--signal-anyway" } else { "" }
+  code = run_while("--pid-file pid -w 1 --trial 0s --timeout 100ms {option}", () => {})
   expect (code, ProcessControl.sent_signals.size) == if gap > 1m { (1, 0) } else { (5, 1) }
 }
 

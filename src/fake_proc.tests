@@ -32,7 +32,9 @@ pub fn FakeStatus.line(self) -> List<u8> {
 
 // What /proc/PID/status says about signals, where signal 1 is a mask's lowest bit.
 pub fn signal_status(blocked: u64, caught: u64, state: Str = "S (sleeping)") -> List<u8> {
-  concat(["Name:\tserver\nState:\t{state}\nSigBlk:\t{blocked.hex(16)}\nSigCgt:\t{caught.hex(16)}\n"])
+  concat([
+    "Name:\tserver\nState:\t{state}\nSigBlk:\t{blocked.hex(16)}\nSigCgt:\t{caught.hex(16)}\n",
+  ])
 }
 
 const own_pid = 4242  // This is FakeProcess's.
@@ -55,13 +57,16 @@ pub fn disk_with(processes: [FakeStatus]) -> FakeDisk {
 
 pub const master = ProcessId { pid: 10, started: 0 }
 
-// The master has the workers 11 and 12.
+// The master has the workers 11 and 12, and catches HUP, USR1 and USR2.
 pub fn disk_with_server() -> FakeDisk {
-  disk_with([
+  var disk = disk_with([
     FakeStatus { id: master, parent: 1 },
     FakeStatus { id: ProcessId { pid: 11, started: 0 }, parent: 10 },
     FakeStatus { id: ProcessId { pid: 12, started: 0 }, parent: 10 },
   ])
+
+  disk.files["/proc/10/status"] = signal_status(0, 0xa01)
+  disk
 }
 
 // Waits, and then starts some workers and stops others.

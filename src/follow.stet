@@ -7,7 +7,7 @@ import ./descriptors { SharedSockets }
 import ./handover { Goal, Handover, Verdict }
 import ./processes { Look, Ticks, tick }
 import ./procfs
-import ./reload { MasterGone, Server }
+import ./reload { MasterGone, Server, signal_name }
 import ./report
 
 const pause_between_looks = 100ms
@@ -17,7 +17,8 @@ const pause_between_censuses = 1s / tick
 
 pub data Plan {
   goal: Goal,
-  signal: SignalKind?,  // With none, it follows the last reload that was recorded.
+  signal: SignalKind?,           // With none, it follows the last reload that was recorded.
+  signals_anyway: Bool = false,  // even if the master doesn't seem to expect it
   timeout: Ticks,
   helpers: List<Text> = [],
   is_quiet: Bool = false,
@@ -83,7 +84,7 @@ pub fn run(server: Server, plan: Plan) -> Verdict {
   }
 
   claim before ProcessControl.signal_exact(pid, _, sent) {
-    last procfs.expects_signal(pid, sent) returned true
+    plan.signals_anyway or last procfs.expects_signal(pid, sent) returned true
   }
 
   claim ProcessControl.signal_exact.calls.size <= 1
@@ -143,17 +144,8 @@ fn begin(server: Server, plan: Plan, take first: Look) -> Handover {
     return Handover.new(history, first)
   }
 
-  // A wrong pid may name a bystander, which the signal would kill. Having no children isn't enough
-  // to go by, since a server whose workers keep dying needs a reload most of all.
-  name = "SIG{signal.name.upper_ascii()}"
-  if first.children.is_empty() and not procfs.expects_signal(server.master.pid, signal) {
-    fail error.other(
-      "process {server.master.pid} has no workers and doesn't handle {name}, so it wasn't signaled"
-    )
-  }
-
-  history = server.reload(signal)
-  sent = "sent {name} to {master}"
+  history = server.reload(signal, plan.signals_anyway)
+  sent = "sent {signal_name(signal)} to {master}"
   print_progress(plan, 0, "{sent}: generation {history.newest_generation()} begins")
   Handover.new(history, first)
 }

@@ -290,19 +290,16 @@ test "a process without children is only signaled if it's ready for the signal" 
   then(0s, stop: [11, 12])
   (blocked, caught) =
     each(("0", "0"), ("0", "fffffffffffffffe"), ("1", "0"), ("0", "8000000000004003"))
-  Fs.files["/proc/10/status"] = concat(["Name:\tx\nSigBlk:\t{blocked}\nSigCgt:\t{caught}\n"])
+  for path in ["/proc/10/status", "/proc/10/task/10/status"] {
+    Fs.files[path] = concat(["Name:\tx\nSigBlk:\t{blocked}\nSigCgt:\t{caught}\n"])
+  }
+
   if blocked == "1" or caught.ends_with("3") {
     expect follow() == :incomplete and ProcessControl.sent_signals.size == 1
   } else {
     expect follow() fails error.Error { .. }
     expect ProcessControl.sent_signals.is_empty()
   }
-}
-
-test "a master with even one child is signaled without a look at its handlers" {
-  then(0s, stop: [11])
-  Fs.files["/proc/10/status"] = concat(["SigBlk:\t0\nSigCgt:\t0\n"])
-  expect follow() == :incomplete and ProcessControl.sent_signals.size == 1
 }
 
 data Thread { does_block: Bool, has_exited: Bool }

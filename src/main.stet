@@ -24,6 +24,7 @@ data Options {
   workers: WorkerCount,  // how many new workers to expect
   max_workers: Count?,  // how many new workers to allow, if the pool grows (default: --workers)
   signal: SignalName = "HUP",  // the signal that reloads the server
+  signal_anyway: Bool,  // send it even if the master neither catches nor blocks it, as with sigwait
   no_signal: Bool,  // don't reload, but follow the last reload again
   trial: Wait = 5s,  // how long each new worker has to stay up
   timeout: Wait = 60s,  // how long the whole handover may take
@@ -74,6 +75,7 @@ fn plan_for(options: Options) -> Plan {
       max_deaths: options.max_deaths else (3 * options.workers),
     },
     signal: if options.no_signal { none } else { signal },
+    signals_anyway: options.signal_anyway,
     timeout: ticks_for(options.timeout),
     helpers: options.ignore,
     is_quiet: options.quiet,
@@ -87,6 +89,7 @@ spec fn is_asked_for(plan: Plan, options: Options) -> Bool {
     and plan.goal.max_deaths == (options.max_deaths else (3 * options.workers))
     and (plan.signal is none) == options.no_signal
     and (options.no_signal or plan.signal == signal_named(options.signal))
+    and plan.signals_anyway == options.signal_anyway
     and is_rounded_up(plan.timeout, options.timeout)
     and plan.helpers == options.ignore
     and plan.is_quiet == options.quiet

@@ -35,6 +35,8 @@ test "wrong command lines" with scenarios {
 test "right command lines get as far as looking for the master" with scenarios {
   with_tool(() => {
     expect is_refused("4194304 -w 4 --max-workers 4", 6, "running")
+    expect is_refused("4194304 -w 2 -s USR2 --signal-anyway", 6, "running")
+    expect is_refused("4194304 -w 2 --max-workers 50 --no-signal --signal-anyway", 6, "running")
   })
 }
 

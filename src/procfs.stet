@@ -133,14 +133,29 @@ fn pids_in(names: [Text]) -> List<Pid> {
   names.filter_map(name => Pid.of(try name.to_int())).sorted()
 }
 
-// Returns whether a process has a handler for a signal, or blocks it so as to read it later.
+// Returns whether a process has a handler for a signal, or blocks it so as to read it later. Each
+// thread has its own mask, and the signal goes to any live one that doesn't block it.
 pub fn expects_signal(pid: Pid, signal: SignalKind) -> Bool {
   path: Path = "/proc/{pid}/status"
-  lines = io.read(path)
-  ["SigCgt:", "SigBlk:"].any(label => {
-    mask = labeled_value(lines, label) else fail io.error(path, :invalid)
-    has_bit(mask, signal.number - 1) else fail io.error(path, :invalid)
-  })
+  lines = read_if_present(path) else return false
+  is_caught = has_signal(lines, "SigCgt:", signal) else fail io.error(path, :invalid)
+  if is_caught { return true }
+
+  var is_blocked = false
+  for thread in list_if_present("/proc/{pid}/task") {
+    thread_path: Path = "/proc/{pid}/task/{thread}/status"
+    thread_lines = read_if_present(thread_path) else continue
+    if labeled_value(thread_lines, "State:") is some(['Z' | 'X', ..]) { continue }
+    is_blocked =
+      has_signal(thread_lines, "SigBlk:", signal) else fail io.error(thread_path, :invalid)
+    if not is_blocked { return false }
+  }
+
+  is_blocked
+}
+
+fn has_signal(lines: [u8], label: Str, signal: SignalKind) -> Bool? {
+  has_bit(try labeled_value(lines, label), signal.number - 1)
 }
 
 // A whole mask may not fit in an Int, so this reads just one of its digits.

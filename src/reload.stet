@@ -33,12 +33,20 @@ pub fn Server.history(self) -> History {
 }
 
 // Records a reload, sends it, and returns the new history.
-pub fn Server.reload(self, signal: SignalKind) -> History {
+pub fn Server.reload(self, signal: SignalKind, signals_anyway: Bool = false) -> History {
   claim ProcessControl.signal_exact.calls.size <= 1
   claim if succeeds { ProcessControl.signal_exact returned :done }
   claim before ProcessControl.signal_exact(pid, started, sent) {
     pid == @master.pid and started == @master.started and sent == signal and io.save returned _
   }
+
+  // Unless the user insists, a signal that the master doesn't expect isn't sent, or even recorded.
+  claim before ProcessControl.signal_exact(pid, _, sent) {
+    signals_anyway or last procfs.expects_signal(pid, sent) returned true
+  }
+
+  claim before io.save(_, _) { signals_anyway or last procfs.expects_signal returned true }
+  claim if signals_anyway { procfs.expects_signal never called }
 
   // It's read and timed under the lock, and saved with the new reload before that's sent.
   claim before io.lock(_, _, is_shared) { not is_shared }
@@ -65,6 +73,15 @@ pub fn Server.reload(self, signal: SignalKind) -> History {
   }
 
   _lock = io.lock("{@folder}/", lock_wait)
+
+  // This comes after the wait for the lock, during which the master may change its handlers or
+  // exit.
+  if not signals_anyway and not procfs.expects_signal(@master.pid, signal) {
+    if procfs.live_status(@master) is none { fail MasterGone {} }
+    problem: LogLine = "process {@master.pid} neither catches nor blocks {signal_name(signal)}"
+    fail error.other("{problem}, so it wasn't signaled: if it uses sigwait, give --signal-anyway")
+  }
+
   earlier = @load()
   intended = earlier.with_reload_after(procfs.now())
 
@@ -87,6 +104,8 @@ pub fn Server.reload(self, signal: SignalKind) -> History {
     }
   }
 }
+
+pub fn signal_name(signal: SignalKind) -> Text { "SIG{signal.name.upper_ascii()}" }
 
 fn Server.file(self) -> Path { "{@folder}/{@file_name}" }
 

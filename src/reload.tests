@@ -1,7 +1,7 @@
 import file_details
 import sim
 import unix { FakeProcess, SentSignal }
-import ./fake_proc { SlowFile, disk_with }
+import ./fake_proc { FakeStatus, SlowFile, disk_with_server, signal_status }
 
 const master = ProcessId { pid: 10, started: 0 }
 
@@ -9,7 +9,7 @@ with Process, ProcessControl = FakeProcess {
   live_pids: [10],
   start_times: Map.of_pairs([(10, 0)]),
 },
-  Fs, Disk, FileInfo, FileControl = disk_with([])
+  Fs, Disk, FileInfo, FileControl = disk_with_server()
 
 fn server() -> Server { Server.open(master, "state") }
 
@@ -49,6 +49,29 @@ test "a stranger with the master's pid isn't signaled" {
   ProcessControl.start_times[10] = 77
   expect server().reload(:hup) fails MasterGone {}
   expect ProcessControl.sent_signals.is_empty() and server().history() == History.new()
+}
+
+test "a master that has exited is said to be gone, and not to lack a handler" {
+  successor = each(none, some(FakeStatus { id: ProcessId { pid: 10, started: 77 }, parent: 1 }))
+  io.remove_tree("/proc/10")
+  if successor is some(stranger) {
+    Fs.files[stranger.path()] = stranger.line()
+    Fs.files["/proc/10/status"] = signal_status(0, 0)
+  }
+
+  expect server().reload(:hup) fails MasterGone {}
+}
+
+test "a master whose masks can't be read isn't signaled" {
+  Fs.files["/proc/10/status"] = signal_status(1, 0)
+  for thread in [10, 13] {
+    Fs.files["/proc/10/task/{thread}/status"] = signal_status(1, 0)
+  }
+
+  path = each("/proc/10/status", "/proc/10/task/13/status")
+  if each(false, true) { Fs.denied = [path] } else { Fs.files[path] = [] }
+  expect server().reload(:hup) fails io.Error { .. }
+  expect ProcessControl.sent_signals.is_empty()
 }
 
 test "nobody sees a reload that couldn't be sent" {

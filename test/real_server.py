@@ -3,11 +3,25 @@
 import os
 import re
 import signal
+import subprocess
+import sys
 import time
 import unittest
 from pathlib import Path
 
 from harness import ServerTest
+
+# It prints a line and starts two workers for each HUP.
+SIGWAIT_MASTER = """
+import signal, subprocess
+signal.pthread_sigmask(signal.SIG_BLOCK, [signal.SIGHUP, signal.SIGTERM])
+print("ready", flush=True)
+while signal.sigwait([signal.SIGHUP, signal.SIGTERM]) == signal.SIGHUP:
+    print("HUP", flush=True)
+    workers = [subprocess.Popen(["sleep", "60"], stdout=subprocess.DEVNULL) for _ in range(2)]
+for worker in workers:
+    worker.kill()
+"""
 
 
 class Reloads(ServerTest):
@@ -110,6 +124,16 @@ class Reloads(ServerTest):
         self.assertIn("--signal-anyway", output)
         self.assertIsNone(self.master.poll())
         self.assertIn("which has 2 workers: generation 1 begins", self.handover(0))
+
+    def test_a_master_that_waits_in_sigwait(self):
+        master = self.start([sys.executable, "-c", SIGWAIT_MASTER], stdout=subprocess.PIPE, text=True)
+        self.read_until(master, "ready")
+        time.sleep(0.5)
+        (self.folder / "pid").write_text(f"{master.pid}\n")
+        self.assertIn("--signal-anyway", self.handover(1))
+        self.assertIn("complete: generation 1 ", self.handover(0, "--signal-anyway"))
+        master.terminate()
+        self.assertEqual(self.finish(master, 0), "HUP\n")
 
     def test_a_stale_pid_file(self):
         bystander = self.start(["sleep", "60"])
