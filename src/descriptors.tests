@@ -25,6 +25,16 @@ test "only sockets are listed, and each of them once" {
   expect sockets_of(worker) == [800, 900]
 }
 
+test "every socket is listed, however many there are" {
+  inodes = List.filled_by(6000, at => Inode(10_000 + at))
+  for at, inode in inodes {
+    Fs.files[descriptor_path(11, 3 + at)] = socket_info(Int(inode))
+  }
+
+  held = sockets_of(worker) else panic("the worker is running")
+  expect held.size == 6000 and held == inodes
+}
+
 test "a file's inode may take all 64 bits" {
   inode = each("9223372036854775808", "18446744073709551615")
   Fs.files[descriptor_path(11, 2)] = concat(["pos:\t0\nflags:\t02\nmnt_id:\t32\nino:\t{inode}\n"])

@@ -1,17 +1,24 @@
 #!/usr/bin/env python3
 """Follows reloads of a large server, and of one on a machine where processes come and go."""
+import os
 import re
 import resource
+import signal
 import time
 import unittest
 
 from harness import ServerTest
 
 
+def raise_descriptor_limit():
+    _, limit = resource.getrlimit(resource.RLIMIT_NOFILE)
+    resource.setrlimit(resource.RLIMIT_NOFILE, (limit, limit))
+    return limit
+
+
 class UnderLoad(ServerTest):
     def test_every_connection_of_a_large_server_is_counted(self):
-        _, limit = resource.getrlimit(resource.RLIMIT_NOFILE)
-        resource.setrlimit(resource.RLIMIT_NOFILE, (limit, limit))
+        limit = raise_descriptor_limit()
         self.start_server(workers=32)
         expected = {}
         for _ in range(min(10_000, limit - 100)):
@@ -21,6 +28,22 @@ class UnderLoad(ServerTest):
         output = self.handover(3, "--quiet", timeout="8s")
         found = re.findall(r"worker (\d+) .*\n +([\d,]+) connection.*, and 1 socket shared", output)
         self.assertEqual({int(pid): int(count.replace(",", "")) for pid, count in found}, expected)
+
+    def test_every_connection_of_one_busy_worker_is_counted(self):
+        if raise_descriptor_limit() < 6_100:
+            self.skipTest("no process may hold 6,000 connections here")
+        self.start_server(workers=2)
+        clients = self.occupy_workers()
+        busy, idle = clients
+        clients[idle].close()
+        os.kill(idle, signal.SIGSTOP)
+        for _ in range(5_999):
+            self.assertEqual(self.connect()[1], busy)
+        os.kill(idle, signal.SIGCONT)
+
+        output = self.handover(3, trial="1s", timeout="3s")
+        self.assertIn("stalled drain: 1 worker ", output)
+        self.assertRegex(output, rf"worker {busy} .*\n +6,000 connections .*, and 1 socket shared")
 
     def test_processes_and_connections_may_vanish_while_they_are_read(self):
         self.start_server(workers=2)
