@@ -1,17 +1,7 @@
 # Notes
 
 ## Open questions about the spec
-- **How many new workers are expected?** The user has to say. The number that's running is no guide,
-  since it includes any that linger from earlier reloads.
-- **Are the worker's own sockets connections?** Descriptor lists can't tell a client's socket from one
-  to a database, or from a listener that the master doesn't hold. They all count. The count explains
-  a stall, and never decides the verdict.
-- **What if /proc hides processes?** With `hidepid=invisible`, a process that the user may not inspect
-  looks just like one that has exited, so rules 1 and 6 only hold for a user who can see the whole
-  server.
-- **Is a pid file's date to be trusted?** It's what tells a stale file from a live one. If the
-  machine's date jumps forward by over a minute after the server starts, a good file is refused too,
-  until it's touched or the PID is given instead. The alternative is to risk signaling a stranger.
+None.
 
 ## Rules that must always hold
 1. I'm never told that the reload finished while an old worker is still there.
@@ -24,6 +14,8 @@
    during the run.
 6. I always get an answer once the time is up, and what couldn't be read is never taken for "gone".
 7. A signal that the process isn't ready for is never sent unless I insist.
+
+They hold within the limits that README.md gives, such as a /proc that hides processes.
 
 ## Other rules
 - A worker is any direct child of the master. It's named by its pid and its start, so a reused pid is
@@ -48,6 +40,8 @@
   have outlived the trial. Only then do children that died between two looks count as deaths. With
   `--ignore`, that goes for those that were first seen dead too, since they may have been helpers.
 - If the master exits, so does the run, with 6. An upgrade that starts a new master isn't followed.
+- All of a worker's own sockets count as connections, even one to a database or a listener that the
+  master doesn't hold. The count explains a stall, and never decides the verdict.
 - A socket that the master has held at the start or the end of any census, or just before the signal,
   stays shared for the rest of the run. A socket that's open under several descriptors counts once.
 - A pid file that was written over a minute before its process started is stale, and the run exits
