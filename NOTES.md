@@ -1,7 +1,10 @@
 # Notes
 
 ## Open questions about the spec
-None.
+- The eviction lines come "in the order above". I took that for the order of eviction (earliest
+  started, then lowest pid), and not for signaled, refused and due workers in turn.
+- What if a worker's command line comes to match `--ignore` after its SIGTERM? It's an evicted worker
+  that's still there, and also an ignored helper. I have it hold up success, but get no SIGKILL.
 
 ## Rules that must always hold
 1. I'm never told that the reload finished while an old worker is still there.
@@ -10,10 +13,14 @@ None.
 3. A worker's generation never changes, even when reloads overlap.
 4. A socket that's shared with the master is never counted as an unfinished request, and every other
    socket of an old worker is.
-5. Only the master is signaled, at most once in a run, and never a stranger that takes its pid
-   during the run.
+5. The master is signaled at most once in a run. Nobody else is, but for the workers that are evicted,
+   and never a stranger that takes one of their pids during the run.
 6. I always get an answer once the time is up, and what couldn't be read is never taken for "gone".
-7. A signal that the process isn't ready for is never sent unless I insist.
+7. A reload signal that the master isn't ready for is never sent unless I insist.
+8. A worker is only ever signaled if I asked for eviction, it's old and due, and at the latest look
+   old workers were all that prevented success.
+9. Every signal that a worker was sent is in the report.
+10. I'm never told "complete" while an evicted worker is still there.
 
 They hold within the limits that README.md gives, such as a /proc that hides processes.
 
@@ -53,3 +60,21 @@ They hold within the limits that README.md gives, such as a /proc that hides pro
 - A generation begins with the tick (10 ms) in which its signal is sent. If saving the record held
   the signal up, it's saved again with the later time. If that fails, so does the run, with 1.
 - If the record is removed or rewritten during a run, the run fails and gives no verdict.
+
+## Other rules of eviction
+- An old worker is due once `--evict-after` has passed since the first reload that was recorded after
+  its start. It gets SIGTERM, and SIGKILL if it's still there `--kill-after` later, each at most once
+  in a run, whatever its handlers are. Nothing is sent once the time is up.
+- Signals follow looks, so each may come a look later than its time, and `--kill-after 0s` means the
+  next look. If counting connections outlasts the pause between looks, the rest wait for a new look.
+- `--kill-after` and `--evict-gap` run from when a SIGTERM was really sent, even while signals wait.
+  One that couldn't be sent starts no gap. The earliest started goes first, and then the lowest pid.
+- A worker's state is read again just before each signal. One that's exiting or dumping core is sent
+  nothing, not even SIGKILL after its SIGTERM. If it was sent nothing, it's reported as due.
+- A worker that exits just before its signal isn't reported as one that couldn't be signaled.
+- A worker that can't be signaled isn't tried again. If only its SIGKILL fails, its line ends with
+  ", and then couldn't be signaled: " and the reason.
+- A worker's own child that the master adopts during the run, as a container's pid 1 does, counts as a
+  worker but is sent nothing. A later run can't tell it from a worker. A run never evicts itself.
+- A run that ends with 1 or 6 prints just the lines of the workers that were sent a signal. One that's
+  itself killed, as by Ctrl-C, prints no report.
