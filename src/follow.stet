@@ -4,6 +4,7 @@ import tasks
 import unix { SignalKind }
 import ./census { Census, read_master, take_census }
 import ./descriptors { SharedSockets }
+import ./eviction { Policy }
 import ./handover { Goal, Handover, Verdict }
 import ./processes { Look, Ticks, tick }
 import ./procfs
@@ -20,6 +21,7 @@ pub data Plan {
   signal: SignalKind?,           // With none, it follows the last reload that was recorded.
   signals_anyway: Bool = false,  // even if the master doesn't seem to expect it
   timeout: Ticks,
+  eviction: Policy? = none,
   helpers: List<Text> = [],
   is_quiet: Bool = false,
 }
@@ -116,6 +118,10 @@ pub fn run(server: Server, plan: Plan) -> Verdict {
     if handover.verdict(plan.goal, is_out_of_time(handover, began, plan.timeout)) is some(verdict) {
       census = take_census(edit shared, server.master, handover.old_workers())
       for line in report.summary(handover, plan.goal, verdict, census) { Console.print(line) }
+      if plan.eviction is some(policy) {
+        for line in report.eviction_lines(handover, policy) { Console.print(line) }
+      }
+
       return verdict
     }
 

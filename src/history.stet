@@ -26,6 +26,11 @@ pub fn History.is_old(self, started: Ticks) -> Bool {
   @generation_of(started) < @newest_generation()
 }
 
+// Returns the reload that made a worker old, which is the first one after its start.
+pub fn History.replaced_at(self, started: Ticks) -> Ticks? {
+  @reloads.filter(sent => sent > started).min()
+}
+
 // The new generation begins with the next tick, since a worker may already have started in this
 // one.
 pub fn History.with_reload_after(self, now: Ticks) -> History {

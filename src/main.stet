@@ -5,6 +5,7 @@ import io
 import settings
 import system
 import unix { SignalKind }
+import ./eviction { Policy }
 import ./follow { Plan }
 import ./handover { Count, Goal, HistoryRewritten, Verdict }
 import ./processes { Pid, ProcessId, Ticks, tick }
@@ -29,6 +30,7 @@ data Options {
   trial: Wait = 5s,  // how long each new worker has to stay up
   timeout: Wait = 60s,  // how long the whole handover may take
   max_deaths: Count?,  // give up at this many deaths within the trial (default: 3 per worker)
+  evict_after: Wait?,  // end an old worker that's still there this long after its reload
   ignore: List<Text>,  // a child whose command line contains this isn't a worker
   state: cli.File?,  // the folder where runs share their record of reloads
   quiet: Bool,  // print only the final report
@@ -44,6 +46,7 @@ Options is cli.Cli {
   max_workers as "--max-workers N",
   signal as "-s --signal NAME",
   max_deaths as "--max-deaths N",
+  evict_after as "--evict-after TIME",
   ignore as "--ignore TEXT",
   state as "--state FOLDER",
   quiet as "-q --quiet"
@@ -77,10 +80,13 @@ fn plan_for(options: Options) -> Plan {
     signal: if options.no_signal { none } else { signal },
     signals_anyway: options.signal_anyway,
     timeout: ticks_for(options.timeout),
+    eviction: policy_for(options),
     helpers: options.ignore,
     is_quiet: options.quiet,
   }
 }
+
+fn policy_for(options: Options) -> Policy? { Policy { after: ticks_for(try options.evict_after) } }
 
 spec fn is_asked_for(plan: Plan, options: Options) -> Bool {
   plan.goal.workers == options.workers
@@ -91,8 +97,14 @@ spec fn is_asked_for(plan: Plan, options: Options) -> Bool {
     and (options.no_signal or plan.signal == signal_named(options.signal))
     and plan.signals_anyway == options.signal_anyway
     and is_rounded_up(plan.timeout, options.timeout)
+    and is_policy_asked_for(plan.eviction, options)
     and plan.helpers == options.ignore
     and plan.is_quiet == options.quiet
+}
+
+spec fn is_policy_asked_for(eviction: Policy?, options: Options) -> Bool {
+  after = options.evict_after else return eviction is none
+  eviction is some(policy) and is_rounded_up(policy.after, after)
 }
 
 // Linux's tick is a hundredth of a second.

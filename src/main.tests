@@ -29,6 +29,7 @@ test "wrong command lines" with scenarios {
     expect is_refused("-w 2 77 --max-deaths 0", 2, "has to be at least 1")
     expect is_refused("4194304 -w 4 --max-workers 3", 2, "--max-workers can't be below")
     expect is_refused("4194304 -w 4 --max-workers 0", 2, "--max-workers")
+    expect is_refused("4194304 -w 2 --evict-after=-1s", 2, "--evict-after")
   })
 }
 
@@ -37,6 +38,7 @@ test "right command lines get as far as looking for the master" with scenarios {
     expect is_refused("4194304 -w 4 --max-workers 4", 6, "running")
     expect is_refused("4194304 -w 2 -s USR2 --signal-anyway", 6, "running")
     expect is_refused("4194304 -w 2 --max-workers 50 --no-signal --signal-anyway", 6, "running")
+    expect is_refused("4194304 -w 2 --evict-after 7d --timeout 30s", 6, "running")
   })
 }
 

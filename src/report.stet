@@ -1,5 +1,6 @@
 // Words what has happened for the person who's waiting.
 import ./census { Census, Finding }
+import ./eviction { Policy, due_workers }
 import ./handover { Goal, Handover, Verdict }
 import ./processes { ProcessId, Ticks, tick }
 
@@ -80,6 +81,13 @@ pub fn summary(handover: Handover, goal: Goal, verdict: Verdict, census: Census)
   lines
 }
 
+// Returns a line for each worker that's due and still there.
+pub fn eviction_lines(handover: Handover, policy: Policy) -> List<Text> {
+  due_workers(handover, policy).map(worker => {
+    "  {name(handover, worker)} is due for eviction, but was sent nothing"
+  })
+}
+
 // The sockets are named by their inodes, which `ss -e` shows beside their addresses.
 fn describe(finding: Finding) -> Text {
   match finding {
@@ -97,8 +105,8 @@ fn describe(finding: Finding) -> Text {
 }
 
 fn lingering(handover: Handover, worker: ProcessId) -> Text {
-  replaced = handover.history.reloads.filter(sent => sent > worker.started).min()
-    else panic("an old worker has a later reload")
+  replaced =
+    handover.history.replaced_at(worker.started) else panic("an old worker has a later reload")
 
   // The history is read after the look, so it may have a reload that's later still.
   waited = max(handover.look.at - replaced, 0)
