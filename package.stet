@@ -4,4 +4,4 @@ stet 55 sha384:26ddffcae810c9e652173bd82c143449b901fbec22662ef3d37be99e9c436ea6b
 limits src/main.stet
   may read /proc, $--pid-file
   may edit $--state, /run/handover, $XDG_STATE_HOME/handover, $HOME/.local/state/handover
-  only src/reload may use programs
+  only src/reload, src/eviction may use programs

@@ -1,9 +1,43 @@
-// Decides which old workers are ended, and when.
+// Decides which old workers are ended and when, and keeps a record of what each was sent.
+import system { FsError }
+import unix { SignalKind }
 import ./handover { Handover }
 import ./processes { ProcessId, Ticks }
 
 pub data Policy {
   after: Ticks,  // from the reload that replaced a worker until it's due
+}
+
+pub data Sigterm { connections: Size? }  // none if they couldn't be counted
+
+// What this run has done. It knows nothing of other runs.
+pub type Evictions {
+  pub readonly terminated: Map<ProcessId, Sigterm> = Map(),
+  pub readonly refused: Map<ProcessId, FsError> = Map(),
+}
+
+pub fn Evictions.new() -> Evictions { Evictions {} }
+
+// Returns what a due worker should be sent now, if anything.
+pub fn Evictions.next_signal(self, worker: ProcessId) -> SignalKind? {
+  if @refused.has(worker) or @terminated.has(worker) { none } else { :term }
+}
+
+// Nothing can fail between the signal and its record. A worker that has exited needs none.
+pub fn Evictions.send(
+  edit self,
+  worker: ProcessId,
+  signal: SignalKind,
+  connections: Size?,
+) -> ProcessControl.signal_exact {
+  answer = ProcessControl.signal_exact(worker.pid, worker.started, signal)
+  match answer {
+    :done => @terminated[worker] = Sigterm { connections }
+    :failed(:missing) => {}
+    :failed(reason) => @refused[worker] = reason
+  }
+
+  answer
 }
 
 // Includes those that are already exiting.

@@ -5,8 +5,11 @@ import sim
 import system { FakeEnv, FakeLog, FakeStdout }
 import tasks
 import unix { FakeProcess }
-import ./fake_proc { disk_with_server, then }
+import ./fake_proc {
+  begin_exit, descriptor_path, disk_with_server, exiting_flags, socket_info, then,
+}
 import ./main { run_main }
+import ./processes { Pid }
 
 with Process, ProcessControl = FakeProcess { live_pids: [10, 11, 12, 13, 21, 22, 23, 31, 32] },
   Network = fake_net.new_fake_network(fake_net.no_faults),
@@ -17,19 +20,62 @@ with Process, ProcessControl = FakeProcess { live_pids: [10, 11, 12, 13, 21, 22,
   Stdout, Console = FakeStdout.new(),
   Log = FakeLog.new()
 
-// Returns the exit code.
-fn run_while(options: Str, server: concurrent fn() fails io.Error) -> u8 {
+// The signals are those that workers got, as in "1.1s term 12".
+data Outcome { code: Int, took: Text, signals: List<Text> = [] }
+
+// A worker dies at its first signal, unless it's stubborn and that's SIGTERM.
+fn run_while(
+  options: Str,
+  server: concurrent fn() fails io.Error,
+  stubborn: [Pid] = [],
+) -> Outcome {
   sim.set_max_delay(0ms)  // The times are exact, so the fakes mustn't take any.
   Env.arguments = "10 -w 2 --trial 1s {options}".words().map(word => copy word)
   Env.trusts_arguments = true
   Stdout.out = []
-  tasks.all(() => run_main(), server).0
+  began = Clock.monotonic()
+  tasks.all(() => {
+    (signals, code) = tasks.race(() => deliver_signals(stubborn, began), () => run_main())
+    Outcome { code, took: time_since(began), signals }
+  }, server).0
+}
+
+fn deliver_signals(stubborn: [Pid], began: MonotonicTime) -> List<Text> {
+  var delivered = List<Text>(), seen = ProcessControl.sent_signals.size
+  while not tasks.is_canceled() {
+    _ = tasks.sleep(10ms)
+    for sent in copy ProcessControl.sent_signals[seen..] {
+      seen += 1
+      if sent.pid == 10 { continue }
+      delivered.push("{time_since(began)} {sent.what.name} {sent.pid}")
+      if sent.what == :kill or not stubborn.has(sent.pid) {
+        _ = Fs.files.swap_remove("/proc/{sent.pid}/stat")
+      }
+    }
+  }
+
+  delivered
+}
+
+fn time_since(began: MonotonicTime) -> Text {
+  "{(Clock.monotonic() - began).float_seconds().to_fixed(1)}s"
+}
+
+// The master answers the reload, and these old workers leave.
+fn reload(leaving: [Pid] = []) { then(50ms, start: [21, 22], stop: leaving) }
+
+fn open_sockets(pid: Pid, inodes: [Int]) {
+  for inode in inodes { Fs.files[descriptor_path(pid, inode)] = socket_info(inode) }
 }
 
 fn printed() -> List<Text> { Stdout.out.utf8_lossy().lines().map(line => copy line) }
 
 fn due_line(pid: Int, generation: Int = 0) -> Text {
   "  worker {pid} (generation {generation}) is due for eviction, but was sent nothing"
+}
+
+fn sent_line(pid: Int, open: Str = "0 connections") -> Text {
+  "  worker {pid} (generation 0) was sent SIGTERM with {open} open"
 }
 
 test "after a rejected, crashing or crowded reload, due workers are only reported" {
@@ -40,18 +86,18 @@ test "after a rejected, crashing or crowded reload, due workers are only reporte
     if does_crash {
       for _ in 0..9 { then(300ms, start: [21, 22]) }
     }
-  }) == code
+  }).code == code
 
   expect ProcessControl.sent_signals.map(sent => sent.pid) == [10]
   expect printed().last_items(2) == [due_line(11), due_line(12)]
 }
 
 test "a worker's time runs from the first reload after its start, and a preview sends nothing" {
-  expect run_while("--timeout 2s", () => then(50ms, start: [21, 22], stop: [11])) == 3
+  expect run_while("--timeout 2s", () => then(50ms, start: [21, 22], stop: [11])).code == 3
   then(24h * 7)
-  expect run_while("--timeout 2s", () => then(50ms, start: [31, 32], stop: [21])) == 3
+  expect run_while("--timeout 2s", () => then(50ms, start: [31, 32], stop: [21])).code == 3
   (after, due) = each(("8d", 0), ("7d", 1), ("3s", 1), ("2s", 2))
-  expect run_while("--no-signal --timeout 0s --evict-after {after}", () => {}) == 3
+  expect run_while("--no-signal --timeout 0s --evict-after {after}", () => {}).code == 3
   expect printed().filter(line => line.contains("evict")) == [due_line(12), due_line(22, 1)][..due]
   expect ProcessControl.sent_signals.map(sent => sent.pid) == [10, 10]
 }
@@ -59,6 +105,85 @@ test "a worker's time runs from the first reload after its start, and a preview 
 test "the earliest started comes first, and on a tie the lowest pid" {
   then(1s, start: [22, 21])
   then(1s, start: [11])
-  expect run_while("--evict-after 0s --timeout 2s", () => {}) == 5
+  expect run_while("--evict-after 0s --timeout 2s", () => {}).code == 5
   expect printed().last_items(4) == [12, 21, 22, 11].map(pid => due_line(pid))
+}
+
+test "a worker that stays gets SIGTERM once it's due and the new ones have passed their trial" {
+  open_sockets(10, [80])
+  open_sockets(12, [80, 901, 902, 903])
+  (after, sent, took) = each(("2s", "2.0s", "2.1s"), ("0s", "1.1s", "1.2s"))
+  expect run_while("--evict-after {after} --timeout 9s -q", () => reload(leaving: [11]))
+    == Outcome { code: 0, took, signals: ["{sent} term 12"] }
+
+  expect printed() == [
+    "complete: generation 1 has taken over, and every old worker is gone",
+    "  generation 1: 2 running, 2 of 2 past the 1s trial, 0 died in it",
+    "  worker 12 (generation 0) was sent SIGTERM with 3 connections open",
+  ]
+}
+
+test "without --evict-after, or with one that's longer than the timeout, it gets nothing" {
+  option = each("", "--evict-after 10s", "--evict-after 9999999d")
+  expect run_while("{option} --timeout 9s", () => reload(leaving: [11]))
+    == Outcome { code: 3, took: "9.0s" }
+
+  expect not printed().any(line => line.contains("evict"))
+}
+
+test "an earlier reload's lingerer is due at once, and a nightly job clears this one's" {
+  expect run_while("--timeout 2s", () => reload(leaving: [11])).code == 3
+  then(3s)
+  expect run_while("--evict-after 4s --timeout 3s", () => then(50ms, [31, 32], stop: [21]))
+    == Outcome { code: 3, took: "3.0s", signals: ["1.1s term 12"] }
+
+  expect printed().has("  1.1s  sent SIGTERM to worker 12 (generation 0)")
+  expect printed().last() == sent_line(12) and not printed().has(due_line(22, 1))
+
+  nightly = "--no-signal --evict-after 0s"
+  expect run_while("{nightly} --timeout 0s", () => {}) == Outcome { code: 3, took: "0.1s" }
+  expect printed().last() == due_line(22, 1)
+  expect run_while("{nightly} --timeout 3s", () => {})
+    == Outcome { code: 0, took: "0.2s", signals: ["0.1s term 22"] }
+
+  expect ProcessControl.sent_signals.count(sent => sent.pid == 10) == 2
+}
+
+test "a worker that can't be signaled is left alone, and the run goes on" {
+  expect run_while("--evict-after 0s --timeout 3s", () => {
+    reload()
+    ProcessControl.signal_exact.answer_next(:failed(:denied))
+  }) == Outcome { code: 3, took: "3.0s", signals: ["1.1s term 12"] }
+
+  expect printed()
+    .has("  1.1s  couldn't send SIGTERM to worker 11 (generation 0): access is denied")
+  expect printed().last_items(2)
+    == ["  worker 11 (generation 0) couldn't be signaled: access is denied", sent_line(12)]
+}
+
+test "a worker whose connections can't be counted is evicted all the same" {
+  for pid in [10, 12] { open_sockets(pid, [80]) }
+  Fs.denied = [descriptor_path(each(10, 12), 80)]
+  expect run_while("--evict-after 0s", () => reload(leaving: [11])).code == 0
+  expect printed().last() == sent_line(12, "an unknown number of connections")
+}
+
+test "a worker that's already exiting is sent nothing" {
+  begin_exit(12, each(exiting_flags))
+  expect run_while("--evict-after 0s --timeout 3s", () => reload(leaving: [11]))
+    == Outcome { code: 3, took: "3.0s" }
+
+  expect printed().last() == due_line(12)
+}
+
+test "a run that loses its master or its record still says whom it signaled" {
+  (lost, code) = each(("/proc/10/stat", 6), ("/run/handover/boot-10-0.json", 1))
+  begin_exit(11, exiting_flags[0])
+  expect run_while("--evict-after 2s -q", stubborn: [12], server: () => {
+    reload()
+    then(2.5s)
+    _ = Fs.files.swap_remove(lost)
+  }) == Outcome { code, took: "2.6s", signals: ["2.0s term 12"] }
+
+  expect printed() == [sent_line(12)]
 }

@@ -4,9 +4,9 @@ import tasks
 import unix { SignalKind }
 import ./census { Census, read_master, take_census }
 import ./descriptors { SharedSockets }
-import ./eviction { Policy }
+import ./eviction { Evictions, Policy, due_workers }
 import ./handover { Goal, Handover, Verdict }
-import ./processes { Look, Ticks, tick }
+import ./processes { Look, ProcessId, Ticks, tick }
 import ./procfs
 import ./reload { MasterGone, Server, signal_name }
 import ./report
@@ -81,31 +81,51 @@ pub fn run(server: Server, plan: Plan) -> Verdict {
     }
   }
 
-  claim before ProcessControl.signal_exact(pid, started, sent) {
-    pid == server.master.pid and started == server.master.started and plan.signal == sent
+  // Server.reload says what one reload sends, and when.
+  claim before Server.reload(target, sent, anyway) {
+    target.master == server.master and plan.signal == sent and anyway == plan.signals_anyway
   }
 
-  claim before ProcessControl.signal_exact(pid, _, sent) {
-    plan.signals_anyway or last procfs.expects_signal(pid, sent) returned true
-  }
-
-  claim ProcessControl.signal_exact.calls.size <= 1
-  claim if plan.signal is none { ProcessControl.signal_exact never called }
+  claim Server.reload.calls.size <= 1
+  claim if plan.signal is none { Server.reload never called }
+  claim if plan.eviction is none { Evictions.send never called }
 
   // Otherwise the verdict could be on an earlier reload's workers.
-  claim before Handover.verdict(_, _, _) {
-    plan.signal is none or ProcessControl.signal_exact returned :done
-  }
+  claim before Handover.verdict(_, _, _) { plan.signal is none or Server.reload returned _ }
 
   first = look_at(server, plan)
   began = first.at
 
   // The reload may close some of the master's listeners. If they can't be read, each census says
   // so.
-  var shared = SharedSockets.new(), census = Census(), next_census = began
+  var shared = SharedSockets.new()
   _ = read_master(edit shared, server.master)
 
-  var handover = begin(server, plan, first)
+  var handover = begin(server, plan, first), evictions = Evictions.new()
+  verdict = watch(server, plan, began, edit handover, edit shared, edit evictions) catch e {
+    print_lines(report.eviction_lines(handover, evictions, evictions.terminated.keys()))
+    fail e
+  }
+
+  census = take_census(edit shared, server.master, handover.old_workers())
+  print_lines(report.summary(handover, plan.goal, verdict, census))
+  if plan.eviction is some(policy) {
+    tried = evictions.terminated.keys() + evictions.refused.keys()
+    print_lines(report.eviction_lines(handover, evictions, tried + due_workers(handover, policy)))
+  }
+
+  verdict
+}
+
+fn watch(
+  server: Server,
+  plan: Plan,
+  began: Ticks,
+  edit handover: Handover,
+  edit shared: SharedSockets,
+  edit evictions: Evictions,
+) -> Verdict {
+  var census = Census(), next_census = began
   loop {
     _ = tasks.sleep(pause_between_looks)
     before = copy handover
@@ -115,15 +135,9 @@ pub fn run(server: Server, plan: Plan) -> Verdict {
       print_progress(plan, handover.look.at - began, line)
     }
 
-    if handover.verdict(plan.goal, is_out_of_time(handover, began, plan.timeout)) is some(verdict) {
-      census = take_census(edit shared, server.master, handover.old_workers())
-      for line in report.summary(handover, plan.goal, verdict, census) { Console.print(line) }
-      if plan.eviction is some(policy) {
-        for line in report.eviction_lines(handover, policy) { Console.print(line) }
-      }
-
-      return verdict
-    }
+    is_late = is_out_of_time(handover, handover.look.at, began, plan.timeout)
+    if handover.verdict(plan.goal, is_late) is some(verdict) { return verdict }
+    evict(server, plan, began, handover, edit shared, edit evictions)
 
     if not plan.is_quiet and handover.look.at >= next_census {
       latest = take_census(edit shared, server.master, handover.old_workers())
@@ -135,6 +149,41 @@ pub fn run(server: Server, plan: Plan) -> Verdict {
       next_census = procfs.now() + pause_between_censuses
     }
   }
+}
+
+// Sends the signals that the latest look calls for.
+fn evict(
+  server: Server,
+  plan: Plan,
+  began: Ticks,
+  handover: Handover,
+  edit shared: SharedSockets,
+  edit evictions: Evictions,
+) {
+  policy = plan.eviction else return
+  if not handover.can_spare_old_workers(plan.goal) { return }
+  next_look = procfs.since_boot() + pause_between_looks
+  for worker in due_workers(handover, policy) {
+    if not handover.look.has_live_worker(worker) { continue }
+    signal = evictions.next_signal(worker) else continue
+    connections = count_connections(edit shared, server.master, worker)
+
+    // A count can be slow, so these checks come after it.
+    if not procfs.is_live_worker(worker, server.master, plan.helpers) { continue }
+    now = procfs.now()
+    if is_out_of_time(handover, now, began, plan.timeout) { return }
+
+    answer = evictions.send(worker, signal, connections)
+    print_progress(plan, now - began, report.attempt(handover, worker, signal, answer))
+
+    // By now the new workers may have died, so the rest wait for another look.
+    if procfs.since_boot() >= next_look { return }
+  }
+}
+
+fn count_connections(edit shared: SharedSockets, master: ProcessId, worker: ProcessId) -> Size? {
+  census = take_census(edit shared, master, [worker])
+  if census.get(worker) is some(:holds(holdings)) { holdings.connections.size } else { none }
 }
 
 // The workers in `first` were recorded before the signal, so they're all old.
@@ -161,15 +210,18 @@ fn look_at(server: Server, plan: Plan, earlier: read Look? = none) -> Look {
 }
 
 // An overlapping reload restarts the clock, since its workers need time for their own trial.
-fn is_out_of_time(handover: Handover, began: Ticks, timeout: Ticks) -> Bool {
-  claim result == (handover.look.at >= deadline(began, handover.history.reloads, timeout))
+fn is_out_of_time(handover: Handover, at: Ticks, began: Ticks, timeout: Ticks) -> Bool {
+  claim result == (at >= deadline(began, handover.history.reloads, timeout))
 
-  at = handover.look.at
   at - began >= timeout and handover.history.reloads.all(sent => at - sent >= timeout)
 }
 
 spec fn deadline(began: Int, reloads: [Ticks], timeout: Int) -> Int {
   max(began, reloads.max() else began) + timeout
+}
+
+fn print_lines(lines: [Text]) {
+  for line in lines { Console.print(line) }
 }
 
 fn print_progress(plan: Plan, elapsed: Int, line: Str) {

@@ -79,6 +79,11 @@ pub fn Handover.has_drained(self) -> Bool {
   })
 }
 
+// Returns whether the new workers meet the goal, so that only old ones can prevent success.
+pub fn Handover.can_spare_old_workers(self, goal: Goal) -> Bool {
+  @survivors(goal.trial) >= goal.workers and @new_workers().size <= goal.max_workers
+}
+
 // Moves on to a later look, and to the history as it was after that look.
 pub fn Handover.observe(edit self, take look: Look, take history: History, trial: Ticks) {
   // No worker that has been seen changes its generation.

@@ -5,7 +5,7 @@ import io
 import settings
 import system
 import unix { SignalKind }
-import ./eviction { Policy }
+import ./eviction { Evictions, Policy }
 import ./follow { Plan }
 import ./handover { Count, Goal, HistoryRewritten, Verdict }
 import ./processes { Pid, ProcessId, Ticks, tick }
@@ -168,10 +168,10 @@ fn main() -> u8 {
 
   claim before follow.run(server, _) { last master_pid returned pid and server.master.pid == pid }
 
-  // The one signal of follow.run is all that it does to any process.
+  // The reload and the evictions of follow.run are all that it does to any process.
   claim never uses programs except [ProcessControl.signal_exact]
   claim never uses ProcessControl.signal_exact except [follow.run]
-  claim never uses ProcessControl.signal_exact except [Server.reload]
+  claim never uses ProcessControl.signal_exact except [Server.reload, Evictions.send]
 
   // Each verdict has its exit code, and nothing else gives that code.
   claim follow.run.calls.size <= 1

@@ -113,6 +113,13 @@ pub fn look(master: ProcessId, helpers: [Text] = [], earlier: read Look? = none)
   }
 }
 
+// Returns whether a worker is still the master's, and has neither begun to exit nor turned out to
+// be a helper since it was seen.
+pub fn is_live_worker(worker: ProcessId, master: ProcessId, helpers: [Text]) -> Bool {
+  child = live_status(worker) else return false
+  child.parent == master.pid and state_of(child, helpers, was_helper: false) is :working | :stopped
+}
+
 spec fn is_child(process: Status, master: ProcessId, at: Int) -> Bool {
   process.parent == master.pid and process.id != master and process.id.started <= at
 }

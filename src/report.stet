@@ -1,8 +1,10 @@
 // Words what has happened for the person who's waiting.
+import unix { SignalKind }
 import ./census { Census, Finding }
-import ./eviction { Policy, due_workers }
+import ./eviction { Evictions, in_turn }
 import ./handover { Goal, Handover, Verdict }
 import ./processes { ProcessId, Ticks, tick }
+import ./reload { signal_name }
 
 const max_sockets_named = 5
 
@@ -81,11 +83,32 @@ pub fn summary(handover: Handover, goal: Goal, verdict: Verdict, census: Census)
   lines
 }
 
-// Returns a line for each worker that's due and still there.
-pub fn eviction_lines(handover: Handover, policy: Policy) -> List<Text> {
-  due_workers(handover, policy).map(worker => {
-    "  {name(handover, worker)} is due for eviction, but was sent nothing"
-  })
+// Returns a line for each of these workers, even if it's listed twice.
+pub fn eviction_lines(handover: Handover, evictions: Evictions, listed: [ProcessId]) -> List<Text> {
+  in_turn(Set.of(listed).keys())
+    .map(worker => "  {name(handover, worker)} {fate(evictions, worker)}")
+}
+
+fn fate(evictions: Evictions, worker: ProcessId) -> Text {
+  if evictions.refused.get(worker) is some(reason) { return "couldn't be signaled: {reason}" }
+  sigterm = evictions.terminated.get(worker) else return "is due for eviction, but was sent nothing"
+  open =
+    sigterm.connections.map(count => connections(count)) else "an unknown number of connections"
+  "was sent SIGTERM with {open} open"
+}
+
+pub fn attempt(
+  handover: Handover,
+  worker: ProcessId,
+  signal: SignalKind,
+  answer: ProcessControl.signal_exact,
+) -> Text {
+  what = "{signal_name(signal)} to {name(handover, worker)}"
+  match answer {
+    :done => "sent {what}"
+    :failed(:missing) => "couldn't send {what}: it has just exited"
+    :failed(reason) => "couldn't send {what}: {reason}"
+  }
 }
 
 // The sockets are named by their inodes, which `ss -e` shows beside their addresses.
