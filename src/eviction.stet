@@ -3,24 +3,33 @@ import system { FsError }
 import unix { SignalKind }
 import ./handover { Handover }
 import ./processes { ProcessId, Ticks }
+import ./procfs
 
 pub data Policy {
-  after: Ticks,  // from the reload that replaced a worker until it's due
+  after: Ticks,       // from the reload that replaced a worker until it's due
+  kill_after: Ticks,  // from its SIGTERM to its SIGKILL
 }
 
-pub data Sigterm { connections: Size? }  // none if they couldn't be counted
+pub data Sigterm {
+  at: Ticks,
+  connections: Size?,  // none if they couldn't be counted
+}
 
 // What this run has done. It knows nothing of other runs.
 pub type Evictions {
   pub readonly terminated: Map<ProcessId, Sigterm> = Map(),
+  pub readonly killed: Set<ProcessId> = Set(),
   pub readonly refused: Map<ProcessId, FsError> = Map(),
 }
 
 pub fn Evictions.new() -> Evictions { Evictions {} }
 
-// Returns what a due worker should be sent now, if anything.
-pub fn Evictions.next_signal(self, worker: ProcessId) -> SignalKind? {
-  if @refused.has(worker) or @terminated.has(worker) { none } else { :term }
+// Returns what to send a due worker that was still there at this time, if anything. Times are
+// rounded down to a tick, so an equal wait could be just short.
+pub fn Evictions.next_signal(self, worker: ProcessId, policy: Policy, at: Ticks) -> SignalKind? {
+  if @refused.has(worker) or @killed.has(worker) { return none }
+  sigterm = @terminated.get(worker) else return :term
+  if at - sigterm.at > policy.kill_after { :kill } else { none }
 }
 
 // Nothing can fail between the signal and its record. A worker that has exited needs none.
@@ -32,7 +41,8 @@ pub fn Evictions.send(
 ) -> ProcessControl.signal_exact {
   answer = ProcessControl.signal_exact(worker.pid, worker.started, signal)
   match answer {
-    :done => @terminated[worker] = Sigterm { connections }
+    :done if signal == :kill => @killed.add(worker)
+    :done => @terminated[worker] = Sigterm { at: procfs.now(), connections }
     :failed(:missing) => {}
     :failed(reason) => @refused[worker] = reason
   }

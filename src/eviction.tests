@@ -6,10 +6,12 @@ import system { FakeEnv, FakeLog, FakeStdout }
 import tasks
 import unix { FakeProcess }
 import ./fake_proc {
-  begin_exit, descriptor_path, disk_with_server, exiting_flags, socket_info, then,
+  begin_exit, descriptor_path, disk_with_server, exiting_flags, master, set_state, socket_info,
+  then,
 }
 import ./main { run_main }
 import ./processes { Pid }
+import ./reload { Server }
 
 with Process, ProcessControl = FakeProcess { live_pids: [10, 11, 12, 13, 21, 22, 23, 31, 32] },
   Network = fake_net.new_fake_network(fake_net.no_faults),
@@ -63,6 +65,10 @@ fn time_since(began: MonotonicTime) -> Text {
 
 // The master answers the reload, and these old workers leave.
 fn reload(leaving: [Pid] = []) { then(50ms, start: [21, 22], stop: leaving) }
+
+fn reload_from_another_run() {
+  _ = Server.open(master, "/run/handover").reload(:hup) catch e { panic("it wasn't sent: {e}") }
+}
 
 fn open_sockets(pid: Pid, inodes: [Int]) {
   for inode in inodes { Fs.files[descriptor_path(pid, inode)] = socket_info(inode) }
@@ -186,4 +192,67 @@ test "a run that loses its master or its record still says whom it signaled" {
   }) == Outcome { code, took: "2.6s", signals: ["2.0s term 12"] }
 
   expect printed() == [sent_line(12)]
+}
+
+test "a worker that outlasts SIGTERM gets SIGKILL, even if it's stopped" {
+  open_sockets(12, [901])
+  set_state(12, each("S", "T", "t"))
+  (option, killed, took) = each(
+    ("--kill-after 1s", "3.1s", "3.2s"),
+    ("--kill-after 0s", "2.1s", "2.2s"),
+    ("", "7.1s", "7.2s"),
+  )
+
+  expect run_while("--evict-after 2s {option} --timeout 9s", () => reload([11]), stubborn: [12])
+    == Outcome { code: 0, took, signals: ["2.0s term 12", "{killed} kill 12"] }
+
+  expect printed().has("  {killed}  sent SIGKILL to worker 12 (generation 0)")
+  expect printed().last() == "{sent_line(12, "1 connection")}, and then SIGKILL"
+}
+
+test "but not once the time is up" {
+  options = "--evict-after 2s --kill-after 1s --timeout 2500ms"
+  expect run_while(options, () => reload([11]), stubborn: [12])
+    == Outcome { code: 3, took: "2.5s", signals: ["2.0s term 12"] }
+
+  expect printed().last() == sent_line(12)
+}
+
+test "nor while it dumps core, which holds up success" {
+  expect run_while("--evict-after 0s --kill-after 1s", stubborn: [12], server: () => {
+    reload([11])
+    then(1.5s)
+    begin_exit(12, exiting_flags[1])
+    then(3s, stop: [12])
+  }) == Outcome { code: 0, took: "4.6s", signals: ["1.1s term 12"] }
+}
+
+test "SIGKILL waits while a new worker is stopped, and its time runs on" {
+  expect run_while("--evict-after 0s --kill-after 2s --timeout 9s", stubborn: [12], server: () => {
+    reload([11])
+    then(2s)
+    set_state(22, "T")
+    then(2.9s)
+    set_state(22, "S")
+  }) == Outcome { code: 0, took: "5.1s", signals: ["1.1s term 12", "5.0s kill 12"] }
+}
+
+test "it also waits for the trial of an overlapping reload, or of a replacement" {
+  does_overlap = each(true, false)
+  expect run_while("--evict-after 0s --kill-after 2s --timeout 9s", stubborn: [12], server: () => {
+    reload([11])
+    then(2.4s)
+    if does_overlap { reload_from_another_run() }
+    then(0s, start: [31, 32], stop: [21, 22])
+  }) == Outcome { code: 0, took: "3.6s", signals: ["1.1s term 12", "3.5s kill 12"] }
+}
+
+test "a SIGKILL that can't be sent isn't tried again, and the SIGTERM is still reported" {
+  expect run_while("--evict-after 0s --kill-after 1s --timeout 4s", stubborn: [12], server: () => {
+    reload([11])
+    then(1.5s)
+    ProcessControl.signal_exact.answer_next(:failed(:denied))
+  }) == Outcome { code: 3, took: "4.0s", signals: ["1.1s term 12"] }
+
+  expect printed().last() == "{sent_line(12)}, and then couldn't be signaled: access is denied"
 }

@@ -165,8 +165,12 @@ fn evict(
   next_look = procfs.since_boot() + pause_between_looks
   for worker in due_workers(handover, policy) {
     if not handover.look.has_live_worker(worker) { continue }
-    signal = evictions.next_signal(worker) else continue
-    connections = count_connections(edit shared, server.master, worker)
+    signal = evictions.next_signal(worker, policy, handover.look.at) else continue
+    connections = if signal == :term {
+      count_connections(edit shared, server.master, worker)
+    } else {
+      none
+    }
 
     // A count can be slow, so these checks come after it.
     if not procfs.is_live_worker(worker, server.master, plan.helpers) { continue }

@@ -31,6 +31,7 @@ data Options {
   timeout: Wait = 60s,  // how long the whole handover may take
   max_deaths: Count?,  // give up at this many deaths within the trial (default: 3 per worker)
   evict_after: Wait?,  // end an old worker that's still there this long after its reload
+  kill_after: Wait?,  // send SIGKILL this long after an eviction's SIGTERM (default: 5s)
   ignore: List<Text>,  // a child whose command line contains this isn't a worker
   state: cli.File?,  // the folder where runs share their record of reloads
   quiet: Bool,  // print only the final report
@@ -38,6 +39,7 @@ data Options {
   where (pid is none) != (pid_file is none), "give either a PID or --pid-file",
     (max_workers else workers) >= workers, "--max-workers can't be below --workers",
     no_signal or trial < timeout, "--timeout has to be longer than --trial",
+    evict_after is not none or kill_after is none, "--kill-after needs --evict-after",
     ignore.all(text => not text.is_blank()), "a blank --ignore would match every worker"
 
 Options is cli.Cli {
@@ -47,6 +49,7 @@ Options is cli.Cli {
   signal as "-s --signal NAME",
   max_deaths as "--max-deaths N",
   evict_after as "--evict-after TIME",
+  kill_after as "--kill-after TIME",
   ignore as "--ignore TEXT",
   state as "--state FOLDER",
   quiet as "-q --quiet"
@@ -86,7 +89,12 @@ fn plan_for(options: Options) -> Plan {
   }
 }
 
-fn policy_for(options: Options) -> Policy? { Policy { after: ticks_for(try options.evict_after) } }
+fn policy_for(options: Options) -> Policy? {
+  Policy {
+    after: ticks_for(try options.evict_after),
+    kill_after: ticks_for(options.kill_after else 5s),
+  }
+}
 
 spec fn is_asked_for(plan: Plan, options: Options) -> Bool {
   plan.goal.workers == options.workers
@@ -104,7 +112,9 @@ spec fn is_asked_for(plan: Plan, options: Options) -> Bool {
 
 spec fn is_policy_asked_for(eviction: Policy?, options: Options) -> Bool {
   after = options.evict_after else return eviction is none
-  eviction is some(policy) and is_rounded_up(policy.after, after)
+  eviction is some(policy)
+    and is_rounded_up(policy.after, after)
+    and is_rounded_up(policy.kill_after, options.kill_after else 5s)
 }
 
 // Linux's tick is a hundredth of a second.

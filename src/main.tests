@@ -30,6 +30,9 @@ test "wrong command lines" with scenarios {
     expect is_refused("4194304 -w 4 --max-workers 3", 2, "--max-workers can't be below")
     expect is_refused("4194304 -w 4 --max-workers 0", 2, "--max-workers")
     expect is_refused("4194304 -w 2 --evict-after=-1s", 2, "--evict-after")
+    expect is_refused("4194304 -w 2 --kill-after 5s", 2, "--kill-after needs --evict-after")
+    expect is_refused("4194304 -w 2 --evict-after 1m --kill-after soon", 2, "--kill-after")
+    expect is_refused("4194304 -w 2 --evict-after 1m --kill-after=-1s", 2, "--kill-after")
   })
 }
 

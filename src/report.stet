@@ -90,11 +90,16 @@ pub fn eviction_lines(handover: Handover, evictions: Evictions, listed: [Process
 }
 
 fn fate(evictions: Evictions, worker: ProcessId) -> Text {
-  if evictions.refused.get(worker) is some(reason) { return "couldn't be signaled: {reason}" }
-  sigterm = evictions.terminated.get(worker) else return "is due for eviction, but was sent nothing"
+  refusal = evictions.refused.get(worker).map(reason => "couldn't be signaled: {reason}")
+  sigterm = evictions.terminated.get(worker) else {
+    return refusal else "is due for eviction, but was sent nothing"
+  }
+
   open =
     sigterm.connections.map(count => connections(count)) else "an unknown number of connections"
-  "was sent SIGTERM with {open} open"
+  sent = "was sent SIGTERM with {open} open"
+  if evictions.killed.has(worker) { return "{sent}, and then SIGKILL" }
+  if refusal is some(refused) { "{sent}, and then {refused}" } else { sent }
 }
 
 pub fn attempt(
