@@ -8,6 +8,7 @@ import ./procfs
 pub data Policy {
   after: Ticks,       // from the reload that replaced a worker until it's due
   kill_after: Ticks,  // from its SIGTERM to its SIGKILL
+  gap: Ticks,         // from one worker's SIGTERM to the next one's
 }
 
 pub data Sigterm {
@@ -28,8 +29,12 @@ pub fn Evictions.new() -> Evictions { Evictions {} }
 // rounded down to a tick, so an equal wait could be just short.
 pub fn Evictions.next_signal(self, worker: ProcessId, policy: Policy, at: Ticks) -> SignalKind? {
   if @refused.has(worker) or @killed.has(worker) { return none }
-  sigterm = @terminated.get(worker) else return :term
-  if at - sigterm.at > policy.kill_after { :kill } else { none }
+  if @terminated.get(worker) is some(sigterm) {
+    return if at - sigterm.at > policy.kill_after { :kill } else { none }
+  }
+
+  is_clear = policy.gap == 0 or @terminated.all((_, earlier) => at - earlier.at > policy.gap)
+  if is_clear { :term } else { none }
 }
 
 // Nothing can fail between the signal and its record. A worker that has exited needs none.

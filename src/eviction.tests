@@ -256,3 +256,32 @@ test "a SIGKILL that can't be sent isn't tried again, and the SIGTERM is still r
 
   expect printed().last() == "{sent_line(12)}, and then couldn't be signaled: access is denied"
 }
+
+test "SIGTERMs are a gap apart, with the earliest started first, and a helper gets nothing" {
+  then(0s, start: [13])
+  then(1s, start: [11])
+  for pid in [11, 12, 21, 22] { Fs.files["/proc/{pid}/cmdline"] = copy "server".bytes }
+  Fs.files["/proc/13/cmdline"] = copy "logger".bytes
+  (option, second, took) = each(("--evict-gap 2s", "3.2s", "3.3s"), ("", "1.1s", "1.2s"))
+  expect run_while("--evict-after 0s {option} --timeout 9s --ignore logger", () => reload())
+    == Outcome { code: 0, took, signals: ["1.1s term 12", "{second} term 11"] }
+
+  expect printed().last_items(2) == [sent_line(12), sent_line(11)]
+}
+
+test "the gap doesn't delay SIGKILL, and SIGKILL doesn't start one" {
+  then(0s, start: [13])
+  options = "--evict-after 0s --evict-gap 2s --kill-after 1s --timeout 5s"
+  expect run_while(options, () => reload(), stubborn: [11, 12]).signals
+    == ["1.1s term 11", "2.2s kill 11", "3.2s term 12", "4.3s kill 12"]
+
+  expect printed().last_items(3)
+    == ["{sent_line(11)}, and then SIGKILL", "{sent_line(12)}, and then SIGKILL", due_line(13)]
+}
+
+test "nor does a SIGTERM that couldn't be sent" {
+  expect run_while("--evict-after 0s --evict-gap 2s --timeout 3s", () => {
+    reload()
+    ProcessControl.signal_exact.answer_next(:failed(:denied))
+  }).signals == ["1.1s term 12"]
+}

@@ -32,6 +32,7 @@ data Options {
   max_deaths: Count?,  // give up at this many deaths within the trial (default: 3 per worker)
   evict_after: Wait?,  // end an old worker that's still there this long after its reload
   kill_after: Wait?,  // send SIGKILL this long after an eviction's SIGTERM (default: 5s)
+  evict_gap: Wait?,  // the least time between two workers' SIGTERMs (default: 0s)
   ignore: List<Text>,  // a child whose command line contains this isn't a worker
   state: cli.File?,  // the folder where runs share their record of reloads
   quiet: Bool,  // print only the final report
@@ -40,6 +41,7 @@ data Options {
     (max_workers else workers) >= workers, "--max-workers can't be below --workers",
     no_signal or trial < timeout, "--timeout has to be longer than --trial",
     evict_after is not none or kill_after is none, "--kill-after needs --evict-after",
+    evict_after is not none or evict_gap is none, "--evict-gap needs --evict-after",
     ignore.all(text => not text.is_blank()), "a blank --ignore would match every worker"
 
 Options is cli.Cli {
@@ -50,6 +52,7 @@ Options is cli.Cli {
   max_deaths as "--max-deaths N",
   evict_after as "--evict-after TIME",
   kill_after as "--kill-after TIME",
+  evict_gap as "--evict-gap TIME",
   ignore as "--ignore TEXT",
   state as "--state FOLDER",
   quiet as "-q --quiet"
@@ -93,6 +96,7 @@ fn policy_for(options: Options) -> Policy? {
   Policy {
     after: ticks_for(try options.evict_after),
     kill_after: ticks_for(options.kill_after else 5s),
+    gap: ticks_for(options.evict_gap else 0s),
   }
 }
 
@@ -115,6 +119,7 @@ spec fn is_policy_asked_for(eviction: Policy?, options: Options) -> Bool {
   eviction is some(policy)
     and is_rounded_up(policy.after, after)
     and is_rounded_up(policy.kill_after, options.kill_after else 5s)
+    and is_rounded_up(policy.gap, options.evict_gap else 0s)
 }
 
 // Linux's tick is a hundredth of a second.

@@ -33,6 +33,8 @@ test "wrong command lines" with scenarios {
     expect is_refused("4194304 -w 2 --kill-after 5s", 2, "--kill-after needs --evict-after")
     expect is_refused("4194304 -w 2 --evict-after 1m --kill-after soon", 2, "--kill-after")
     expect is_refused("4194304 -w 2 --evict-after 1m --kill-after=-1s", 2, "--kill-after")
+    expect is_refused("4194304 -w 2 --evict-gap 0s", 2, "--evict-gap needs --evict-after")
+    expect is_refused("4194304 -w 2 --evict-after 1m --evict-gap=-1s", 2, "--evict-gap")
   })
 }
 
@@ -42,6 +44,8 @@ test "right command lines get as far as looking for the master" with scenarios {
     expect is_refused("4194304 -w 2 -s USR2 --signal-anyway", 6, "running")
     expect is_refused("4194304 -w 2 --max-workers 50 --no-signal --signal-anyway", 6, "running")
     expect is_refused("4194304 -w 2 --evict-after 7d --timeout 30s", 6, "running")
+    at_once = "--evict-after 0s --kill-after 0s --evict-gap 0s"
+    expect is_refused("4194304 -w 2 --no-signal --timeout 0s {at_once}", 6, "running")
   })
 }
 
