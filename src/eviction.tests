@@ -6,11 +6,11 @@ import system { FakeEnv, FakeLog, FakeStdout }
 import tasks
 import unix { FakeProcess }
 import ./fake_proc {
-  begin_exit, descriptor_path, disk_with_server, exiting_flags, master, set_state, socket_info,
-  then,
+  FakeStatus, SlowFile, begin_exit, descriptor_path, disk_with_server, exiting_flags, leave_zombie,
+  master, set_state, socket_info, then,
 }
 import ./main { run_main }
-import ./processes { Pid }
+import ./processes { Pid, ProcessId }
 import ./reload { Server }
 
 with Process, ProcessControl = FakeProcess { live_pids: [10, 11, 12, 13, 21, 22, 23, 31, 32] },
@@ -25,11 +25,13 @@ with Process, ProcessControl = FakeProcess { live_pids: [10, 11, 12, 13, 21, 22,
 // The signals are those that workers got, as in "1.1s term 12".
 data Outcome { code: Int, took: Text, signals: List<Text> = [] }
 
-// A worker dies at its first signal, unless it's stubborn and that's SIGTERM.
+// A worker dies at its first signal, unless it's stubborn and that's SIGTERM. Each read of the slow
+// file takes a second.
 fn run_while(
   options: Str,
   server: concurrent fn() fails io.Error,
   stubborn: [Pid] = [],
+  slow_file: Str = "",
 ) -> Outcome {
   sim.set_max_delay(0ms)  // The times are exact, so the fakes mustn't take any.
   Env.arguments = "10 -w 2 --trial 1s {options}".words().map(word => copy word)
@@ -37,7 +39,13 @@ fn run_while(
   Stdout.out = []
   began = Clock.monotonic()
   tasks.all(() => {
-    (signals, code) = tasks.race(() => deliver_signals(stubborn, began), () => run_main())
+    (signals, code) = tasks.race(
+      () => deliver_signals(stubborn, began),
+      () => {
+        with Fs = (SlowFile { path: slow_file }) { run_main() }
+      },
+    )
+
     Outcome { code, took: time_since(began), signals }
   }, server).0
 }
@@ -284,4 +292,57 @@ test "nor does a SIGTERM that couldn't be sent" {
     reload()
     ProcessControl.signal_exact.answer_next(:failed(:denied))
   }).signals == ["1.1s term 12"]
+}
+
+// The count of worker 11's connections lasts from 1.1s to 2.1s.
+fn count_slowly(options: Str, at_one_and_a_half: concurrent fn() fails io.Error) -> List<Text> {
+  open_sockets(11, [901])
+  run_while("--evict-after 0s -q {options}", slow_file: descriptor_path(11, 901), server: () => {
+    reload()
+    then(1450ms)
+    at_one_and_a_half()
+  }).signals
+}
+
+test "nothing is sent if the time runs out during a count" {
+  expect count_slowly("--timeout 2s", () => {}).is_empty()
+  expect printed().last_items(2) == [due_line(11), due_line(12)]
+}
+
+test "the gap runs from the signal, and not from the look before its count" {
+  expect count_slowly("--evict-gap 1s", () => {}) == ["2.1s term 11", "3.2s term 12"]
+}
+
+test "after a slow count, the next worker waits for another look" {
+  expect count_slowly("--timeout 4s", () => then(0s, stop: [22])) == ["2.1s term 11"]
+}
+
+type Change = exits | is_reaped | dumps_core | loses_its_pid | is_orphaned | becomes_a_helper
+
+test "a worker that changes during its count is sent nothing" {
+  for pid in [11, 12, 21, 22] { Fs.files["/proc/{pid}/cmdline"] = copy "server".bytes }
+  change = each(Change.all)
+  orphan = FakeStatus { id: ProcessId { pid: 11, started: 0 }, parent: 1 }
+  signals = count_slowly("--timeout 4s --max-workers 3 --ignore logger", () => {
+    match change {
+      :exits => leave_zombie(11)
+      :is_reaped => then(0s, stop: [11])
+      :dumps_core => begin_exit(11, exiting_flags[1])
+      :loses_its_pid => then(0s, start: [11])
+      :is_orphaned => Fs.files[orphan.path()] = orphan.line()
+      :becomes_a_helper => Fs.files["/proc/11/cmdline"] = copy "logger".bytes
+    }
+  })
+
+  expect signals == ["2.1s term 12"]
+}
+
+test "a stranger that takes the pid at the last moment gets nothing, and isn't reported" {
+  ProcessControl.start_times[12] = 77
+  expect run_while("--evict-after 0s", () => {
+    reload([11])
+    then(1.1s, stop: [12])
+  }) == Outcome { code: 0, took: "1.2s" }
+
+  expect printed().last() == "  generation 1: 2 running, 2 of 2 past the 1s trial, 0 died in it"
 }
