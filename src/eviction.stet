@@ -2,7 +2,7 @@
 import system { FsError }
 import unix { SignalKind }
 import ./handover { Handover }
-import ./processes { ProcessId, Ticks }
+import ./processes { Look, ProcessId, Ticks }
 import ./procfs
 
 pub data Policy {
@@ -21,14 +21,23 @@ pub type Evictions {
   pub readonly terminated: Map<ProcessId, Sigterm> = Map(),
   pub readonly killed: Set<ProcessId> = Set(),
   pub readonly refused: Map<ProcessId, FsError> = Map(),
+  adopted: Set<ProcessId> = Set(),
 }
 
 pub fn Evictions.new() -> Evictions { Evictions {} }
 
+// A master that's a subreaper, or a container's pid 1, inherits the children of a worker that
+// exits. They give themselves away by having started before a look that didn't find them.
+pub fn Evictions.note_adoptions(edit self, earlier: Look, later: Look) {
+  for child, _ in later.children {
+    if child.started < earlier.at and not earlier.children.has(child) { @adopted.add(child) }
+  }
+}
+
 // Returns what to send a due worker that was still there at this time, if anything. Times are
 // rounded down to a tick, so an equal wait could be just short.
 pub fn Evictions.next_signal(self, worker: ProcessId, policy: Policy, at: Ticks) -> SignalKind? {
-  if @refused.has(worker) or @killed.has(worker) { return none }
+  if @refused.has(worker) or @killed.has(worker) or @adopted.has(worker) { return none }
   if @terminated.get(worker) is some(sigterm) {
     return if at - sigterm.at > policy.kill_after { :kill } else { none }
   }

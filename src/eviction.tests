@@ -346,3 +346,33 @@ test "a stranger that takes the pid at the last moment gets nothing, and isn't r
 
   expect printed().last() == "  generation 1: 2 running, 2 of 2 past the 1s trial, 0 died in it"
 }
+
+test "an evicted worker that renames itself to match --ignore is still there" {
+  for pid in [11, 12, 21, 22] { Fs.files["/proc/{pid}/cmdline"] = copy "server".bytes }
+  options = "--evict-after 0s --kill-after 1s --timeout 4s --ignore cleanup"
+  expect run_while(options, stubborn: [12], server: () => {
+    reload([11])
+    then(1.5s)
+    Fs.files["/proc/12/cmdline"] = copy "cleanup".bytes
+  }) == Outcome { code: 3, took: "4.0s", signals: ["1.1s term 12"] }
+
+  expect printed().has("stalled drain: 1 worker from before the reload won't leave")
+  expect printed().last() == sent_line(12)
+}
+
+test "a worker's own child is sent nothing, even once the master has adopted it" {
+  child = FakeStatus { id: ProcessId { pid: 13, started: 0 }, parent: 12 }
+  Fs.files[child.path()] = child.line()
+  (adopter, code, took) = each((1, 0, "1.2s"), (10, 3, "4.0s"))
+  expect run_while("--evict-after 0s --timeout 4s", () => {
+    reload([11])
+    then(1.1s)
+    Fs.files[child.path()] = FakeStatus { ..child, parent: adopter }.line()
+  }) == Outcome { code, took, signals: ["1.1s term 12"] }
+}
+
+test "a run that the master started doesn't evict itself" {
+  ProcessControl.live_pids.push(Process.pid())
+  then(0s, start: [Process.pid()])
+  expect run_while("--evict-after 0s --timeout 2s", () => reload([11])).signals == ["1.1s term 12"]
+}

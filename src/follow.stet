@@ -129,7 +129,7 @@ fn watch(
   loop {
     _ = tasks.sleep(pause_between_looks)
     before = copy handover
-    later = look_at(server, plan, handover.look)
+    later = look_at(server, plan, handover.look, evictions.terminated.keys())
     handover.observe(later, server.history(), plan.goal.trial)
     for line in report.changes(before, handover) {
       print_progress(plan, handover.look.at - began, line)
@@ -137,6 +137,7 @@ fn watch(
 
     is_late = is_out_of_time(handover, handover.look.at, began, plan.timeout)
     if handover.verdict(plan.goal, is_late) is some(verdict) { return verdict }
+    evictions.note_adoptions(before.look, handover.look)
     evict(server, plan, began, handover, edit shared, edit evictions)
 
     if not plan.is_quiet and handover.look.at >= next_census {
@@ -164,7 +165,7 @@ fn evict(
   if not handover.can_spare_old_workers(plan.goal) { return }
   next_look = procfs.since_boot() + pause_between_looks
   for worker in due_workers(handover, policy) {
-    if not handover.look.has_live_worker(worker) { continue }
+    if not handover.look.has_live_worker(worker) or worker.pid == Process.pid() { continue }
     signal = evictions.next_signal(worker, policy, handover.look.at) else continue
     connections = if signal == :term {
       count_connections(edit shared, server.master, worker)
@@ -209,8 +210,13 @@ fn begin(server: Server, plan: Plan, take first: Look) -> Handover {
   Handover.new(history, first)
 }
 
-fn look_at(server: Server, plan: Plan, earlier: read Look? = none) -> Look {
-  procfs.look(server.master, plan.helpers, earlier) else fail MasterGone {}
+fn look_at(
+  server: Server,
+  plan: Plan,
+  earlier: read Look? = none,
+  evicted: [ProcessId] = [],
+) -> Look {
+  procfs.look(server.master, plan.helpers, earlier, evicted) else fail MasterGone {}
 }
 
 // An overlapping reload restarts the clock, since its workers need time for their own trial.

@@ -46,11 +46,18 @@ pub fn live_status(process: ProcessId) -> Status? {
 }
 
 // Returns none if the master has exited. A child is a helper if its command line contains one of
-// `helpers`, or if it was one in the `earlier` look and no longer has a command line.
+// `helpers`, or if it was one in the `earlier` look and no longer has a command line. But an
+// `evicted` worker can't get away by renaming itself. It then counts as exiting, and so as still
+// there.
 //
 // It reads every process, because /proc/PID/task/TID/children may leave out a live child while its
 // siblings are exiting, and an old worker that's left out would pass for gone.
-pub fn look(master: ProcessId, helpers: [Text] = [], earlier: read Look? = none) -> Look? {
+pub fn look(
+  master: ProcessId,
+  helpers: [Text] = [],
+  earlier: read Look? = none,
+  evicted: [ProcessId] = [],
+) -> Look? {
   // The time is taken first, so whoever had started by then is listed.
   claim before io.list_names(_) { now returned _ }
   claim if succeeds and result is some(seen) {
@@ -80,7 +87,9 @@ pub fn look(master: ProcessId, helpers: [Text] = [], earlier: read Look? = none)
   claim if succeeds and result is some(seen) {
     every id, state in seen.children {
       any state_of(child, given) returned found {
-        child.id == id and given == helpers and found == state
+        child.id == id
+          and given == helpers
+          and state == if found == :helping and evicted.has(id) { :exiting } else { found }
       }
     }
   }
@@ -99,7 +108,8 @@ pub fn look(master: ProcessId, helpers: [Text] = [], earlier: read Look? = none)
     child = status(pid) else continue
     if child.parent != master.pid or child.id.started > at { continue }
     was_helper = earlier is some(seen) and seen.children.get(child.id) == :helping
-    children[child.id] = state_of(child, helpers, was_helper)
+    state = state_of(child, helpers, was_helper)
+    children[child.id] = if state == :helping and evicted.has(child.id) { :exiting } else { state }
   }
 
   // A master that exited during the scan has lost its children to another parent.
