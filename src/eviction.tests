@@ -376,3 +376,21 @@ test "a run that the master started doesn't evict itself" {
   then(0s, start: [Process.pid()])
   expect run_while("--evict-after 0s --timeout 2s", () => reload([11])).signals == ["1.1s term 12"]
 }
+
+test "two runs that evict at the same time each send their own signals, and both succeed" {
+  expect run_while("--timeout 2s", () => reload([11])).code == 3
+  Env.arguments += ["--no-signal", "--evict-after=0s", "--kill-after=1s", "-q"]
+  Stdout.out = []
+  began = Clock.monotonic()
+  (signals, codes) = tasks.race(
+    () => deliver_signals([12], began),
+    () => tasks.map_index(2, n => {
+      _ = tasks.sleep(500ms * n)
+      run_main()
+    }),
+  )
+
+  expect codes == [0, 0] and signals == ["0.1s term 12", "0.6s term 12", "1.2s kill 12"]
+  expect printed().filter(line => line.contains("was sent")).sorted()
+    == [sent_line(12), "{sent_line(12)}, and then SIGKILL"]
+}

@@ -4,6 +4,7 @@ import fake_net { Network }
 import sim
 import tasks
 import unix { FakeProcess }
+import ./eviction { Policy }
 import ./fake_proc {
   begin_exit, disk_with_server, exiting_flags, leave_zombie, master, set_state, then,
 }
@@ -12,7 +13,7 @@ import ./handover { Goal, Verdict }
 import ./processes { tick }
 import ./reload { Server }
 
-with Process, ProcessControl = FakeProcess { live_pids: [10] },
+with Process, ProcessControl = FakeProcess { live_pids: [10, 11, 12, 13] },
   Network = fake_net.new_fake_network(fake_net.no_faults),
   Net = fake_net.FakeNet {},
   Sockets = fake_net.FakeSockets {},
@@ -41,7 +42,53 @@ const timeout_steps = 13
 data Worker { generation: Int, born: Int, has_crashed: Bool = false, is_stopped: Bool = false }
 data Ending { verdict: Verdict, step: Int, standing: Text, stopped: Int }
 
-fn expected_ending(story: Story, wanted: Int, allowed: Int, max_deaths: Int) -> Ending {
+// A worker is named by the step in which it was born, and its pid.
+type Name = (Int, Int)
+
+// The times are in steps. A signal has no effect here, since the story says when a worker exits.
+data Evictor {
+  after: Int,
+  kill_after: Int,
+  gap: Int,
+  reloads: List<Int> = [0],
+  terminated: Map<Name, Int> = Map(),
+  killed: Set<Name> = Set(),
+  signals: List<Text> = [],
+  report: Map<Name, Text> = Map(),
+}
+
+fn Evictor.take_turn(edit self, step: Int, running: Map<Slot, Worker>, may_signal: Bool) {
+  @report.retain((name, _) => @terminated.has(name))
+  for entry in running.entry_list().sorted_by(each => (each.value.born, each.key.pid)) {
+    worker = entry.value
+    name = (worker.born, entry.key.pid)
+    replaced = @reloads.get(worker.generation) else continue
+    if step < replaced + @after { continue }
+    title = "worker {entry.key.pid} (generation {worker.generation})"
+    _ = @report.get_or_insert(name, "  {title} is due for eviction, but was sent nothing")
+    if not may_signal or worker.has_crashed or @killed.has(name) { continue }
+
+    time = (step_length * step + 100ms).float_seconds().to_fixed(1).pad_start(5)
+    if @terminated.get(name) is some(terminated) {
+      if step < terminated + @kill_after { continue }
+      @killed.add(name)
+      @signals.push("{time}s  sent SIGKILL to {title}")
+      @report[name] += ", and then SIGKILL"
+    } else if @terminated.values().all(earlier => step >= earlier + @gap) {
+      @terminated[name] = step
+      @signals.push("{time}s  sent SIGTERM to {title}")
+      @report[name] = "  {title} was sent SIGTERM with 0 connections open"
+    }
+  }
+}
+
+fn expected_ending(
+  story: [Step],
+  wanted: Int,
+  allowed: Int,
+  max_deaths: Int,
+  edit evictor: Evictor?,
+) -> Ending {
   original = Worker { generation: 0, born: -1 }
   var running = Map.of_pairs([(Slot.a, original), (Slot.b, original)])
   var generation = 1, deaths = 0, last_step = timeout_steps - 1, step = 0
@@ -72,6 +119,14 @@ fn expected_ending(story: Story, wanted: Int, allowed: Int, max_deaths: Int) -> 
     standing = "  generation {generation}: {serving.size} running, "
       + "{survivors} of {wanted} past the 600ms trial, {deaths} died in it"
     stopped = newest.size - serving.size
+    if edit evictor is some(active) {
+      if action is :reload { active.reloads.push(step) }
+
+      // The first reload's time runs out at the end of a step, and a later one's at the start.
+      is_late = step == last_step and generation > 1
+      active.take_turn(step, running, is_up and newest.size <= allowed and not is_late)
+    }
+
     if is_up and is_drained and newest.size <= allowed {
       return Ending { verdict: :complete, step, standing, stopped }
     }
@@ -98,7 +153,7 @@ fn expected_ending(story: Story, wanted: Int, allowed: Int, max_deaths: Int) -> 
   }
 }
 
-fn play(story: Story, began: MonotonicTime) {
+fn play(story: [Step], began: MonotonicTime) {
   for step, action in story {
     _ = tasks.sleep(began + step_length * step - Clock.monotonic())
     match action {
@@ -129,10 +184,53 @@ test "a run ends when the model does, and in the same way" (
     () => play(story, began),
   )
 
-  expected = expected_ending(story, workers, max_workers, max_deaths)
+  var evictor: Evictor? = none
+  expected = expected_ending(story, workers, max_workers, max_deaths, edit evictor)
+  expect ProcessControl.sent_signals.all(sent => sent.pid == master.pid)
   expect verdict == expected.verdict and (ended - began) / step_length == expected.step
   expect Console.print.calls[1].args.t == expected.standing
   expect Console.print.calls.count(call => call.args.t.ends_with(" is stopped")) == expected.stopped
+}
+
+type Steps = Int where 0 <= it <= 5
+
+test "a run evicts the workers that the model does, at the same times, and reports them" (
+  rest: Story,
+  max_workers: Few,
+  after: Steps,
+  kill_after: Few,
+  gap: Steps,
+) {
+  sim.set_max_delay(0ms)           // The times are exact, so the fakes mustn't take any.
+  story = [Step.start(:c)] + rest  // Few stories would get as far as an eviction without this.
+  step = step_length / tick
+
+  // Each time is a little off a whole step, so that it runs out just before a step's first look.
+  eviction = Policy {
+    after: step * after + 2,
+    kill_after: step * kill_after - 5,
+    gap: if gap == 0 { 0 } else { step * gap - 5 },
+  }
+
+  goal = Goal { workers: 1, max_workers, trial: step * trial_steps, max_deaths: 3 }
+  plan = Plan { goal, signal: :hup, timeout: step * timeout_steps, eviction }
+  began = Clock.monotonic() + 50ms
+  (verdict, _) =
+    tasks.all(() => follow.run(Server.open(master, "state"), plan), () => play(story, began))
+
+  var evictor: Evictor? = Evictor { after, kill_after, gap }
+  expect verdict == expected_ending(story, 1, max_workers, 3, edit evictor).verdict
+  expected = evictor else panic("it's still there")
+  printed = Console.print.calls.map(call => copy call.args.t)
+  expect printed.filter(line => line.contains(" to worker ")) == expected.signals
+  expect ProcessControl.sent_signals
+      .filter(sent => sent.pid != master.pid)
+      .map(sent => { "SIG{sent.what.name.upper_ascii()} to worker {sent.pid}" })
+    == expected.signals.map(line => copy line[13..33])
+
+  report = expected.report.keys().sorted().map(name => copy expected.report[name])
+  expect printed.last_items(report.size) == report
+  expect printed.count(line => line.contains(" was sent ")) == report.size
 }
 
 type HelperStep = start(Slot) | crash(Slot) | exit(Slot) | reap(Slot)
@@ -196,4 +294,27 @@ test "whatever fails, a run that has an old worker left never succeeds" {
   })
 
   expect verdict is none | some(:stalled)
+}
+
+test "whatever fails, a run reports every worker that it signaled, and doesn't succeed" {
+  goal = Goal { workers: 1, max_workers: 1, trial: 1, max_deaths: 3 }
+  plan = Plan { goal, signal: :hup, timeout: 1, is_quiet: true }
+  expect follow.run(Server.open(master, "state"), plan) == :incomplete
+  then(0s, start: [21])
+  then(1s)
+
+  eviction = Policy { after: 0, kill_after: 0, gap: 0 }
+  nightly = Plan { ..plan, signal: none, timeout: 30, eviction }
+  verdict: Verdict? = simulate(() => {
+    some(follow.run(Server.open(master, "state"), nightly)) catch _ { none }
+  })
+
+  expect verdict is none | some(:stalled)
+  for sent in ProcessControl.sent_signals[1..] {
+    expect sent.pid is 11 | 12 and ProcessControl.sent_signals.count(each => each == sent) == 1
+    expect Console.print.calls.any(call => {
+      call.args.t.starts_with("  worker {sent.pid} (generation 0) was sent SIGTERM")
+        and (sent.what == :term or call.args.t.ends_with(", and then SIGKILL"))
+    })
+  }
 }
