@@ -1,12 +1,13 @@
 """A small pre-forking server to try handover on: python3 server.py FOLDER [WORKERS] [PORT]
 
 It writes its pid and port to FOLDER/pid and FOLDER/port, and reloads at SIGHUP. An old worker stays
-until its clients hang up. A word in FOLDER/config decides how the next reload goes:
+until its clients hang up, or it gets SIGTERM. A word in FOLDER/config decides how the next reload goes:
 
-    crash   each new worker dies after a moment
-    vanish  each new worker dies at once, and the master pauses before it tries again
-    helper  the master also starts a `sleep`, which stays through later reloads
-    reject  the master keeps its old workers
+    crash     each new worker dies after a moment
+    vanish    each new worker dies at once, and the master pauses before it tries again
+    stubborn  each new worker ignores SIGTERM
+    helper    the master also starts a `sleep`, which stays through later reloads
+    reject    the master keeps its old workers
 
 It stops at SIGTERM, or by itself after ten minutes.
 """
@@ -29,6 +30,7 @@ signals = []
 
 
 def work(config):
+    signal.signal(signal.SIGTERM, signal.SIG_IGN if config == "stubborn" else signal.SIG_DFL)
     if config == "vanish":
         return
     if config == "crash":

@@ -45,6 +45,21 @@ class UnderLoad(ServerTest):
         self.assertIn("stalled drain: 1 worker ", output)
         self.assertRegex(output, rf"worker {busy} .*\n +6,000 connections .*, and 1 socket shared")
 
+    def test_every_worker_of_a_large_server_is_evicted_and_reported(self):
+        limit = raise_descriptor_limit()
+        self.start_server(workers=32)
+        expected = {}
+        for _ in range(min(10_000, limit - 100)):
+            _, worker = self.connect()
+            expected[worker] = expected.get(worker, 0) + 1
+
+        output = self.handover(0, "--quiet", "--evict-after", "3s")
+        found = re.findall(r"worker (\d+) .* was sent SIGTERM with ([\d,]+) connection", output)
+        counts = {int(pid): int(count.replace(",", "")) for pid, count in found}
+
+        # An idle worker that's slow to leave may be evicted too.
+        self.assertEqual({pid: count for pid, count in counts.items() if count}, expected)
+
     def test_processes_and_connections_may_vanish_while_they_are_read(self):
         self.start_server(workers=2)
         for _ in range(2):
