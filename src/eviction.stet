@@ -1,7 +1,7 @@
 // Decides which old workers are ended and when, and keeps a record of what each was sent.
 import system { FsError }
 import unix { SignalKind }
-import ./handover { Handover }
+import ./handover { Goal, Handover, fits, has_survivors }
 import ./processes { Look, ProcessId, Ticks }
 import ./procfs
 
@@ -53,6 +53,13 @@ pub fn Evictions.send(
   signal: SignalKind,
   connections: Size?,
 ) -> ProcessControl.signal_exact {
+  claim before ProcessControl.signal_exact(pid, started, sent) {
+    pid == worker.pid and started == worker.started and sent == signal
+  }
+
+  claim ProcessControl.signal_exact.calls.size <= 1
+  claim ProcessControl.signal_exact returned result
+
   answer = ProcessControl.signal_exact(worker.pid, worker.started, signal)
   match answer {
     :done if signal == :kill => @killed.add(worker)
@@ -66,6 +73,10 @@ pub fn Evictions.send(
 
 // Includes those that are already exiting.
 pub fn due_workers(handover: Handover, policy: Policy) -> List<ProcessId> {
+  claim every child: ProcessId {
+    result.has(child) == (handover.look.has_worker(child) and is_due(child, handover, policy))
+  }
+
   in_turn(handover.look.workers().filter(worker => {
     handover.history.replaced_at(worker.started) is some(replaced)
       and handover.look.at - replaced >= policy.after
@@ -73,5 +84,21 @@ pub fn due_workers(handover: Handover, policy: Policy) -> List<ProcessId> {
 }
 
 pub fn in_turn(workers: [ProcessId]) -> List<ProcessId> {
+  claim every worker: ProcessId { result.has(worker) == workers.has(worker) }
+
   workers.sorted_by(worker => (worker.started, worker.pid))
+}
+
+// These two are from the ticket's words, and use none of the code above.
+pub spec fn is_due(worker: ProcessId, handover: Handover, policy: Policy) -> Bool {
+  any sent in handover.history.reloads {
+    worker.started < sent and sent + policy.after <= handover.look.at
+  }
+}
+
+pub spec fn may_evict(worker: ProcessId, handover: Handover, goal: Goal, policy: Policy) -> Bool {
+  handover.look.children.get(worker) is some(:working | :stopped)
+    and is_due(worker, handover, policy)
+    and has_survivors(handover, goal)
+    and fits(handover, goal)
 }

@@ -4,7 +4,7 @@ import tasks
 import unix { SignalKind }
 import ./census { Census, read_master, take_census }
 import ./descriptors { SharedSockets }
-import ./eviction { Evictions, Policy, due_workers }
+import ./eviction { Evictions, Policy, due_workers, may_evict }
 import ./handover { Goal, Handover, Verdict }
 import ./processes { Look, ProcessId, Ticks, tick }
 import ./procfs
@@ -75,11 +75,7 @@ pub fn run(server: Server, plan: Plan) -> Verdict {
   // The master's sockets are read before the signal, and none of them is ever forgotten.
   claim before ProcessControl.signal_exact(_, _, _) { read_master returned _ }
   claim before read_master(_, master) { master == server.master }
-  claim before take_census(shared, _, _) {
-    every SharedSockets.remember(_, held) returned _ {
-      every socket in held { shared.inodes.has(socket) }
-    }
-  }
+  claim before take_census(shared, _, _) { remembers_all(shared) }
 
   // Server.reload says what one reload sends, and when.
   claim before Server.reload(target, sent, anyway) {
@@ -88,10 +84,27 @@ pub fn run(server: Server, plan: Plan) -> Verdict {
 
   claim Server.reload.calls.size <= 1
   claim if plan.signal is none { Server.reload never called }
-  claim if plan.eviction is none { Evictions.send never called }
 
   // Otherwise the verdict could be on an earlier reload's workers.
   claim before Handover.verdict(_, _, _) { plan.signal is none or Server.reload returned _ }
+
+  // A worker is only signaled if the latest look allows it, and the time isn't up.
+  claim before Evictions.send(_, worker, _, _) {
+    plan.eviction is some(policy)
+      and last Handover.verdict(judged, _, _) returned none
+      and may_evict(worker, judged, plan.goal, policy)
+  }
+
+  claim before Evictions.send(_, _, _, _) {
+    after procfs.look returned _ { Handover.verdict returned _ }
+  }
+
+  claim before Evictions.send(_, _, _, _) {
+    last begin(_, _, first) returned _
+      and last Handover.verdict(judged, _, _) returned _
+      and last procfs.now returned now
+      and now < deadline(first.at, judged.history.reloads, plan.timeout)
+  }
 
   first = look_at(server, plan)
   began = first.at
@@ -117,6 +130,16 @@ pub fn run(server: Server, plan: Plan) -> Verdict {
   verdict
 }
 
+spec fn remembers_all(shared: SharedSockets) -> Bool {
+  every SharedSockets.remember(_, held) returned _ {
+    every socket in held { shared.inodes.has(socket) }
+  }
+}
+
+spec fn has_only_grown(shared: SharedSockets, earlier: SharedSockets) -> Bool {
+  remembers_all(shared) and every socket in earlier.inodes { shared.inodes.has(socket) }
+}
+
 fn watch(
   server: Server,
   plan: Plan,
@@ -127,6 +150,8 @@ fn watch(
 ) -> Verdict {
   var census = Census(), next_census = began
   loop {
+    invariant has_only_grown(shared, old shared)
+
     _ = tasks.sleep(pause_between_looks)
     before = copy handover
     later = look_at(server, plan, handover.look, evictions.terminated.keys())
@@ -152,8 +177,8 @@ fn watch(
   }
 }
 
-// Sends the signals that the latest look calls for.
-fn evict(
+// Sends the signals that the latest look calls for. It's inline so that run's proofs see inside it.
+inline fn evict(
   server: Server,
   plan: Plan,
   began: Ticks,
@@ -165,6 +190,8 @@ fn evict(
   if not handover.can_spare_old_workers(plan.goal) { return }
   next_look = procfs.since_boot() + pause_between_looks
   for worker in due_workers(handover, policy) {
+    invariant has_only_grown(shared, old shared)
+
     if not handover.look.has_live_worker(worker) or worker.pid == Process.pid() { continue }
     signal = evictions.next_signal(worker, policy, handover.look.at) else continue
     connections = if signal == :term {
@@ -186,7 +213,11 @@ fn evict(
   }
 }
 
-fn count_connections(edit shared: SharedSockets, master: ProcessId, worker: ProcessId) -> Size? {
+inline fn count_connections(
+  edit shared: SharedSockets,
+  master: ProcessId,
+  worker: ProcessId,
+) -> Size? {
   census = take_census(edit shared, master, [worker])
   if census.get(worker) is some(:holds(holdings)) { holdings.connections.size } else { none }
 }

@@ -81,6 +81,8 @@ pub fn Handover.has_drained(self) -> Bool {
 
 // Returns whether the new workers meet the goal, so that only old ones can prevent success.
 pub fn Handover.can_spare_old_workers(self, goal: Goal) -> Bool {
+  claim result == (has_survivors(self, goal) and fits(self, goal))
+
   @survivors(goal.trial) >= goal.workers and @new_workers().size <= goal.max_workers
 }
 

@@ -28,6 +28,9 @@ pub fn History.is_old(self, started: Ticks) -> Bool {
 
 // Returns the reload that made a worker old, which is the first one after its start.
 pub fn History.replaced_at(self, started: Ticks) -> Ticks? {
+  claim if result is some(first) { @reloads.has(first) and started < first }
+  claim every sent in @reloads { sent <= started or (result is some(first) and first <= sent) }
+
   @reloads.filter(sent => sent > started).min()
 }
 
