@@ -59,6 +59,9 @@ pub fn Evictions.send(
 
   claim ProcessControl.signal_exact.calls.size <= 1
   claim ProcessControl.signal_exact returned result
+  claim has_kept(self, old self)
+  claim if result == :done { has_sent(self, worker, signal) }
+  claim every other, _ in @terminated { other == worker or (old @terminated).has(other) }
 
   answer = ProcessControl.signal_exact(worker.pid, worker.started, signal)
   match answer {
@@ -87,6 +90,15 @@ pub fn in_turn(workers: [ProcessId]) -> List<ProcessId> {
   claim every worker: ProcessId { result.has(worker) == workers.has(worker) }
 
   workers.sorted_by(worker => (worker.started, worker.pid))
+}
+
+pub spec fn has_sent(evictions: Evictions, worker: ProcessId, signal: SignalKind) -> Bool {
+  if signal == :kill { evictions.killed.has(worker) } else { evictions.terminated.has(worker) }
+}
+
+pub spec fn has_kept(evictions: Evictions, earlier: Evictions) -> Bool {
+  (every worker, _ in earlier.terminated { evictions.terminated.has(worker) })
+    and every worker in earlier.killed { evictions.killed.has(worker) }
 }
 
 // These two are from the ticket's words, and use none of the code above.

@@ -4,7 +4,7 @@ import tasks
 import unix { SignalKind }
 import ./census { Census, read_master, take_census }
 import ./descriptors { SharedSockets }
-import ./eviction { Evictions, Policy, due_workers, may_evict }
+import ./eviction { Evictions, Policy, due_workers, has_kept, has_sent, may_evict }
 import ./handover { Goal, Handover, Verdict }
 import ./processes { Look, ProcessId, Ticks, tick }
 import ./procfs
@@ -106,6 +106,28 @@ pub fn run(server: Server, plan: Plan) -> Verdict {
       and now < deadline(first.at, judged.history.reloads, plan.timeout)
   }
 
+  // It gets each signal at most once, and SIGKILL only after SIGTERM.
+  claim before Evictions.send(evictions, worker, signal, _) {
+    (signal == :term or (signal == :kill and evictions.terminated.has(worker)))
+      and every Evictions.send(_, other, sent, _) returned answer {
+        answer != :done or other != worker or sent != signal
+      }
+  }
+
+  // Every signal reaches the report, even if the run fails.
+  claim Evictions.send never called
+    or (last report.eviction_lines(_, recorded, listed) returned _
+      and records_all(recorded)
+      and every worker, _ in recorded.terminated { listed.has(worker) })
+
+  // No run is complete while a worker that it evicted is still there.
+  claim if succeeds and result == :complete {
+    last procfs.look returned some(look)
+      and every Evictions.send(_, worker, _, _) returned answer {
+        answer != :done or look.children.get(worker) is none | some(:exited)
+      }
+  }
+
   first = look_at(server, plan)
   began = first.at
 
@@ -140,6 +162,18 @@ spec fn has_only_grown(shared: SharedSockets, earlier: SharedSockets) -> Bool {
   remembers_all(shared) and every socket in earlier.inodes { shared.inodes.has(socket) }
 }
 
+spec fn records_all(evictions: Evictions) -> Bool {
+  every Evictions.send(_, worker, signal, _) returned answer {
+    answer != :done or (evictions.terminated.has(worker) and has_sent(evictions, worker, signal))
+  }
+}
+
+spec fn are_all_old(evictions: Evictions, handover: Handover) -> Bool {
+  every worker, _ in evictions.terminated {
+    any sent in handover.history.reloads { worker.started < sent }
+  }
+}
+
 fn watch(
   server: Server,
   plan: Plan,
@@ -148,9 +182,12 @@ fn watch(
   edit shared: SharedSockets,
   edit evictions: Evictions,
 ) -> Verdict {
+  proved require are_all_old(evictions, handover)
+
   var census = Census(), next_census = began
   loop {
     invariant has_only_grown(shared, old shared)
+    invariant records_all(evictions) and are_all_old(evictions, handover)
 
     _ = tasks.sleep(pause_between_looks)
     before = copy handover
@@ -186,11 +223,15 @@ inline fn evict(
   edit shared: SharedSockets,
   edit evictions: Evictions,
 ) {
+  proved require are_all_old(evictions, handover)
+
   policy = plan.eviction else return
   if not handover.can_spare_old_workers(plan.goal) { return }
   next_look = procfs.since_boot() + pause_between_looks
   for worker in due_workers(handover, policy) {
     invariant has_only_grown(shared, old shared)
+    invariant records_all(evictions) and has_kept(evictions, old evictions)
+    invariant are_all_old(evictions, handover)
 
     if not handover.look.has_live_worker(worker) or worker.pid == Process.pid() { continue }
     signal = evictions.next_signal(worker, policy, handover.look.at) else continue

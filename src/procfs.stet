@@ -94,6 +94,10 @@ pub fn look(
     }
   }
 
+  claim if succeeds and result is some(seen) {
+    every id in evicted { seen.children.get(id) != :helping }
+  }
+
   claim if succeeds and result is some(seen) { seen.may_have_helpers == (helpers.size > 0) }
 
   // The master was still running after all of that.
