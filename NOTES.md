@@ -1,10 +1,7 @@
 # Notes
 
 ## Open questions about the spec
-- The eviction lines come "in the order above". I took that for the order of eviction (earliest
-  started, then lowest pid), and not for signaled, refused and due workers in turn.
-- What if a worker's command line comes to match `--ignore` after its SIGTERM? It's an evicted worker
-  that's still there, and also an ignored helper. I have it hold up success, but get no SIGKILL.
+None.
 
 ## Rules that must always hold
 1. I'm never told that the reload finished while an old worker is still there.
@@ -71,6 +68,8 @@ They hold within the limits that README.md gives, such as a /proc that hides pro
   One that couldn't be sent starts no gap. The earliest started goes first, and then the lowest pid.
 - A worker's state is read again just before each signal. One that's exiting or dumping core is sent
   nothing, not even SIGKILL after its SIGTERM. If it was sent nothing, it's reported as due.
+- A worker that comes to match `--ignore` after its SIGTERM holds up success, but gets no SIGKILL.
+- The report's eviction lines come in the order of eviction, whatever each worker was sent.
 - A worker that exits just before its signal isn't reported as one that couldn't be signaled.
 - A worker that can't be signaled isn't tried again. If only its SIGKILL fails, its line ends with
   ", and then couldn't be signaled: " and the reason.

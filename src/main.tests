@@ -5,7 +5,7 @@ fn with_tool(scene: fn()) {
   scenarios.run(
     main,
     autostart: false,
-    files: [("pid", "77\n"), ("zero", "0\n"), ("empty", "")],
+    files: [("pid", "77\n"), ("zero", "0\n"), ("empty", ""), ("typo", "typo\n")],
     scene,
   )
 }
@@ -35,6 +35,7 @@ test "wrong command lines" with scenarios {
     expect is_refused("4194304 -w 2 --evict-after 1m --kill-after=-1s", 2, "--kill-after")
     expect is_refused("4194304 -w 2 --evict-gap 0s", 2, "--evict-gap needs --evict-after")
     expect is_refused("4194304 -w 2 --evict-after 1m --evict-gap=-1s", 2, "--evict-gap")
+    expect is_refused("4194304 -w 2 --evict-after 2s --evict-gap=-1s", 2, "--evict-gap")
   })
 }
 
@@ -46,6 +47,9 @@ test "right command lines get as far as looking for the master" with scenarios {
     expect is_refused("4194304 -w 2 --evict-after 7d --timeout 30s", 6, "running")
     at_once = "--evict-after 0s --kill-after 0s --evict-gap 0s"
     expect is_refused("4194304 -w 2 --no-signal --timeout 0s {at_once}", 6, "running")
+    by_file = "--pid-file pid --state state -w 2"
+    expect is_refused("{by_file} --trial 500ms --evict-after 2s --timeout 3s", 6, "running")
+    expect is_refused("{by_file} -q --no-signal --evict-after 1h --kill-after 2s", 6, "running")
   })
 }
 
@@ -54,6 +58,7 @@ test "pid files that don't lead to a master" with scenarios {
     expect is_refused("-w 2 --pid-file nowhere", 1, "no such file")
     expect is_refused("-w 2 --pid-file empty", 1, "doesn't begin with a pid")
     expect is_refused("-w 2 --pid-file zero", 1, "doesn't begin with a pid")
+    expect is_refused("--pid-file typo --state state -w 2 -q --evict-after 0s", 1, "with a pid")
     expect run_command("-w 2 --pid-file pid")
       == CommandResult { exit_code: 6, stderr: "handover: the master isn't running\n" }
   })
