@@ -32,9 +32,10 @@ fn run_while(
   server: concurrent fn() fails io.Error,
   stubborn: [Pid] = [],
   slow_file: Str = "",
+  trial: Str = "1s",
 ) -> Outcome {
   sim.set_max_delay(0ms)  // The times are exact, so the fakes mustn't take any.
-  Env.arguments = "10 -w 2 --trial 1s {options}".words().map(word => copy word)
+  Env.arguments = "10 -w 2 --trial {trial} {options}".words().map(word => copy word)
   Env.trusts_arguments = true
   Stdout.out = []
   began = Clock.monotonic()
@@ -393,4 +394,69 @@ test "two runs that evict at the same time each send their own signals, and both
   expect codes == [0, 0] and signals == ["0.1s term 12", "0.6s term 12", "1.2s kill 12"]
   expect printed().filter(line => line.contains("was sent")).sorted()
     == [sent_line(12), "{sent_line(12)}, and then SIGKILL"]
+}
+
+type Mishap = rejection | two_rejections | crash_loop | overtaking
+
+// Leaves the old workers 11 and 12 running, after a reload that didn't take.
+fn suffer(mishap: Mishap) {
+  match mishap {
+    :rejection | :two_rejections => for _ in 0..(if mishap == :rejection { 1 } else { 2 }) {
+      expect run_while("--timeout 3s", () => {}, trial: "500ms").code == 5
+    }
+    :crash_loop => expect run_while("--timeout 3s", trial: "500ms", server: () => {
+      reload()
+      for _ in 0..3 { then(300ms, start: [21, 22]) }
+    }).code == 4
+    :overtaking => {
+      reload_from_another_run()
+      reload()
+      then(400ms)
+    }
+  }
+}
+
+test "after a reload that didn't take, the old workers get their full time" {
+  suffer(each(Mishap.all))
+  do_stay = each(false, true)
+  outcome = run_while("--evict-after 2s --timeout 5s", trial: "500ms", server: () => {
+    then(50ms, start: [31, 32], stop: [21, 22])
+    if not do_stay { then(1450ms, stop: [11, 12]) }
+  })
+
+  expect outcome.signals == if do_stay { ["2.0s term 11", "2.0s term 12"] } else { [] }
+  expect outcome.code == 0 and printed().any(line => line.contains(" was sent ")) == do_stay
+}
+
+test "a run that doesn't evict judges the last reload too, and a nightly job agrees" {
+  suffer(:rejection)
+  expect run_while("--timeout 1s", () => reload(), trial: "500ms").code == 3
+  for pid in [11, 12] {
+    expect printed().has("  worker {pid} (generation 0) is still there 1s after its reload")
+  }
+
+  nightly = "--no-signal --evict-after 3s"
+  expect run_while("{nightly} --timeout 0s", () => {}, trial: "500ms").code == 3
+  expect not printed().any(line => line.contains("is due"))
+
+  // This one begins 1.1s after the reload.
+  expect run_while("{nightly} --timeout 5s", () => {}, trial: "500ms")
+    == Outcome { code: 0, took: "2.0s", signals: ["1.9s term 11", "1.9s term 12"] }
+}
+
+test "a rejection neither hastens the serving workers' eviction, nor delays a lingerer's" {
+  expect run_while("--timeout 2s", () => reload(leaving: [11]), trial: "500ms").code == 3
+  then(1s)
+  expect run_while("--timeout 2s", () => {}, trial: "500ms").code == 5
+  then(1s)
+  expect run_while("--evict-after 4s --timeout 9s -q", trial: "500ms", server: () => {
+    then(50ms, start: [31, 32], stop: [21])
+  }) == Outcome { code: 0, took: "4.1s", signals: ["0.6s term 12", "4.0s term 22"] }
+
+  expect printed() == [
+    "complete: generation 3 has taken over, and every old worker is gone",
+    "  generation 3: 2 running, 2 of 2 past the 500ms trial, 0 died in it",
+    sent_line(12),
+    "  worker 22 (generation 1) was sent SIGTERM with 0 connections open",
+  ]
 }
