@@ -7,7 +7,7 @@ import tasks
 import unix { FakeProcess }
 import ./fake_proc {
   FakeStatus, SlowFile, begin_exit, descriptor_path, disk_with_server, exiting_flags, leave_zombie,
-  master, set_state, socket_info, then,
+  master, set_state, signal_status, socket_info, then,
 }
 import ./main { run_main }
 import ./processes { Pid, ProcessId }
@@ -459,4 +459,100 @@ test "a rejection neither hastens the serving workers' eviction, nor delays a li
     sent_line(12),
     "  worker 22 (generation 1) was sent SIGTERM with 0 connections open",
   ]
+}
+
+type Attempt = sent | refused | unsendable
+type Newcomer = nobody | worker | stopped | exiting | zombie | helper
+
+// A round lasts 10s. It begins with a run, and the master starts its newcomer 1s or 8s into it.
+data Round {
+  attempt: Attempt,
+  has_long_trial: Bool,
+  ignores_helpers: Bool,
+  newcomer: Newcomer,
+  is_late: Bool,
+}
+
+type Rounds = List<Round> where it.size <= 5
+
+fn Round.trial(self) -> Int {
+  if @has_long_trial { 3 } else { 1 }
+}
+
+fn Round.delay(self) -> Int {
+  if @is_late { 8 } else { 1 }
+}
+
+fn Round.play(self, pid: Pid) {
+  end = Clock.monotonic() + 10s
+  Fs.files["/proc/10/status"] = signal_status(0, if @attempt == :refused { 0 } else { 1 })
+  if @attempt == :unsendable { ProcessControl.signal_exact.answer_next(:failed(:denied)) }
+  options = if @ignores_helpers { "--timeout 4s --ignore logger" } else { "--timeout 4s" }
+  _ = run_while(options, trial: "{@trial()}s", server: () => {
+    if @newcomer == :nobody { return }
+    command = if @newcomer == :helper { "logger" } else { "server" }
+    Fs.files["/proc/{pid}/cmdline"] = copy command.bytes
+    then(1s * @delay(), start: [pid])
+    match @newcomer {
+      :stopped => set_state(pid, "T")
+      :exiting => begin_exit(pid, exiting_flags[1])
+      :zombie => leave_zombie(pid)
+      :nobody | :worker | :helper => {}
+    }
+  })
+
+  then(end - Clock.monotonic())
+}
+
+// The times are in seconds. `waits_since` is the reload that the child's time counts from.
+data Child { pid: Int, kind: Newcomer, born: Int, generation: Int, waits_since: Int? = none }
+
+// Nobody leaves. When a reload turns out not to have taken, those that it replaced start again.
+fn children_after(rounds: [Round]) -> List<Child> {
+  var children = [11, 12].map(pid => Child { pid, kind: :worker, born: 0, generation: 0 })
+  var generation = 0, last_sent = -1
+  for number, round in rounds {
+    now = 10 * number
+    if round.attempt == :sent {
+      did_take = children.any(child => {
+        child.generation == generation
+          and (child.kind == :worker or (child.kind == :helper and not round.ignores_helpers))
+          and now - child.born > round.trial()
+      })
+
+      for edit child in children {
+        if child.waits_since is none or (child.waits_since == last_sent and not did_take) {
+          child.waits_since = now
+        }
+      }
+
+      (generation, last_sent) = (generation + 1, now)
+    }
+
+    if round.newcomer is :nobody | :zombie { continue }
+    born = now + round.delay()
+    children.push(Child { pid: 21 + number, kind: round.newcomer, born, generation })
+  }
+
+  children
+}
+
+test "whatever became of each reload, a worker's time counts from the first that took" (
+  rounds: Rounds,
+) {
+  for pid in [11, 12] { Fs.files["/proc/{pid}/cmdline"] = copy "server".bytes }
+  for number, round in rounds { round.play(21 + number) }
+  _ = run_while("--no-signal --timeout 0s --evict-after 15s", () => {})
+
+  // A reload is sent 10ms into its round, and the preview looks 100ms after the last round.
+  var lingering = List<Text>(), due = List<Text>()
+  for child in children_after(rounds) {
+    waited = 10 * rounds.size - (child.waits_since else continue)
+    title = "  worker {child.pid} (generation {child.generation})"
+    lingering.push("{title} is still there {waited}.09s after its reload")
+    if waited >= 15 { due.push(due_line(child.pid, child.generation)) }
+  }
+
+  expect printed().filter(line => line.contains("is still there")) == lingering
+  expect printed().filter(line => line.contains("is due")) == due
 }

@@ -50,11 +50,24 @@ data Evictor {
   after: Int,
   kill_after: Int,
   gap: Int,
-  reloads: List<Int> = [0],
+  reloads: List<Int?> = [0],  // with none in place of each that didn't take
   terminated: Map<Name, Int> = Map(),
   killed: Set<Name> = Set(),
   signals: List<Text> = [],
   report: Map<Name, Text> = Map(),
+}
+
+// A worker that was born a whole trial ago is only past it by this step's first look.
+fn Evictor.note_reload(edit self, step: Int, running: Map<Slot, Worker>) {
+  did_take = running.values().any(worker => {
+    worker.generation == @reloads.size
+      and not worker.has_crashed
+      and not worker.is_stopped
+      and step - worker.born > trial_steps
+  })
+
+  if not did_take { @reloads[@reloads.size - 1] = none }
+  @reloads.push(step)
 }
 
 fn Evictor.take_turn(edit self, step: Int, running: Map<Slot, Worker>, may_signal: Bool) {
@@ -62,7 +75,7 @@ fn Evictor.take_turn(edit self, step: Int, running: Map<Slot, Worker>, may_signa
   for entry in running.entry_list().sorted_by(each => (each.value.born, each.key.pid)) {
     worker = entry.value
     name = (worker.born, entry.key.pid)
-    replaced = @reloads.get(worker.generation) else continue
+    replaced = @reloads[worker.generation..].filter_map(sent => sent).first() else continue
     if step < replaced + @after { continue }
     title = "worker {entry.key.pid} (generation {worker.generation})"
     _ = @report.get_or_insert(name, "  {title} is due for eviction, but was sent nothing")
@@ -120,7 +133,7 @@ fn expected_ending(
       + "{survivors} of {wanted} past the 600ms trial, {deaths} died in it"
     stopped = newest.size - serving.size
     if edit evictor is some(active) {
-      if action is :reload { active.reloads.push(step) }
+      if action is :reload { active.note_reload(step, running) }
 
       // The first reload's time runs out at the end of a step, and a later one's at the start.
       is_late = step == last_step and generation > 1
