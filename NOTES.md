@@ -18,6 +18,7 @@ None.
    old workers were all that prevented success.
 9. Every signal that a worker was sent is in the report.
 10. I'm never told "complete" while an evicted worker is still there.
+11. A reload that didn't take never shortens the time that a worker has to finish.
 
 They hold within the limits that README.md gives, such as a /proc that hides processes.
 
@@ -59,9 +60,15 @@ They hold within the limits that README.md gives, such as a /proc that hides pro
 - If the record is removed or rewritten during a run, the run fails and gives no verdict.
 
 ## Other rules of eviction
-- An old worker is due once `--evict-after` has passed since the first reload that was recorded after
-  its start. It gets SIGTERM, and SIGKILL if it's still there `--kill-after` later, each at most once
-  in a run, whatever its handlers are. Nothing is sent once the time is up.
+- A reload didn't take if, when the next one is sent, none of its workers is running past the trial.
+  The run that sends the next one judges that once, by its own `--trial` and `--ignore`, and records it
+  for all runs. One that's refused or can't be sent judges nothing, and one that can't look at the
+  workers sends nothing. In an older version's record, only the newest reload is still to be judged.
+- A worker's time counts from the first reload that was recorded after its start, skipping those that
+  didn't take. The newest is never skipped. "Is still there … after its reload" gives the same time.
+- An old worker is due once its time reaches `--evict-after`. It gets SIGTERM, and SIGKILL if it's still
+  there `--kill-after` later, each at most once in a run, whatever its handlers are. Nothing is sent
+  once the time is up.
 - Signals follow looks, so each may come a look later than its time, and `--kill-after 0s` means the
   next look. If counting connections outlasts the pause between looks, the rest wait for a new look.
 - `--kill-after` and `--evict-gap` run from when a SIGTERM was really sent, even while signals wait.

@@ -103,8 +103,11 @@ pub spec fn has_kept(evictions: Evictions, earlier: Evictions) -> Bool {
 
 // These two are from the ticket's words, and use none of the code above.
 pub spec fn is_due(worker: ProcessId, handover: Handover, policy: Policy) -> Bool {
-  any sent in handover.history.reloads {
-    worker.started < sent and sent + policy.after <= handover.look.at
+  history = handover.history
+  any at in 0..history.reloads.size {
+    worker.started < history.reloads[at]
+      and not history.skipped.has(at + 1)
+      and history.reloads[at] + policy.after <= handover.look.at
   }
 }
 

@@ -76,7 +76,9 @@ fn time_since(began: MonotonicTime) -> Text {
 fn reload(leaving: [Pid] = []) { then(50ms, start: [21, 22], stop: leaving) }
 
 fn reload_from_another_run() {
-  _ = Server.open(master, "/run/handover").reload(:hup) catch e { panic("it wasn't sent: {e}") }
+  _ = Server.open(master, "/run/handover").reload(:hup, trial: 100) catch e {
+    panic("it wasn't sent: {e}")
+  }
 }
 
 fn open_sockets(pid: Pid, inodes: [Int]) {

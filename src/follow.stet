@@ -78,8 +78,12 @@ pub fn run(server: Server, plan: Plan) -> Verdict {
   claim before take_census(shared, _, _) { remembers_all(shared) }
 
   // Server.reload says what one reload sends, and when.
-  claim before Server.reload(target, sent, anyway) {
+  claim before Server.reload(target, sent, _, _, anyway) {
     target.master == server.master and plan.signal == sent and anyway == plan.signals_anyway
+  }
+
+  claim before Server.reload(_, _, trial, helpers, _) {
+    trial == plan.goal.trial and helpers == plan.helpers
   }
 
   claim Server.reload.calls.size <= 1
@@ -276,7 +280,7 @@ fn begin(server: Server, plan: Plan, take first: Look) -> Handover {
     return Handover.new(history, first)
   }
 
-  history = server.reload(signal, plan.signals_anyway)
+  history = server.reload(signal, plan.goal.trial, plan.helpers, plan.signals_anyway)
   sent = "sent {signal_name(signal)} to {master}"
   print_progress(plan, 0, "{sent}: generation {history.newest_generation()} begins")
   Handover.new(history, first)

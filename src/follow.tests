@@ -34,6 +34,10 @@ fn follow_while(server: concurrent fn() fails io.Error) -> Verdict {
   tasks.all(() => follow(), server).0
 }
 
+fn wait_for_second_reload() {
+  while ProcessControl.sent_signals.size < 2 and tasks.sleep(10ms) is :woke {}
+}
+
 // Each socket's inode serves as its descriptor too.
 fn open_sockets(pid: Pid, inodes: [Int]) {
   for inode in inodes { Fs.files[descriptor_path(pid, inode)] = socket_info(inode) }
@@ -63,7 +67,11 @@ test "a clean handover" {
 test "a worker that lingers for weeks keeps its generation, and stalls each later reload" {
   expect follow_while(() => then(50ms, start: [21, 22], stop: [11])) == :stalled
   _ = tasks.sleep(24h * 20)
-  expect follow_while(() => then(50ms, start: [31, 32], stop: [21, 22])) == :stalled
+  expect follow_while(() => {
+    wait_for_second_reload()
+    then(0s, start: [31, 32], stop: [21, 22])
+  }) == :stalled
+
   expect printed().last_items(4) == [
     "stalled drain: 1 worker from before the reload won't leave",
     "  generation 2: 2 running, 2 of 2 past the 1s trial, 0 died in it",
@@ -383,7 +391,8 @@ test "overlapping runs agree on every generation, and both wait for the second h
     },
     () => {
       then(50ms, start: [21, 22], stop: [11, 12])
-      then(overlap, start: [31, 32], stop: [21])
+      wait_for_second_reload()
+      then(0s, start: [31, 32], stop: [21])
       if not does_linger { then(3s, stop: [22]) }
     },
   )
@@ -416,7 +425,7 @@ test "workers that a slow master starts for the first of two reloads don't compl
 // Reloads the server as another run would.
 fn reload_after(pause: Duration) {
   _ = tasks.sleep(pause)
-  _ = Server.open(master, "state").reload(:hup)
+  _ = Server.open(master, "state").reload(:hup, plan.goal.trial)
 }
 
 test "a reload in the middle of a look makes that look's workers old" {

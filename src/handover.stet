@@ -14,7 +14,8 @@ pub data Goal {
 // A generation is crowded if all that's wrong with it is that it has more workers than allowed.
 pub type Verdict = complete | stalled | dying | incomplete | crowded
 
-// The history lost a reload, or gained one in the past, which would change workers' generations.
+// The history lost a reload, gained one in the past or judged one again, which would change
+// workers' generations or their times.
 pub data HistoryRewritten {}
 
 // The handover is always to the newest generation. If another reload overlaps ours, our workers

@@ -20,3 +20,16 @@ test "a history may only grow, and only into the future" {
   expect not History.new().continues(earlier, 150)
   expect not History.new().with_reload_after(160).continues(earlier, 150)
 }
+
+test "of two reloads in one tick, just the one that didn't take is skipped" {
+  history = History.new().with_reload_after(100).with_reload_after(100, skips_last: true)
+  expect history.with_reload_after(200).replaced_at(0) == 101
+  expect history.with_reload_after(200, skips_last: true).replaced_at(0) == 201
+}
+
+test "a reload is judged once, when the next one is added" {
+  first = History.new().with_reload_after(100)
+  (took, failed) = (first.with_reload_after(200), first.with_reload_after(200, skips_last: true))
+  expect took.continues(first, 150) and failed.continues(first, 150)
+  expect not took.continues(failed, 250) and not failed.continues(took, 250)
+}

@@ -175,7 +175,7 @@ fn play(story: [Step], began: MonotonicTime) {
       :exit(slot) => leave_zombie(slot.pid)
       :stop(slot) => set_state(slot.pid, if step % 2 == 0 { "T" } else { "t" })
       :resume(slot) => set_state(slot.pid, "S")
-      :reload => _ = Server.open(master, "state").reload(:hup)
+      :reload => _ = Server.open(master, "state").reload(:hup, step_length * trial_steps / tick)
       :wait => {}
     }
   }

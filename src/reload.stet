@@ -4,11 +4,13 @@ import io
 import json
 import tasks
 import unix { SignalKind }
+import ./handover { Handover }
 import ./history { History }
 import ./processes { ProcessId, Ticks, tick }
 import ./procfs
 
-// The lock is held for about a tick, so a wait this long means that its holder is suspended.
+// The lock is held for about a look and a tick, so a wait this long means that its holder is
+// suspended.
 const lock_wait = 10s
 
 pub type Server { pub readonly master: ProcessId, folder: Path, file_name: Text }
@@ -32,8 +34,15 @@ pub fn Server.history(self) -> History {
   @load()
 }
 
-// Records a reload, sends it, and returns the new history.
-pub fn Server.reload(self, signal: SignalKind, signals_anyway: Bool = false) -> History {
+// Records a reload, sends it, and returns the new history. The trial and the helpers are those that
+// the last reload is judged by.
+pub fn Server.reload(
+  self,
+  signal: SignalKind,
+  trial: Ticks,
+  helpers: [Text] = [],
+  signals_anyway: Bool = false,
+) -> History {
   claim ProcessControl.signal_exact.calls.size <= 1
   claim if succeeds { ProcessControl.signal_exact returned :done }
   claim before ProcessControl.signal_exact(pid, started, sent) {
@@ -73,17 +82,18 @@ pub fn Server.reload(self, signal: SignalKind, signals_anyway: Bool = false) -> 
   }
 
   _lock = io.lock("{@folder}/", lock_wait)
+  earlier = @load()
+  skips_last = not earlier.reloads.is_empty() and not @did_last_reload_take(earlier, trial, helpers)
 
-  // This comes after the wait for the lock, during which the master may change its handlers or
-  // exit.
+  // This comes after the wait for the lock and that look, during which the master may change its
+  // handlers or exit.
   if not signals_anyway and not procfs.expects_signal(@master.pid, signal) {
     if procfs.live_status(@master) is none { fail MasterGone {} }
     problem: LogLine = "process {@master.pid} neither catches nor blocks {signal_name(signal)}"
     fail error.other("{problem}, so it wasn't signaled: if it uses sigwait, give --signal-anyway")
   }
 
-  earlier = @load()
-  intended = earlier.with_reload_after(procfs.now())
+  intended = earlier.with_reload_after(procfs.now(), skips_last)
 
   // If we're killed after this, other runs wait for a generation that never comes, and say so. In
   // the other order, they could take draining workers for new ones.
@@ -91,7 +101,7 @@ pub fn Server.reload(self, signal: SignalKind, signals_anyway: Bool = false) -> 
 
   // If the save or the wait took longer than a tick, a worker that started meanwhile is old too.
   // The lock keeps other runs from seeing the record until it's corrected.
-  history = earlier.with_reload_after(wait_for_next_tick() - 1)
+  history = earlier.with_reload_after(wait_for_next_tick() - 1, skips_last)
   match ProcessControl.signal_exact(@master.pid, @master.started, signal) {
     :done => {
       if history != intended { @save(history) }
@@ -103,6 +113,12 @@ pub fn Server.reload(self, signal: SignalKind, signals_anyway: Bool = false) -> 
       fail error.other("the master can't be signaled: {reason}")
     }
   }
+}
+
+// This takes a look of its own, since the run's first one came before the wait for the lock.
+fn Server.did_last_reload_take(self, history: History, trial: Ticks, helpers: [Text]) -> Bool {
+  look = procfs.look(@master, helpers) else fail MasterGone {}
+  Handover.new(history, look).survivors(trial) > 0
 }
 
 pub fn signal_name(signal: SignalKind) -> Text { "SIG{signal.name.upper_ascii()}" }
