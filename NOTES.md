@@ -69,6 +69,8 @@ They hold within the limits that README.md gives, such as a /proc that hides pro
 - An old worker is due once its time reaches `--evict-after`. It gets SIGTERM, and SIGKILL if it's still
   there `--kill-after` later, each at most once in a run, whatever its handlers are. Nothing is sent
   once the time is up.
+- A worker that's no longer due gets nothing, not even SIGKILL, until it's due again. A reload that's
+  sent during a worker's count makes all signals wait for the next look.
 - Signals follow looks, so each may come a look later than its time, and `--kill-after 0s` means the
   next look. If counting connections outlasts the pause between looks, the rest wait for a new look.
 - `--kill-after` and `--evict-gap` run from when a SIGTERM was really sent, even while signals wait.

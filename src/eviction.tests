@@ -10,7 +10,7 @@ import ./fake_proc {
   master, set_state, signal_status, socket_info, then,
 }
 import ./main { run_main }
-import ./processes { Pid, ProcessId }
+import ./processes { Pid, ProcessId, Ticks }
 import ./reload { Server }
 
 with Process, ProcessControl = FakeProcess { live_pids: [10, 11, 12, 13, 21, 22, 23, 31, 32] },
@@ -75,8 +75,8 @@ fn time_since(began: MonotonicTime) -> Text {
 // The master answers the reload, and these old workers leave.
 fn reload(leaving: [Pid] = []) { then(50ms, start: [21, 22], stop: leaving) }
 
-fn reload_from_another_run() {
-  _ = Server.open(master, "/run/handover").reload(:hup, trial: 100) catch e {
+fn reload_from_another_run(trial: Ticks = 100) {
+  _ = Server.open(master, "/run/handover").reload(:hup, trial) catch e {
     panic("it wasn't sent: {e}")
   }
 }
@@ -557,4 +557,39 @@ test "whatever became of each reload, a worker's time counts from the first that
 
   expect printed().filter(line => line.contains("is still there")) == lingering
   expect printed().filter(line => line.contains("is due")) == due
+}
+
+// The first reload is a good one, but the next run has a longer trial, and so skips it.
+test "a worker that's no longer due gets no SIGKILL until it's due again" {
+  expect run_while("--evict-after 3s --kill-after 2s --timeout 9s", stubborn: [12], server: () => {
+    reload([11])
+    then(3400ms)
+    reload_from_another_run(trial: 1000)
+    then(0s, start: [31, 32], stop: [21, 22])
+  }) == Outcome { code: 0, took: "6.6s", signals: ["3.0s term 12", "6.5s kill 12"] }
+}
+
+test "nor does one get SIGTERM if it stops being due during its count" {
+  open_sockets(12, [901])
+  options = "--evict-after 3s --timeout 9s -q"
+  expect run_while(options, slow_file: descriptor_path(12, 901), server: () => {
+    reload([11])
+    then(3400ms)
+    reload_from_another_run(trial: 1000)
+    then(0s, start: [31, 32], stop: [21, 22])
+  }).signals == ["7.5s term 12"]
+}
+
+test "no reload is sent between the last check of a worker and its signal" {
+  for pid in [11, 12, 21, 22] { Fs.files["/proc/{pid}/cmdline"] = copy "server".bytes }
+
+  // Each look takes a second, and the check of worker 12 lasts from 5.4s to 6.4s.
+  options = "--evict-after 3s --timeout 9s --ignore logger"
+  _ = run_while(options, slow_file: "/proc/12/cmdline", server: () => {
+    then(1050ms, start: [21, 22], stop: [11])
+    then(4800ms)
+    reload_from_another_run(trial: 1000)
+  })
+
+  expect ProcessControl.sent_signals.map(sent => sent.pid) == [10, 12, 10]
 }

@@ -245,12 +245,16 @@ inline fn evict(
       none
     }
 
-    // A count can be slow, so these checks come after it.
+    // A count can be slow, so these checks come after it. Another reload may leave the worker no
+    // longer due, so the next look decides.
+    lock = server.hold_off_reloads()
+    if server.history() != handover.history { return }
     if not procfs.is_live_worker(worker, server.master, plan.helpers) { continue }
     now = procfs.now()
     if is_out_of_time(handover, now, began, plan.timeout) { return }
 
     answer = evictions.send(worker, signal, connections)
+    _ = take lock  // A print can wait for its reader.
     print_progress(plan, now - began, report.attempt(handover, worker, signal, answer))
 
     // By now the new workers may have died, so the rest wait for another look.

@@ -30,9 +30,12 @@ pub fn Server.history(self) -> History {
   claim before Server.load(_) { io.lock returned _ }
   claim if succeeds { last Server.load returned loaded and loaded == result }
 
-  _lock = io.lock("{@folder}/", lock_wait, shared: true)
+  _lock = @hold_off_reloads()
   @load()
 }
+
+// No run records or sends a reload until the result is dropped.
+pub fn Server.hold_off_reloads(self) -> io.Lock { io.lock("{@folder}/", lock_wait, shared: true) }
 
 // Records a reload, sends it, and returns the new history. The trial and the helpers are those that
 // the last reload is judged by.
