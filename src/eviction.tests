@@ -2,9 +2,10 @@
 import fake_net { Network }
 import io
 import sim
+import sockets { FakeSignals }
 import system { FakeEnv, FakeLog, FakeStdout }
 import tasks
-import unix { FakeProcess }
+import unix { FakeProcess, SignalKind }
 import ./fake_proc {
   FakeStatus, SlowFile, begin_exit, descriptor_path, disk_with_server, exiting_flags, leave_zombie,
   master, set_state, signal_status, socket_info, then,
@@ -18,6 +19,7 @@ with Process, ProcessControl = FakeProcess { live_pids: [10, 11, 12, 13, 21, 22,
   Net = fake_net.FakeNet {},
   Sockets = fake_net.FakeSockets {},
   Fs, Disk, FileInfo, FileControl = disk_with_server(),
+  Signals = FakeSignals.new(),
   Env = FakeEnv.new(),
   Stdout, Console = FakeStdout.new(),
   Log = FakeLog.new()
@@ -40,11 +42,11 @@ fn run_while(
   Stdout.out = []
   began = Clock.monotonic()
   tasks.all(() => {
-    (signals, code) = tasks.race(
-      () => deliver_signals(stubborn, began),
+    (code, signals) = tasks.race(
       () => {
         with Fs = (SlowFile { path: slow_file }) { run_main() }
       },
+      () => deliver_signals(stubborn, began),
     )
 
     Outcome { code, took: time_since(began), signals }
@@ -592,4 +594,16 @@ test "no reload is sent between the last check of a worker and its signal" {
   })
 
   expect ProcessControl.sent_signals.map(sent => sent.pid) == [10, 12, 10]
+}
+
+test "an interrupted run sends nothing more, and says just whom it signaled" {
+  for pid in [11, 12] { open_sockets(pid, [900 + pid]) }
+  signal = each(SignalKind.int, :term, :hup)
+  (option, trial, count) = each(("", "500ms", 2), ("--evict-gap 5s", "500ms", 1), ("", "5s", 0))
+  Signals.after(2s, signal)
+  options = "-q --evict-after 0s --kill-after 3s --timeout 9s {option}"
+  outcome = run_while(options, () => reload(), stubborn: [11, 12], trial: trial)
+  expect printed() == [11, 12][..count].map(pid => sent_line(pid, "1 connection"))
+  expect outcome.signals == [11, 12][..count].map(pid => "0.6s term {pid}")
+  expect outcome.took == "2.0s" and Signals.exit_signal == signal and Log.lines.is_empty()
 }

@@ -14,6 +14,10 @@ SERVER = Path(__file__).resolve().parent.parent / "demo" / "server.py"
 # The test runner's own streams may be sockets, which the server would share with its workers.
 NO_STREAMS = dict.fromkeys(["stdin", "stdout", "stderr"], subprocess.DEVNULL)
 
+# A run inherits any of these that the test runner ignores, as it does after a script's `&`.
+signal.signal(signal.SIGINT, signal.default_int_handler)
+signal.signal(signal.SIGHUP, signal.SIG_DFL)
+
 
 class ServerTest(unittest.TestCase):
     def start_server(self, workers):
