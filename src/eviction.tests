@@ -607,3 +607,59 @@ test "an interrupted run sends nothing more, and says just whom it signaled" {
   expect outcome.signals == [11, 12][..count].map(pid => "0.6s term {pid}")
   expect outcome.took == "2.0s" and Signals.exit_signal == signal and Log.lines.is_empty()
 }
+
+// What the run may be waiting for: a look, a worker's connections, or a suspended run's lock.
+type Holdup = nothing | look | count | lock
+
+test "whenever a run is interrupted, it stops at once and reports each signal that it sent" (
+  moment: u8,
+  holdup: Holdup,
+  has_gap: Bool,
+  is_quiet: Bool,
+) {
+  open_sockets(12, [901])
+  slow_file = match holdup {
+    :look => "/proc/22/stat"
+    :count => descriptor_path(12, 901)
+    :nothing | :lock => ""
+  }
+
+  // It comes after the reload, and never in the same instant as anything that the run does.
+  at = 15ms + 20ms * moment
+  Signals.after(at, :int)
+  options =
+    "--evict-after 0s --kill-after 1s --timeout 4s --evict-gap {if has_gap { 2 } else { 0 }}s"
+  (outcome, (sent_before, printed_before)) = tasks.all(
+    () => run_while(
+      "{options} {if is_quiet { "-q" } else { "" }}",
+      () => {
+        reload()
+        if holdup != :lock { return }
+        then(1.5s)
+        _lock = io.lock("/run/handover/")
+        then(5s)
+      },
+      stubborn: [11, 12],
+      slow_file: slow_file,
+    ),
+    () => {
+      _ = tasks.sleep(at)
+      (copy ProcessControl.sent_signals, printed())
+    },
+  )
+
+  expect ProcessControl.sent_signals == sent_before
+  lines = sent_before.filter(sent => sent.what == :term).map(sent => {
+    line = sent_line(sent.pid, if sent.pid == 12 { "1 connection" } else { "0 connections" })
+    is_killed = sent_before.any(other => other.pid == sent.pid and other.what == :kill)
+    if is_killed { "{line}, and then SIGKILL" } else { line }
+  })
+
+  expect printed().filter(line => line.contains(" was sent SIGTERM")) == lines
+  had_ended = printed_before.any(line => line.contains("past the 1s trial"))
+  expect printed() == if had_ended { printed_before } else { printed_before + lines }
+  if not had_ended {
+    expect outcome.took == "{at.float_seconds().to_fixed(1)}s"
+    expect Signals.exit_signal == :int and Log.lines.is_empty()
+  }
+}
