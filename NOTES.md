@@ -16,7 +16,7 @@ None.
 7. A reload signal that the master isn't ready for is never sent unless I insist.
 8. A worker is only ever signaled if I asked for eviction, it's old and due, and at the latest look
    old workers were all that prevented success.
-9. Every signal that a worker was sent is in the report.
+9. Every signal that a worker was sent is in the report, even if I interrupt the run.
 10. I'm never told "complete" while an evicted worker is still there.
 11. A reload that didn't take never shortens the time that a worker has to finish.
 
@@ -84,5 +84,7 @@ They hold within the limits that README.md gives, such as a /proc that hides pro
   ", and then couldn't be signaled: " and the reason.
 - A worker's own child that the master adopts during the run, as a container's pid 1 does, counts as a
   worker but is sent nothing. A later run can't tell it from a worker. A run never evicts itself.
-- A run that ends with 1 or 6 prints just the lines of the workers that were sent a signal. One that's
-  itself killed, as by Ctrl-C, prints no report.
+- A run that ends with 1 or 6 prints just the lines of the workers that were sent a signal.
+- At SIGINT, SIGTERM or SIGHUP, a run sends nothing more, prints just those lines, and ends by that
+  signal. It gives no verdict, unless it was already printing one. If nobody reads its output, it ends
+  5 s later, or at a second Ctrl-C. A signal that was ignored when it started, as under nohup, still is.

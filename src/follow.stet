@@ -6,6 +6,7 @@ import ./census { Census, read_master, take_census }
 import ./descriptors { SharedSockets }
 import ./eviction { Evictions, Policy, due_workers, has_kept, has_sent, may_evict }
 import ./handover { Goal, Handover, Verdict }
+import ./interruption { Catcher }
 import ./processes { Look, ProcessId, Ticks, tick }
 import ./procfs
 import ./reload { MasterGone, Server, signal_name }
@@ -141,12 +142,23 @@ pub fn run(server: Server, plan: Plan) -> Verdict {
   _ = read_master(edit shared, server.master)
 
   var handover = begin(server, plan, first), evictions = Evictions.new()
-  verdict = watch(server, plan, began, edit handover, edit shared, edit evictions) catch e {
+
+  // A run that can't have signaled a worker has nothing to report, so a signal just ends it.
+  catcher = Catcher.new(is_needed: plan.eviction is not none)
+  (verdict, census) = tasks.cancel_when(
+    () => {
+      verdict = watch(server, plan, began, catcher, edit handover, edit shared, edit evictions)
+      census = take_census(edit shared, server.master, handover.old_workers())
+      catcher.stop_if_interrupted()
+      (verdict, census)
+    },
+    () => catcher.wait(),
+  ) catch e {
     print_lines(report.eviction_lines(handover, evictions, evictions.terminated.keys()))
+    catcher.stop_if_interrupted()  // If so, `e` may only be a read that was canceled.
     fail e
   }
 
-  census = take_census(edit shared, server.master, handover.old_workers())
   print_lines(report.summary(handover, plan.goal, verdict, census))
   if plan.eviction is some(policy) {
     tried = evictions.terminated.keys() + evictions.refused.keys()
@@ -182,6 +194,7 @@ fn watch(
   server: Server,
   plan: Plan,
   began: Ticks,
+  catcher: Catcher,
   edit handover: Handover,
   edit shared: SharedSockets,
   edit evictions: Evictions,
@@ -194,6 +207,7 @@ fn watch(
     invariant records_all(evictions) and are_all_old(evictions, handover)
 
     _ = tasks.sleep(pause_between_looks)
+    catcher.stop_if_interrupted()
     before = copy handover
     later = look_at(server, plan, handover.look, evictions.terminated.keys())
     handover.observe(later, server.history(), plan.goal.trial)
@@ -204,7 +218,7 @@ fn watch(
     is_late = is_out_of_time(handover, handover.look.at, began, plan.timeout)
     if handover.verdict(plan.goal, is_late) is some(verdict) { return verdict }
     evictions.note_adoptions(before.look, handover.look)
-    evict(server, plan, began, handover, edit shared, edit evictions)
+    evict(server, plan, began, catcher, handover, edit shared, edit evictions)
 
     if not plan.is_quiet and handover.look.at >= next_census {
       latest = take_census(edit shared, server.master, handover.old_workers())
@@ -223,6 +237,7 @@ inline fn evict(
   server: Server,
   plan: Plan,
   began: Ticks,
+  catcher: Catcher,
   handover: Handover,
   edit shared: SharedSockets,
   edit evictions: Evictions,
@@ -250,6 +265,7 @@ inline fn evict(
     lock = server.hold_off_reloads()
     if server.history() != handover.history { return }
     if not procfs.is_live_worker(worker, server.master, plan.helpers) { continue }
+    catcher.stop_if_interrupted()
     now = procfs.now()
     if is_out_of_time(handover, now, began, plan.timeout) { return }
 

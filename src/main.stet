@@ -8,6 +8,7 @@ import unix { SignalKind }
 import ./eviction { Evictions, Policy }
 import ./follow { Plan }
 import ./handover { Count, Goal, HistoryRewritten, Verdict }
+import ./interruption { Interrupted }
 import ./processes { Pid, ProcessId, Ticks, tick }
 import ./procfs
 import ./reload { MasterGone, Server }
@@ -198,6 +199,7 @@ fn main() -> u8 {
   options = cli.read<Options>("handover") catch e { return cli.report(e) }
   verdict = run(options) catch e {
     return match e {
+      Interrupted(_) => 1  // The program ends by that signal instead.
       MasterGone(_) => io.report(6, "handover: the master isn't running")
       HistoryRewritten(_) =>
         io.report(1, "handover: the record of reloads was removed or rewritten")

@@ -2,6 +2,8 @@
 // model knows what really happened, and numbers generations by counting, without any clock.
 import fake_net { Network }
 import sim
+import sockets { FakeSignals }
+import system { FakeStdout }
 import tasks
 import unix { FakeProcess }
 import ./eviction { Policy }
@@ -17,6 +19,8 @@ with Process, ProcessControl = FakeProcess { live_pids: [10, 11, 12, 13] },
   Network = fake_net.new_fake_network(fake_net.no_faults),
   Net = fake_net.FakeNet {},
   Sockets = fake_net.FakeSockets {},
+  Signals = FakeSignals.new(),
+  Stdout, Console = FakeStdout.new(),
   Fs, Disk, FileInfo, FileControl = disk_with_server()
 
 // There are only three pids, so they're often reused.

@@ -142,5 +142,22 @@ class Interruptions(ServerTest):
         self.interrupt(signal.SIGINT, 1, "--evict-gap=5s")
         self.interrupt(signal.SIGINT, 0, trial="5s")
 
+    def test_a_suspended_run_that_is_ended_does_not_catch_up_on_its_signals(self):
+        run = self.start_evicting("-q")
+        time.sleep(2)
+        run.send_signal(signal.SIGSTOP)
+        time.sleep(2.5)
+        run.send_signal(signal.SIGTERM)
+        run.send_signal(signal.SIGCONT)
+        self.assert_reports(run, signal.SIGTERM, 2)
+
+    def test_a_run_under_nohup_carries_on(self):
+        signal.signal(signal.SIGHUP, signal.SIG_IGN)
+        self.addCleanup(signal.signal, signal.SIGHUP, signal.SIG_DFL)
+        run = self.start_evicting()
+        self.read_until(run, "SIGTERM")
+        run.send_signal(signal.SIGHUP)
+        self.assertEqual(self.finish(run, 0).count(", and then SIGKILL"), 2)
+
 
 unittest.main()
