@@ -82,6 +82,10 @@ class ServerTest(unittest.TestCase):
         return self.finish(self.start_handover(*options, **times), exit_code)
 
 
+def sent_line(worker, connections="1 connection", generation=0):
+    return f"  worker {worker} (generation {generation}) was sent SIGTERM with {connections} open"
+
+
 def stop(process):
     if process.returncode is None:
         os.killpg(process.pid, signal.SIGKILL)

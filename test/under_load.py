@@ -60,6 +60,20 @@ class UnderLoad(ServerTest):
         # An idle worker that's slow to leave may be evicted too.
         self.assertEqual({pid: count for pid, count in counts.items() if count}, expected)
 
+    def test_an_interruption_among_the_evictions_reports_exactly_those_so_far(self):
+        limit = raise_descriptor_limit()
+        self.start_server(workers=32)
+        workers = {self.connect()[1] for _ in range(min(10_000, limit - 100))}
+        run = self.start_handover("--evict-after", "3s")
+        output = self.read_until(run, "sent SIGTERM")
+        run.send_signal(signal.SIGINT)
+        output += self.finish(run, -signal.SIGINT)
+
+        time.sleep(1)
+        reported = {int(pid) for pid in re.findall(r"worker (\d+) .* was sent SIGTERM", output)}
+        gone = {worker for worker in workers if not os.path.exists(f"/proc/{worker}")}
+        self.assertEqual(reported & workers, gone)
+
     def test_processes_and_connections_may_vanish_while_they_are_read(self):
         self.start_server(workers=2)
         for _ in range(2):
