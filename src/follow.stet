@@ -57,8 +57,9 @@ pub fn run(server: Server, plan: Plan) -> Verdict {
   claim before Handover.observe(_, _, _, trial) { trial == plan.goal.trial }
 
   // Every look after the first is judged, and the first verdict ends the run.
-  claim before procfs.look(_, _) {
-    procfs.look.calls.size <= Handover.verdict.calls.size + 1
+  claim never uses procfs.look except [look_at, Server.reload]
+  claim before look_at(_, _) {
+    look_at.calls.size <= Handover.verdict.calls.size + 1
       and every Handover.verdict returned verdict { verdict is none }
   }
 
@@ -111,6 +112,23 @@ pub fn run(server: Server, plan: Plan) -> Verdict {
       and now < deadline(first.at, judged.history.reloads, plan.timeout)
   }
 
+  // The record was read again after the worker's count, and hadn't changed since that look.
+  claim before Evictions.send(_, _, _, _) {
+    last Handover.verdict(judged, _, _) returned _
+      and last Server.history returned latest
+      and latest == judged.history
+      and after take_census returned _ { Server.history returned _ }
+  }
+
+  // It asks for an interruption just before each signal, and before it gives a verdict.
+  claim before Evictions.send(_, _, _, _) {
+    after procfs.is_live_worker returned _ { Catcher.stop_if_interrupted returned _ }
+  }
+
+  claim before report.summary(_, _, _, _) {
+    after take_census returned _ { Catcher.stop_if_interrupted returned _ }
+  }
+
   // It gets each signal at most once, and SIGKILL only after SIGTERM.
   claim before Evictions.send(evictions, worker, signal, _) {
     (signal == :term or (signal == :kill and evictions.terminated.has(worker)))
@@ -119,19 +137,14 @@ pub fn run(server: Server, plan: Plan) -> Verdict {
       }
   }
 
-  // Every signal reaches the report, even if the run fails.
+  // Every signal reaches the report, even if the run fails or is interrupted.
   claim Evictions.send never called
     or (last report.eviction_lines(_, recorded, listed) returned _
       and records_all(recorded)
       and every worker, _ in recorded.terminated { listed.has(worker) })
 
   // No run is complete while a worker that it evicted is still there.
-  claim if succeeds and result == :complete {
-    last procfs.look returned some(look)
-      and every Evictions.send(_, worker, _, _) returned answer {
-        answer != :done or look.children.get(worker) is none | some(:exited)
-      }
-  }
+  claim if succeeds and result == :complete { evicted_are_gone() }
 
   first = look_at(server, plan)
   began = first.at
@@ -184,6 +197,13 @@ spec fn records_all(evictions: Evictions) -> Bool {
   }
 }
 
+spec fn evicted_are_gone() -> Bool {
+  last procfs.look returned some(look)
+    and every Evictions.send(_, worker, _, _) returned answer {
+      answer != :done or look.children.get(worker) is none | some(:exited)
+    }
+}
+
 spec fn are_all_old(evictions: Evictions, handover: Handover) -> Bool {
   every worker, _ in evictions.terminated {
     any sent in handover.history.reloads { worker.started < sent }
@@ -200,6 +220,9 @@ fn watch(
   edit evictions: Evictions,
 ) -> Verdict {
   proved require are_all_old(evictions, handover)
+  claim records_all(evictions)
+  claim if plan.eviction is none { Evictions.send never called }
+  claim if succeeds and result == :complete { evicted_are_gone() }
 
   var census = Census(), next_census = began
   loop {

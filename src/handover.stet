@@ -37,6 +37,15 @@ pub fn has_outlived(worker: ProcessId, trial: Ticks, at: Ticks) -> Bool {
   at - worker.started > trial
 }
 
+// Returns whether the newest reload has a worker that's running past the trial.
+pub fn has_taken(history: History, look: Look, trial: Ticks) -> Bool {
+  claim result == has_survivor(history, look, trial)
+
+  look.children.any((child, state) => {
+    state == :working and not history.is_old(child.started) and has_outlived(child, trial, look.at)
+  })
+}
+
 pub fn Handover.old_workers(self) -> List<ProcessId> {
   claim every child: ProcessId {
     result.has(child) == (@look.has_worker(child) and @history.is_old(child.started))
@@ -222,6 +231,12 @@ pub spec fn survivor_count(handover: Handover, trial: Int) -> Int {
       and handover.history.reloads.all(sent => sent <= child.started)
       and child.started + trial < handover.look.at
   })
+}
+
+pub spec fn has_survivor(history: History, look: Look, trial: Int) -> Bool {
+  any child, state in look.children {
+    state == :working and is_newest(child, history) and child.started + trial < look.at
+  }
 }
 
 pub spec fn running_count(handover: Handover) -> Int {

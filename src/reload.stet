@@ -4,8 +4,8 @@ import io
 import json
 import tasks
 import unix { SignalKind }
-import ./handover { Handover }
-import ./history { History }
+import ./handover { has_survivor, has_taken }
+import ./history { History, only_grew_after }
 import ./processes { ProcessId, Ticks, tick }
 import ./procfs
 
@@ -80,13 +80,36 @@ pub fn Server.reload(
 
   claim if succeeds { last Server.save(_, saved) returned _ and saved == result }
 
+  // The last reload is skipped exactly if it didn't take, and no other is judged again.
+  claim before procfs.look(master, ignored) {
+    master == @master and ignored == helpers and io.lock returned _
+  }
+
+  claim if succeeds {
+    last Server.load returned earlier
+      and only_grew_after(result, earlier, 0)
+      and (earlier.reloads.is_empty()
+        or (last procfs.look returned some(look)
+          and result.skipped.has(earlier.reloads.size) == not has_survivor(earlier, look, trial)))
+  }
+
+  // One that can't be sent judges nothing.
+  claim after ProcessControl.signal_exact returned :failed(_) { Server.save called }
+  claim before Server.save(_, saved) {
+    not (ProcessControl.signal_exact returned :failed(_))
+      or (last Server.load returned earlier and saved == earlier)
+  }
+
   if @master.pid == 1 {
     fail error.other("pid 1 can't be signaled: run this outside the container")
   }
 
   _lock = io.lock("{@folder}/", lock_wait)
   earlier = @load()
-  skips_last = not earlier.reloads.is_empty() and not @did_last_reload_take(earlier, trial, helpers)
+
+  // This takes a look of its own, since the run's first one came before the wait for the lock.
+  skips_last = not earlier.reloads.is_empty()
+    and not has_taken(earlier, procfs.look(@master, helpers) else fail MasterGone {}, trial)
 
   // This comes after the wait for the lock and that look, during which the master may change its
   // handlers or exit.
@@ -116,12 +139,6 @@ pub fn Server.reload(
       fail error.other("the master can't be signaled: {reason}")
     }
   }
-}
-
-// This takes a look of its own, since the run's first one came before the wait for the lock.
-fn Server.did_last_reload_take(self, history: History, trial: Ticks, helpers: [Text]) -> Bool {
-  look = procfs.look(@master, helpers) else fail MasterGone {}
-  Handover.new(history, look).survivors(trial) > 0
 }
 
 pub fn signal_name(signal: SignalKind) -> Text { "SIG{signal.name.upper_ascii()}" }
