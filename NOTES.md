@@ -54,7 +54,8 @@ They hold within the limits that README.md gives, such as a /proc that hides pro
 - A process is ready for a signal if it catches it, or if all of its live threads block it. One that
   ignores it isn't. `--signal-anyway` skips just this check, so a stale pid file is still refused.
 - A reload that couldn't be sent is taken out of the record. If a run is killed in the few
-  milliseconds between recording and sending, that generation stays empty until the next reload.
+  milliseconds between recording and sending, that generation stays empty until the next reload, and
+  the one before it has been judged.
 - A generation begins with the tick (10 ms) in which its signal is sent. If saving the record held
   the signal up, it's saved again with the later time. If that fails, so does the run, with 1.
 - If the record is removed or rewritten during a run, the run fails and gives no verdict.

@@ -6,7 +6,7 @@ import ./processes { Look, ProcessId, Ticks }
 import ./procfs
 
 pub data Policy {
-  after: Ticks,       // from the reload that replaced a worker until it's due
+  after: Ticks,       // from the reload that a worker's time counts from until it's due
   kill_after: Ticks,  // from its SIGTERM to its SIGKILL
   gap: Ticks,         // from one worker's SIGTERM to the next one's
 }

@@ -120,7 +120,7 @@ pub fn run(server: Server, plan: Plan) -> Verdict {
       and after take_census returned _ { Server.history returned _ }
   }
 
-  // It asks for an interruption just before each signal, and before it gives a verdict.
+  // An interruption is checked for just before each signal, and before a verdict is printed.
   claim before Evictions.send(_, _, _, _) {
     after procfs.is_live_worker returned _ { Catcher.stop_if_interrupted returned _ }
   }
@@ -129,7 +129,7 @@ pub fn run(server: Server, plan: Plan) -> Verdict {
     after take_census returned _ { Catcher.stop_if_interrupted returned _ }
   }
 
-  // It gets each signal at most once, and SIGKILL only after SIGTERM.
+  // A worker gets each signal at most once, and SIGKILL only after SIGTERM.
   claim before Evictions.send(evictions, worker, signal, _) {
     (signal == :term or (signal == :kill and evictions.terminated.has(worker)))
       and every Evictions.send(_, other, sent, _) returned answer {
