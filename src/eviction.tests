@@ -608,6 +608,14 @@ test "an interrupted run sends nothing more, and says just whom it signaled" {
   expect outcome.took == "2.0s" and Signals.exit_signal == signal and Log.lines.is_empty()
 }
 
+test "an interruption during the last count leaves no verdict" {
+  open_sockets(12, [901])
+  Signals.after(2.5s, :int)
+  options = "-q --evict-after 0s --evict-gap 5s --timeout 2s"
+  expect run_while(options, () => reload(), slow_file: descriptor_path(12, 901)).took == "2.5s"
+  expect printed() == [sent_line(11)] and Signals.exit_signal == :int
+}
+
 // What the run may be waiting for: a look, a worker's connections, or a suspended run's lock.
 type Holdup = nothing | look | count | lock
 

@@ -22,8 +22,9 @@ pub fn Catcher.new(is_needed: Bool) -> Catcher {
   Catcher { level: none }
 }
 
+// A task that the signal has already canceled is answered with :canceled, and not with the signal.
 pub fn Catcher.stop_if_interrupted(self) {
-  if @level is some(level) and Signals.received(level, 0) is :ok(_) { fail Interrupted {} }
+  if @level is some(level) and Signals.received(level, 0) is not :quiet { fail Interrupted {} }
 }
 
 // Returns once a signal has come, or the task is canceled.
