@@ -19,6 +19,8 @@ None.
 9. Every signal that a worker was sent is in the report, even if I interrupt the run.
 10. I'm never told "complete" while an evicted worker is still there.
 11. A reload that didn't take never shortens the time that a worker has to finish.
+12. `--evict-idle` is never the reason for a signal to a worker that had a connection when it was last
+    counted, or whose connections couldn't be counted.
 
 They hold within the limits that README.md gives, such as a /proc that hides processes.
 
@@ -46,7 +48,7 @@ They hold within the limits that README.md gives, such as a /proc that hides pro
   `--ignore`, that goes for those that were first seen dead too, since they may have been helpers.
 - If the master exits, so does the run, with 6. An upgrade that starts a new master isn't followed.
 - All of a worker's own sockets count as connections, even one to a database or a listener that the
-  master doesn't hold. The count explains a stall, and never decides the verdict.
+  master doesn't hold. The count explains a stall and tells who's idle, but never decides the verdict.
 - A socket that the master has held at the start or the end of any census, or just before the signal,
   stays shared for the rest of the run. A socket that's open under several descriptors counts once.
 - A pid file that was written over a minute before its process started is stale, and the run exits
@@ -67,15 +69,21 @@ They hold within the limits that README.md gives, such as a /proc that hides pro
   workers sends nothing. In an older version's record, only the newest reload is still to be judged.
 - A worker's time counts from the first reload that was recorded after its start, skipping those that
   didn't take. The newest is never skipped. "Is still there … after its reload" gives the same time.
-- An old worker is due once its time reaches `--evict-after`. It gets SIGTERM, and SIGKILL if it's still
-  there `--kill-after` later, each at most once in a run, whatever its handlers are. Nothing is sent
-  once the time is up.
+- An old worker is due once its time reaches `--evict-after`, and with `--evict-idle`, while it's idle.
+  It gets SIGTERM, and SIGKILL if it's still there `--kill-after` later, each at most once in a run,
+  whatever its handlers are. Nothing is sent once the time is up.
+- A worker is idle if its latest count found no connections, even if it's stopped or never had any.
+  With `--evict-idle`, the old workers are counted every half second, also with `-q`, and the progress
+  lines follow those counts. The report lists as due those that its own count finds idle.
+- A worker that's only due for being idle is counted again just before each signal. If the signal is
+  then held up for longer than the pause between looks, it waits for a new look and a new count.
 - A worker that's no longer due gets nothing, not even SIGKILL, until it's due again. A reload that's
   sent during a worker's count makes all signals wait for the next look.
 - Signals follow looks, so each may come a look later than its time, and `--kill-after 0s` means the
   next look. If counting connections outlasts the pause between looks, the rest wait for a new look.
-- `--kill-after` and `--evict-gap` run from when a SIGTERM was really sent, even while signals wait.
-  One that couldn't be sent starts no gap. The earliest started goes first, and then the lowest pid.
+- `--kill-after` and `--evict-gap` run from when a SIGTERM was really sent, even while signals wait,
+  or the worker has a connection again. One that couldn't be sent starts no gap. Of those that are due,
+  for either reason, the earliest started goes first, and then the lowest pid.
 - A worker's state is read again just before each signal. One that's exiting or dumping core is sent
   nothing, not even SIGKILL after its SIGTERM. If it was sent nothing, it's reported as due.
 - A worker that comes to match `--ignore` after its SIGTERM holds up success, but gets no SIGKILL.
