@@ -87,7 +87,8 @@ They hold within the limits that README.md gives, such as a /proc that hides pro
 - A worker's state is read again just before each signal. One that's exiting or dumping core is sent
   nothing, not even SIGKILL after its SIGTERM. If it was sent nothing, it's reported as due.
 - A worker that comes to match `--ignore` after its SIGTERM holds up success, but gets no SIGKILL.
-- The report's eviction lines come in the order of eviction, whatever each worker was sent.
+- The report's eviction lines come earliest started first, and then by pid, whatever each worker was
+  sent, and when.
 - A worker that exits just before its signal isn't reported as one that couldn't be signaled.
 - A worker that can't be signaled isn't tried again. If only its SIGKILL fails, its line ends with
   ", and then couldn't be signaled: " and the reason.

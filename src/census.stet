@@ -1,4 +1,4 @@
-// Finds out what each old worker is still finishing. It only explains a drain, so a descriptor list
+// Finds out what each old worker is still finishing. No verdict depends on it, so a descriptor list
 // that can't be read is reported, and doesn't stop the run.
 import ./descriptors { Holdings, Inode, SharedSockets, sockets_of }
 import ./processes { ProcessId }
@@ -62,6 +62,11 @@ pub fn take_census(edit shared: SharedSockets, master: ProcessId, workers: [Proc
   }
 
   census
+}
+
+// Returns none if they couldn't be counted.
+pub fn connections_of(worker: ProcessId, census: Census) -> Size? {
+  if census.get(worker) is some(:holds(holdings)) { holdings.connections.size } else { none }
 }
 
 spec fn was_seen_in_master(socket: Inode) -> Bool {

@@ -1,14 +1,16 @@
 // Decides which old workers are ended and when, and keeps a record of what each was sent.
 import system { FsError }
 import unix { SignalKind }
-import ./handover { Goal, Handover, fits, has_survivors }
+import ./census { Census, connections_of }
+import ./handover { Goal, Handover, fits, has_survivors, is_newest }
 import ./processes { Look, ProcessId, Ticks }
 import ./procfs
 
 pub data Policy {
-  after: Ticks,       // from the reload that a worker's time counts from until it's due
-  kill_after: Ticks,  // from its SIGTERM to its SIGKILL
-  gap: Ticks,         // from one worker's SIGTERM to the next one's
+  after: Ticks?,              // from the reload that a worker's time counts from until it's due
+  evicts_idle: Bool = false,  // whether it's also due while it has no connections
+  kill_after: Ticks,          // from its SIGTERM to its SIGKILL
+  gap: Ticks,                 // from one worker's SIGTERM to the next one's
 }
 
 pub data Sigterm {
@@ -75,15 +77,26 @@ pub fn Evictions.send(
 }
 
 // Includes those that are already exiting.
-pub fn due_workers(handover: Handover, policy: Policy) -> List<ProcessId> {
+pub fn due_workers(handover: Handover, policy: Policy, census: Census) -> List<ProcessId> {
   claim every child: ProcessId {
-    result.has(child) == (handover.look.has_worker(child) and is_due(child, handover, policy))
+    result.has(child)
+      == (handover.look.has_worker(child) and is_due(child, handover, policy, census))
   }
 
   in_turn(handover.look.workers().filter(worker => {
-    handover.history.replaced_at(worker.started) is some(replaced)
-      and handover.look.at - replaced >= policy.after
+    has_had_its_time(worker, handover, policy)
+      or (policy.evicts_idle
+        and connections_of(worker, census) == 0
+        and handover.history.is_old(worker.started))
   }))
+}
+
+pub fn has_had_its_time(worker: ProcessId, handover: Handover, policy: Policy) -> Bool {
+  claim result == is_due_by_time(worker, handover, policy)
+
+  policy.after is some(after)
+    and handover.history.replaced_at(worker.started) is some(replaced)
+    and handover.look.at - replaced >= after
 }
 
 pub fn in_turn(workers: [ProcessId]) -> List<ProcessId> {
@@ -101,19 +114,29 @@ pub spec fn has_kept(evictions: Evictions, earlier: Evictions) -> Bool {
     and every worker in earlier.killed { evictions.killed.has(worker) }
 }
 
-// These two are from the ticket's words, and use none of the code above.
-pub spec fn is_due(worker: ProcessId, handover: Handover, policy: Policy) -> Bool {
+// The rest are from the tickets' words, and use none of the code above.
+spec fn is_due(worker: ProcessId, handover: Handover, policy: Policy, census: Census) -> Bool {
+  is_due_by_time(worker, handover, policy)
+    or (policy.evicts_idle and not is_newest(worker, handover.history) and is_idle(worker, census))
+}
+
+pub spec fn is_idle(worker: ProcessId, census: Census) -> Bool {
+  census.get(worker) is some(:holds(holdings)) and holdings.connections.is_empty()
+}
+
+pub spec fn is_due_by_time(worker: ProcessId, handover: Handover, policy: Policy) -> Bool {
+  after = policy.after else return false
   history = handover.history
   any at in 0..history.reloads.size {
     worker.started < history.reloads[at]
       and not history.skipped.has(at + 1)
-      and history.reloads[at] + policy.after <= handover.look.at
+      and history.reloads[at] + after <= handover.look.at
   }
 }
 
 pub spec fn may_evict(worker: ProcessId, handover: Handover, goal: Goal, policy: Policy) -> Bool {
   handover.look.children.get(worker) is some(:working | :stopped)
-    and is_due(worker, handover, policy)
+    and is_due_by_time(worker, handover, policy)
     and has_survivors(handover, goal)
     and fits(handover, goal)
 }

@@ -671,3 +671,38 @@ test "whenever a run is interrupted, it stops at once and reports each signal th
     expect Signals.exit_signal == :int and Log.lines.is_empty()
   }
 }
+
+fn close_socket(pid: Pid, inode: Int) { _ = Fs.files.swap_remove(descriptor_path(pid, inode)) }
+
+// Workers 11 and 12 have one connection each, beside the master's listener.
+fn connect_both() {
+  open_sockets(10, [80])
+  for pid in [11, 12] { open_sockets(pid, [80, 900 + pid]) }
+}
+
+// Worker 11's connection closes this long into the run, and worker 12's stays open.
+fn reload_and_hang_up(at: Duration = 2s) {
+  reload()
+  then(at - 50ms)
+  close_socket(11, 911)
+}
+
+fn eviction_lines() -> List<Text> {
+  printed().filter(line => ["was sent", "be signaled"].any(words => line.contains(words)))
+}
+
+test "a preview lists the old workers that are idle, or have had their time" {
+  connect_both()
+  expect run_while("--timeout 3s", () => reload_and_hang_up(), trial: "500ms").code == 3
+  (options, due) = each(
+    ("--evict-idle", 1),
+    ("--evict-idle --evict-after 1h", 1),
+    ("--evict-idle --evict-after 3s", 2),
+    ("--evict-after 1h", 0),
+  )
+
+  expect run_while("--no-signal {options} --timeout 0s", () => {}, trial: "500ms")
+    == Outcome { code: 3, took: "0.1s" }
+
+  expect eviction_lines() == [due_line(11), due_line(12)][..due]
+}

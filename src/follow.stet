@@ -2,7 +2,7 @@
 import error
 import tasks
 import unix { SignalKind }
-import ./census { Census, read_master, take_census }
+import ./census { Census, connections_of, read_master, take_census }
 import ./descriptors { SharedSockets }
 import ./eviction { Evictions, Policy, due_workers, has_kept, has_sent, may_evict }
 import ./handover { Goal, Handover, Verdict }
@@ -175,7 +175,8 @@ pub fn run(server: Server, plan: Plan) -> Verdict {
   print_lines(report.summary(handover, plan.goal, verdict, census))
   if plan.eviction is some(policy) {
     tried = evictions.terminated.keys() + evictions.refused.keys()
-    print_lines(report.eviction_lines(handover, evictions, tried + due_workers(handover, policy)))
+    due = due_workers(handover, policy, census)
+    print_lines(report.eviction_lines(handover, evictions, tried + due))
   }
 
   verdict
@@ -270,7 +271,7 @@ inline fn evict(
   policy = plan.eviction else return
   if not handover.can_spare_old_workers(plan.goal) { return }
   next_look = procfs.since_boot() + pause_between_looks
-  for worker in due_workers(handover, policy) {
+  for worker in due_workers(handover, policy, Census()) {
     invariant has_only_grown(shared, old shared)
     invariant records_all(evictions) and has_kept(evictions, old evictions)
     invariant are_all_old(evictions, handover)
@@ -278,7 +279,7 @@ inline fn evict(
     if not handover.look.has_live_worker(worker) or worker.pid == Process.pid() { continue }
     signal = evictions.next_signal(worker, policy, handover.look.at) else continue
     connections = if signal == :term {
-      count_connections(edit shared, server.master, worker)
+      connections_of(worker, take_census(edit shared, server.master, [worker]))
     } else {
       none
     }
@@ -299,15 +300,6 @@ inline fn evict(
     // By now the new workers may have died, so the rest wait for another look.
     if procfs.since_boot() >= next_look { return }
   }
-}
-
-inline fn count_connections(
-  edit shared: SharedSockets,
-  master: ProcessId,
-  worker: ProcessId,
-) -> Size? {
-  census = take_census(edit shared, master, [worker])
-  if census.get(worker) is some(:holds(holdings)) { holdings.connections.size } else { none }
 }
 
 // The workers in `first` were recorded before the signal, so they're all old.

@@ -32,6 +32,7 @@ data Options {
   timeout: Wait = 60s,  // how long the whole handover may take
   max_deaths: Count?,  // give up at this many deaths within the trial (default: 3 per worker)
   evict_after: Wait?,  // end an old worker that's still there this long after its reload
+  evict_idle: Bool,  // end an old worker that has no connections, without waiting for its time
   kill_after: Wait?,  // send SIGKILL this long after an eviction's SIGTERM (default: 5s)
   evict_gap: Wait?,  // the least time between two workers' SIGTERMs (default: 0s)
   ignore: List<Text>,  // a child whose command line contains this isn't a worker
@@ -41,8 +42,10 @@ data Options {
   where (pid is none) != (pid_file is none), "give either a PID or --pid-file",
     (max_workers else workers) >= workers, "--max-workers can't be below --workers",
     no_signal or trial < timeout, "--timeout has to be longer than --trial",
-    evict_after is not none or kill_after is none, "--kill-after needs --evict-after",
-    evict_after is not none or evict_gap is none, "--evict-gap needs --evict-after",
+    evict_after is not none or evict_idle or kill_after is none,
+    "--kill-after needs --evict-after or --evict-idle",
+    evict_after is not none or evict_idle or evict_gap is none,
+    "--evict-gap needs --evict-after or --evict-idle",
     ignore.all(text => not text.is_blank()), "a blank --ignore would match every worker"
 
 Options is cli.Cli {
@@ -94,8 +97,10 @@ fn plan_for(options: Options) -> Plan {
 }
 
 fn policy_for(options: Options) -> Policy? {
+  if options.evict_after is none and not options.evict_idle { return none }
   Policy {
-    after: ticks_for(try options.evict_after),
+    after: options.evict_after.map(wait => ticks_for(wait)),
+    evicts_idle: options.evict_idle,
     kill_after: ticks_for(options.kill_after else 5s),
     gap: ticks_for(options.evict_gap else 0s),
   }
@@ -116,9 +121,11 @@ spec fn is_asked_for(plan: Plan, options: Options) -> Bool {
 }
 
 spec fn is_policy_asked_for(eviction: Policy?, options: Options) -> Bool {
-  after = options.evict_after else return eviction is none
-  eviction is some(policy)
-    and is_rounded_up(policy.after, after)
+  policy = eviction else return options.evict_after is none and not options.evict_idle
+  (options.evict_after is not none or options.evict_idle)
+    and (policy.after is none) == (options.evict_after is none)
+    and is_rounded_up(policy.after else 0, options.evict_after else 0s)
+    and policy.evicts_idle == options.evict_idle
     and is_rounded_up(policy.kill_after, options.kill_after else 5s)
     and is_rounded_up(policy.gap, options.evict_gap else 0s)
 }

@@ -36,6 +36,9 @@ test "wrong command lines" with scenarios {
     expect is_refused("4194304 -w 2 --evict-gap 0s", 2, "--evict-gap needs --evict-after")
     expect is_refused("4194304 -w 2 --evict-after 1m --evict-gap=-1s", 2, "--evict-gap")
     expect is_refused("4194304 -w 2 --evict-after 2s --evict-gap=-1s", 2, "--evict-gap")
+    expect is_refused("4194304 -w 2 --kill-after 2s", 2, "needs --evict-after or --evict-idle")
+    expect is_refused("4194304 -w 2 --evict-gap 1s", 2, "needs --evict-after or --evict-idle")
+    expect is_refused("4194304 -w 2 --evict-idle=1s", 2, "--evict-idle")
   })
 }
 
@@ -50,6 +53,9 @@ test "right command lines get as far as looking for the master" with scenarios {
     by_file = "--pid-file pid --state state -w 2"
     expect is_refused("{by_file} --trial 500ms --evict-after 2s --timeout 3s", 6, "running")
     expect is_refused("{by_file} -q --no-signal --evict-after 1h --kill-after 2s", 6, "running")
+    expect is_refused("4194304 -w 2 --evict-idle --kill-after 2s --evict-gap 1s", 6, "running")
+    preview = "4194304 -w 2 --no-signal --timeout 0s"
+    expect is_refused("{preview} --evict-idle --evict-after 1h", 6, "running")
   })
 }
 
