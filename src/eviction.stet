@@ -134,9 +134,9 @@ pub spec fn is_due_by_time(worker: ProcessId, handover: Handover, policy: Policy
   }
 }
 
-pub spec fn may_evict(worker: ProcessId, handover: Handover, goal: Goal, policy: Policy) -> Bool {
+pub spec fn can_be_spared(worker: ProcessId, handover: Handover, goal: Goal) -> Bool {
   handover.look.children.get(worker) is some(:working | :stopped)
-    and is_due_by_time(worker, handover, policy)
+    and not is_newest(worker, handover.history)
     and has_survivors(handover, goal)
     and fits(handover, goal)
 }

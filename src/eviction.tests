@@ -100,7 +100,7 @@ fn sent_line(pid: Int, open: Str = "0 connections") -> Text {
 test "after a rejected, crashing or crowded reload, due workers are only reported" {
   (started, does_crash, code) = each((0, false, 5), (1, false, 5), (2, true, 4), (3, false, 3))
 
-  expect run_while("--evict-after 0s --timeout 3s", () => {
+  expect run_while("{each("--evict-after 0s", "--evict-idle")} --timeout 3s", () => {
     then(50ms, start: List.filled_by(started, n => 21 + n))
     if does_crash {
       for _ in 0..9 { then(300ms, start: [21, 22]) }
@@ -705,4 +705,125 @@ test "a preview lists the old workers that are idle, or have had their time" {
     == Outcome { code: 3, took: "0.1s" }
 
   expect eviction_lines() == [due_line(11), due_line(12)][..due]
+}
+
+test "a worker is evicted once its last connection has closed, and a busy one is left alone" {
+  connect_both()
+  options = "--evict-idle --timeout 5s {each("", "-q")}"
+  expect run_while(options, () => reload_and_hang_up(), trial: "500ms")
+    == Outcome { code: 3, took: "5.0s", signals: ["2.2s term 11"] }
+
+  expect eviction_lines() == [sent_line(11)]
+}
+
+test "whenever it closes, that's noticed within a second" (moment: u8, is_quiet: Bool) {
+  connect_both()
+  at = 1005ms + 10ms * moment
+  options = "--evict-idle --timeout 5s {if is_quiet { "-q" } else { "" }}"
+  _ = run_while(options, () => {
+    reload_and_hang_up(at)
+    expect ProcessControl.sent_signals.size == 1
+    then(1s)
+    expect ProcessControl.sent_signals.map(sent => sent.pid) == [10, 11]
+  })
+}
+
+test "with --evict-after too, either reason is enough" {
+  connect_both()
+  options = "--evict-idle --evict-after 4s --timeout 9s"
+  expect run_while(options, () => reload_and_hang_up(), trial: "500ms")
+    == Outcome { code: 0, took: "4.1s", signals: ["2.2s term 11", "4.0s term 12"] }
+
+  expect eviction_lines() == [sent_line(11), sent_line(12, "1 connection")]
+}
+
+test "a nightly job evicts an idle lingerer, and not a busy one, however old" {
+  connect_both()
+  expect run_while("--timeout 3s", () => reload_and_hang_up(), trial: "500ms").code == 3
+  then(each(0s, 24h * 400))
+  expect run_while("--no-signal --evict-idle --timeout 3s", () => {}, trial: "500ms")
+    == Outcome { code: 3, took: "3.0s", signals: ["0.2s term 11"] }
+
+  expect eviction_lines() == [sent_line(11)]
+}
+
+test "idle workers wait for the trial and the gap, and are reported earliest started first" {
+  connect_both()
+  then(0s, start: [13])
+  close_socket(12, 912)
+  expect run_while("--evict-idle --evict-gap 2s --timeout 9s", () => reload_and_hang_up())
+    == Outcome { code: 0, took: "5.4s", signals: ["1.1s term 12", "3.2s term 11", "5.3s term 13"] }
+
+  expect eviction_lines() == [11, 12, 13].map(pid => sent_line(pid))
+}
+
+test "a worker whose connections can't be counted isn't idle" {
+  connect_both()
+  Fs.denied = [descriptor_path(each(10, 11), 80)]
+  expect run_while("--evict-idle --timeout 5s", () => reload_and_hang_up())
+    == Outcome { code: 3, took: "5.0s" }
+
+  expect eviction_lines().is_empty()
+}
+
+test "nor is one that has opened a connection since the last census" {
+  connect_both()
+  expect run_while("--evict-idle --timeout 5s", () => {
+    reload_and_hang_up()
+    then(150ms)
+    open_sockets(11, [999])
+  }) == Outcome { code: 3, took: "5.0s" }
+
+  expect printed().has("  2.1s  worker 11 (generation 0) is finishing 0 connections")
+  expect eviction_lines().is_empty()
+}
+
+test "after a slow count that finds one, the next worker waits for another look" {
+  options = "--evict-idle --timeout 5s"
+  expect run_while(options, slow_file: descriptor_path(11, 999), server: () => {
+    reload()
+    then(700ms)
+    open_sockets(11, [999])  // The last census was at 0.6s, and the next count is at 1.1s.
+    then(750ms, stop: [22])
+  }).signals.is_empty()
+}
+
+test "an idle worker that outlasts SIGTERM gets SIGKILL" {
+  connect_both()
+  options = "--evict-idle --kill-after 2s --timeout 7s"
+  expect run_while(options, () => reload_and_hang_up(), stubborn: [11], trial: "500ms")
+    == Outcome { code: 3, took: "7.0s", signals: ["2.2s term 11", "4.3s kill 11"] }
+
+  expect eviction_lines() == ["{sent_line(11)}, and then SIGKILL"]
+}
+
+// The later time is between the last census and the look that would send SIGKILL.
+test "but not if it opens a connection, until it's idle again or has had its time" {
+  connect_both()
+  opened = each(2250ms, 4250ms)
+  (option, does_close, later) = each(
+    ("", false, ""),
+    ("", true, "5.2s kill 11"),
+    ("--evict-after 6s", false, "6.0s kill 11, 6.0s term 12"),
+  )
+
+  outcome = run_while("--evict-idle --kill-after 2s {option} --timeout 7s", () => {
+    reload_and_hang_up()
+    then(opened - 2s)
+    open_sockets(11, [999])
+    then(5s - opened)
+    if does_close { close_socket(11, 999) }
+  }, stubborn: [11], trial: "500ms")
+
+  expect outcome.signals[0] == "2.2s term 11" and outcome.signals[1..].join(", ") == later
+  expect outcome.code == if option == "" { 3 } else { 0 }
+  expect eviction_lines()[0]
+    == sent_line(11) + if later.is_empty() { "" } else { ", and then SIGKILL" }
+}
+
+test "a run that only evicts idle workers reports them if it's interrupted" {
+  connect_both()
+  Signals.after(3s, :int)
+  expect run_while("-q --evict-idle", () => reload_and_hang_up()).took == "3.0s"
+  expect printed() == [sent_line(11)] and Signals.exit_signal == :int
 }

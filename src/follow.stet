@@ -4,7 +4,10 @@ import tasks
 import unix { SignalKind }
 import ./census { Census, connections_of, read_master, take_census }
 import ./descriptors { SharedSockets }
-import ./eviction { Evictions, Policy, due_workers, has_kept, has_sent, may_evict }
+import ./eviction {
+  Evictions, Policy, can_be_spared, due_workers, has_had_its_time, has_kept, has_sent,
+  is_due_by_time, is_idle,
+}
 import ./handover { Goal, Handover, Verdict }
 import ./interruption { Catcher }
 import ./processes { Look, ProcessId, Ticks, tick }
@@ -14,8 +17,10 @@ import ./report
 
 const pause_between_looks = 100ms
 
-// A census reads a file for each connection, so it's taken less often.
+// A census reads a file for each connection, so it's taken less often. An idle worker has to be
+// noticed within about a second, which includes the census itself and the look after it.
 const pause_between_censuses = 1s / tick
+const pause_between_idle_censuses = 500ms / tick
 
 pub data Plan {
   goal: Goal,
@@ -96,9 +101,15 @@ pub fn run(server: Server, plan: Plan) -> Verdict {
 
   // A worker is only signaled if the latest look allows it, and the time isn't up.
   claim before Evictions.send(_, worker, _, _) {
+    last Handover.verdict(judged, _, _) returned none and can_be_spared(worker, judged, plan.goal)
+  }
+
+  // It has had its time, or else the latest count found it idle.
+  claim before Evictions.send(_, worker, _, _) {
     plan.eviction is some(policy)
-      and last Handover.verdict(judged, _, _) returned none
-      and may_evict(worker, judged, plan.goal, policy)
+      and last Handover.verdict(judged, _, _) returned _
+      and (is_due_by_time(worker, judged, policy)
+        or (policy.evicts_idle and last take_census returned census and is_idle(worker, census)))
   }
 
   claim before Evictions.send(_, _, _, _) {
@@ -225,6 +236,8 @@ fn watch(
   claim if plan.eviction is none { Evictions.send never called }
   claim if succeeds and result == :complete { evicted_are_gone() }
 
+  evicts_idle = plan.eviction?.evicts_idle == true
+  census_pause = if evicts_idle { pause_between_idle_censuses } else { pause_between_censuses }
   var census = Census(), next_census = began
   loop {
     invariant has_only_grown(shared, old shared)
@@ -242,27 +255,29 @@ fn watch(
     is_late = is_out_of_time(handover, handover.look.at, began, plan.timeout)
     if handover.verdict(plan.goal, is_late) is some(verdict) { return verdict }
     evictions.note_adoptions(before.look, handover.look)
-    evict(server, plan, began, catcher, handover, edit shared, edit evictions)
+    evict(server, plan, began, catcher, handover, census, edit shared, edit evictions)
 
-    if not plan.is_quiet and handover.look.at >= next_census {
+    if (evicts_idle or not plan.is_quiet) and handover.look.at >= next_census {
       latest = take_census(edit shared, server.master, handover.old_workers())
       for line in report.drain_changes(handover, census, latest) {
         print_progress(plan, handover.look.at - began, line)
       }
 
       census = latest
-      next_census = procfs.now() + pause_between_censuses
+      next_census = procfs.now() + census_pause
     }
   }
 }
 
-// Sends the signals that the latest look calls for. It's inline so that run's proofs see inside it.
+// Sends the signals that the latest look calls for. The census is older than that look, so it only
+// says who may be idle. It's inline so that run's proofs see inside it.
 inline fn evict(
   server: Server,
   plan: Plan,
   began: Ticks,
   catcher: Catcher,
   handover: Handover,
+  census: Census,
   edit shared: SharedSockets,
   edit evictions: Evictions,
 ) {
@@ -271,17 +286,23 @@ inline fn evict(
   policy = plan.eviction else return
   if not handover.can_spare_old_workers(plan.goal) { return }
   next_look = procfs.since_boot() + pause_between_looks
-  for worker in due_workers(handover, policy, Census()) {
+  for worker in due_workers(handover, policy, census) {
     invariant has_only_grown(shared, old shared)
     invariant records_all(evictions) and has_kept(evictions, old evictions)
     invariant are_all_old(evictions, handover)
 
     if not handover.look.has_live_worker(worker) or worker.pid == Process.pid() { continue }
     signal = evictions.next_signal(worker, policy, handover.look.at) else continue
-    connections = if signal == :term {
+    must_be_idle = not has_had_its_time(worker, handover, policy)
+    connections = if signal == :term or must_be_idle {
       connections_of(worker, take_census(edit shared, server.master, [worker]))
     } else {
       none
+    }
+
+    if must_be_idle and connections != 0 {
+      if procfs.since_boot() >= next_look { return }
+      continue
     }
 
     // A count can be slow, so these checks come after it. Another reload may leave the worker no
