@@ -7,8 +7,8 @@ import system { FakeEnv, FakeLog, FakeStdout }
 import tasks
 import unix { FakeProcess, SignalKind }
 import ./fake_proc {
-  FakeStatus, SlowFile, begin_exit, descriptor_path, disk_with_server, exiting_flags, leave_zombie,
-  master, set_state, signal_status, socket_info, then,
+  FakeStatus, SlowFile, begin_exit, descriptor_info, descriptor_path, disk_with_server,
+  exiting_flags, leave_zombie, master, set_state, signal_status, socket_info, then,
 }
 import ./main { run_main }
 import ./processes { Pid, ProcessId, Ticks }
@@ -826,4 +826,28 @@ test "a run that only evicts idle workers reports them if it's interrupted" {
   Signals.after(3s, :int)
   expect run_while("-q --evict-idle", () => reload_and_hang_up()).took == "3.0s"
   expect printed() == [sent_line(11)] and Signals.exit_signal == :int
+}
+
+// Worker 11 is counted from 1.1s to 2.1s, and then the run waits for another's lock until 3.1s.
+test "a count that a wait has made stale is taken again" {
+  connect_both()
+  close_socket(11, 911)
+  does_connect = each(false, true)
+  signals = run_while(
+    "--evict-idle --timeout 9s",
+    slow_file: descriptor_path(11, 999),
+    server: () => {
+      reload()
+      then(700ms)
+      Fs.files[descriptor_path(11, 999)] = descriptor_info(32, 700)  // It isn't a socket.
+      then(750ms)
+      _lock = io.lock("/run/handover/")
+      close_socket(11, 999)
+      then(1s)
+      if does_connect { open_sockets(11, [911]) }
+      then(600ms)
+    },
+  ).signals
+
+  expect signals == if does_connect { [] } else { ["3.2s term 11"] }
 }

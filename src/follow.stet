@@ -300,6 +300,7 @@ inline fn evict(
       none
     }
 
+    counted = procfs.now()
     if must_be_idle and connections != 0 {
       if procfs.since_boot() >= next_look { return }
       continue
@@ -313,6 +314,9 @@ inline fn evict(
     catcher.stop_if_interrupted()
     now = procfs.now()
     if is_out_of_time(handover, now, began, plan.timeout) { return }
+
+    // The lock can take seconds, which is time enough to open a connection.
+    if must_be_idle and now - counted > pause_between_looks / tick { return }
 
     answer = evictions.send(worker, signal, connections)
     _ = take lock  // A print can wait for its reader.
