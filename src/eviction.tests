@@ -851,3 +851,61 @@ test "a count that a wait has made stale is taken again" {
 
   expect signals == if does_connect { [] } else { ["3.2s term 11"] }
 }
+
+// These times are in tenths of a second. A worker starts with a connection, and at each of its
+// moments closes it or opens another, just before that look.
+type Tenths = Int where 1 <= it <= 60
+type Moments = List<Tenths> where it.size <= 8
+
+fn is_busy(moments: [Tenths], at: Int) -> Bool { moments.count(moment => moment <= at) % 2 == 0 }
+
+fn time_of(signals: [Text], signal: Str) -> Int? {
+  line = try signals.first_where(each => each.ends_with(signal))
+  line[..3].replace(".", "").to_int()
+}
+
+test "however connections come and go, no busy worker is cut off early, and no idle one is kept" (
+  first: Moments,
+  second: Moments,
+  after: Tenths?,
+  kill_after: Tenths,
+  is_quiet: Bool,
+) {
+  connect_both()
+  workers = [(11, first), (12, second)]
+  options = "--evict-idle --kill-after {100 * kill_after}ms --timeout 7s"
+    + (after.map(wait => " --evict-after {100 * wait}ms") else "")
+    + if is_quiet { " -q" } else { "" }
+  signals = run_while(options, stubborn: [11, 12], server: () => {
+    reload()
+    for at in 1..=60 {
+      for (pid, moments) in workers {
+        if is_busy(moments, at) {
+          open_sockets(pid, [900 + pid])
+        } else {
+          close_socket(pid, 900 + pid)
+        }
+      }
+
+      then(100ms)
+    }
+  }).signals
+
+  for (pid, moments) in workers {
+    var earliest = 11  // The trial is over.
+    for signal in ["term", "kill"] {
+      sent = time_of(signals, "{signal} {pid}")
+
+      // Until then, it hadn't had its time, nor been idle for a whole second.
+      for at in earliest..(sent else 70) {
+        expect not (after is some(wait) and at >= wait)
+        expect List.filled_by(10, ago => is_busy(moments, at - ago)).has(true)
+      }
+
+      at = sent else break
+      expect at >= earliest
+      expect not is_busy(moments, at) or (after is some(wait) and at >= wait)
+      earliest = at + kill_after + 1
+    }
+  }
+}

@@ -8,7 +8,8 @@ import tasks
 import unix { FakeProcess }
 import ./eviction { Policy }
 import ./fake_proc {
-  begin_exit, disk_with_server, exiting_flags, leave_zombie, master, set_state, then,
+  begin_exit, descriptor_path, disk_with_server, exiting_flags, leave_zombie, master, set_state,
+  socket_info, then,
 }
 import ./follow { Plan }
 import ./handover { Goal, Verdict }
@@ -51,9 +52,11 @@ type Name = (Int, Int)
 
 // The times are in steps. A signal has no effect here, since the story says when a worker exits.
 data Evictor {
-  after: Int,
+  after: Int?,
+  evicts_idle: Bool,
   kill_after: Int,
   gap: Int,
+  busy: Set<Slot>,            // Whoever has one of these pids has a connection.
   reloads: List<Int?> = [0],  // with none in place of each that didn't take
   terminated: Map<Name, Int> = Map(),
   killed: Set<Name> = Set(),
@@ -80,7 +83,9 @@ fn Evictor.take_turn(edit self, step: Int, running: Map<Slot, Worker>, may_signa
     worker = entry.value
     name = (worker.born, entry.key.pid)
     replaced = @reloads[worker.generation..].filter_map(sent => sent).first() else continue
-    if step < replaced + @after { continue }
+    is_busy = @busy.has(entry.key)
+    has_had_its_time = @after is some(after) and step >= replaced + after
+    if not has_had_its_time and (is_busy or not @evicts_idle) { continue }
     title = "worker {entry.key.pid} (generation {worker.generation})"
     _ = @report.get_or_insert(name, "  {title} is due for eviction, but was sent nothing")
     if not may_signal or worker.has_crashed or @killed.has(name) { continue }
@@ -94,7 +99,8 @@ fn Evictor.take_turn(edit self, step: Int, running: Map<Slot, Worker>, may_signa
     } else if @terminated.values().all(earlier => step >= earlier + @gap) {
       @terminated[name] = step
       @signals.push("{time}s  sent SIGTERM to {title}")
-      @report[name] = "  {title} was sent SIGTERM with 0 connections open"
+      open = if is_busy { "1 connection" } else { "0 connections" }
+      @report[name] = "  {title} was sent SIGTERM with {open} open"
     }
   }
 }
@@ -211,22 +217,21 @@ test "a run ends when the model does, and in the same way" (
 
 type Steps = Int where 0 <= it <= 5
 
-test "a run evicts the workers that the model does, at the same times, and reports them" (
-  rest: Story,
-  max_workers: Few,
-  after: Steps,
-  kill_after: Few,
-  gap: Steps,
-) {
+fn compare_evictions(rest: Story, max_workers: Few, take model: Evictor) {
   sim.set_max_delay(0ms)           // The times are exact, so the fakes mustn't take any.
   story = [Step.start(:c)] + rest  // Few stories would get as far as an eviction without this.
   step = step_length / tick
 
   // Each time is a little off a whole step, so that it runs out just before a step's first look.
   eviction = Policy {
-    after: step * after + 2,
-    kill_after: step * kill_after - 5,
-    gap: if gap == 0 { 0 } else { step * gap - 5 },
+    after: model.after.map(after => Size(step * after + 2)),
+    evicts_idle: model.evicts_idle,
+    kill_after: step * model.kill_after - 5,
+    gap: if model.gap == 0 { 0 } else { step * model.gap - 5 },
+  }
+
+  for slot in model.busy {
+    Fs.files[descriptor_path(slot.pid, 3)] = socket_info(900 + slot.pid)
   }
 
   goal = Goal { workers: 1, max_workers, trial: step * trial_steps, max_deaths: 3 }
@@ -235,7 +240,7 @@ test "a run evicts the workers that the model does, at the same times, and repor
   (verdict, _) =
     tasks.all(() => follow.run(Server.open(master, "state"), plan), () => play(story, began))
 
-  var evictor: Evictor? = Evictor { after, kill_after, gap }
+  var evictor: Evictor? = model
   expect verdict == expected_ending(story, 1, max_workers, 3, edit evictor).verdict
   expected = evictor else panic("it's still there")
   printed = Console.print.calls.map(call => copy call.args.t)
@@ -248,6 +253,28 @@ test "a run evicts the workers that the model does, at the same times, and repor
   report = expected.report.keys().sorted().map(name => copy expected.report[name])
   expect printed.last_items(report.size) == report
   expect printed.count(line => line.contains(" was sent ")) == report.size
+}
+
+test "a run evicts the workers that the model does, at the same times, and reports them" (
+  rest: Story,
+  max_workers: Few,
+  after: Steps,
+  kill_after: Few,
+  gap: Steps,
+  busy: Set<Slot>,
+) {
+  compare_evictions(rest, max_workers, Evictor { after, evicts_idle: false, kill_after, gap, busy })
+}
+
+test "so does one that evicts idle workers, with or without --evict-after" (
+  rest: Story,
+  max_workers: Few,
+  after: Steps?,
+  kill_after: Few,
+  gap: Steps,
+  busy: Set<Slot>,
+) {
+  compare_evictions(rest, max_workers, Evictor { after, evicts_idle: true, kill_after, gap, busy })
 }
 
 type HelperStep = start(Slot) | crash(Slot) | exit(Slot) | reap(Slot)
@@ -334,4 +361,22 @@ test "whatever fails, a run reports every worker that it signaled, and doesn't s
         and (sent.what == :term or call.args.t.ends_with(", and then SIGKILL"))
     })
   }
+}
+
+test "whatever fails, a worker that has a connection doesn't pass for idle" {
+  Fs.files[descriptor_path(12, 3)] = socket_info(912)
+  goal = Goal { workers: 1, max_workers: 1, trial: 1, max_deaths: 3 }
+  plan = Plan { goal, signal: :hup, timeout: 1, is_quiet: true }
+  expect follow.run(Server.open(master, "state"), plan) == :incomplete
+  then(0s, start: [21])
+  then(1s)
+
+  eviction = Policy { after: none, evicts_idle: true, kill_after: 0, gap: 0 }
+  nightly = Plan { ..plan, signal: none, timeout: 40, eviction }
+  verdict: Verdict? = simulate(() => {
+    some(follow.run(Server.open(master, "state"), nightly)) catch _ { none }
+  })
+
+  expect verdict is none | some(:stalled)
+  expect ProcessControl.sent_signals[1..].all(sent => sent.pid == 11)
 }
