@@ -6,6 +6,9 @@ until its clients hang up, or it gets SIGTERM. A word in FOLDER/config decides h
     crash     each new worker dies after a moment
     vanish    each new worker dies at once, and the master pauses before it tries again
     stubborn  each new worker ignores SIGTERM
+    linger    each new worker will stay when it's old, even without clients
+    stuck     the same, and it ignores SIGTERM
+    farewell  the same, but it answers SIGTERM by opening a connection
     helper    the master also starts a `sleep`, which stays through later reloads
     reject    the master keeps its old workers
 
@@ -30,7 +33,8 @@ signals = []
 
 
 def work(config):
-    signal.signal(signal.SIGTERM, signal.SIG_IGN if config == "stubborn" else signal.SIG_DFL)
+    is_stubborn = config in ("stubborn", "stuck")
+    signal.signal(signal.SIGTERM, signal.SIG_IGN if is_stubborn else signal.SIG_DFL)
     if config == "vanish":
         return
     if config == "crash":
@@ -39,8 +43,12 @@ def work(config):
     selector = selectors.DefaultSelector()
     selector.register(listener, selectors.EVENT_READ)
     clients = set()
+    if config == "farewell":
+        address = listener.getsockname()
+        signal.signal(signal.SIGTERM, lambda *_: clients.add(socket.create_connection(address)))
+    lingers = config in ("linger", "stuck", "farewell")
     is_accepting = True
-    while (is_accepting or clients) and os.getppid() == master:
+    while (is_accepting or clients or lingers) and os.getppid() == master:
         if is_accepting and signal.SIGQUIT in signals:
             is_accepting = False
             selector.unregister(listener)  # It stays open, as it does in many real servers.

@@ -6,13 +6,7 @@ import signal
 import time
 import unittest
 
-from harness import ServerTest, sent_line
-
-
-def signals_in(output):
-    """Returns the time, the signal and the pid from each progress line about a worker's signal."""
-    found = re.findall(r"([\d.]+)s  sent SIG(\w+) to worker (\d+)", output)
-    return [(float(seconds), name, int(pid)) for seconds, name, pid in found]
+from harness import ServerTest, sent_line, signals_in
 
 
 class Evictions(ServerTest):

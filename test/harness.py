@@ -1,5 +1,6 @@
 """Starts the demo server, and runs the built program on it."""
 import os
+import re
 import signal
 import socket
 import subprocess
@@ -84,6 +85,12 @@ class ServerTest(unittest.TestCase):
 
 def sent_line(worker, connections="1 connection", generation=0):
     return f"  worker {worker} (generation {generation}) was sent SIGTERM with {connections} open"
+
+
+def signals_in(output):
+    """Returns the time, the signal and the pid from each progress line about a worker's signal."""
+    found = re.findall(r"([\d.]+)s  sent SIG(\w+) to worker (\d+)", output)
+    return [(float(seconds), name, int(pid)) for seconds, name, pid in found]
 
 
 def stop(process):

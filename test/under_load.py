@@ -60,6 +60,27 @@ class UnderLoad(ServerTest):
         # An idle worker that's slow to leave may be evicted too.
         self.assertEqual({pid: count for pid, count in counts.items() if count}, expected)
 
+    def test_only_the_idle_workers_of_a_large_server_are_evicted(self):
+        limit = raise_descriptor_limit()
+        self.start_server(workers=32)
+        self.configure("linger")
+        self.handover(0)
+        clients = {}
+        for _ in range(min(10_000, limit - 100)):
+            client, worker = self.connect()
+            clients.setdefault(worker, []).append(client)
+
+        run = self.start_handover("--quiet", "--evict-idle", timeout="8s")
+        time.sleep(2)
+        drained, busy = list(clients)[::2], list(clients)[1::2]
+        for worker in drained:
+            for client in clients[worker]:
+                client.close()
+
+        output = self.finish(run, 3)
+        self.assertCountEqual(map(int, re.findall(r"worker (\d+) .* is still there", output)), busy)
+        self.assertEqual(output.count("was sent SIGTERM with 0 connections"), 32 - len(busy))
+
     def test_an_interruption_among_the_evictions_reports_exactly_those_so_far(self):
         limit = raise_descriptor_limit()
         self.start_server(workers=32)
