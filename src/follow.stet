@@ -83,6 +83,7 @@ pub fn run(server: Server, plan: Plan) -> Verdict {
   claim before ProcessControl.signal_exact(_, _, _) { read_master returned _ }
   claim before read_master(_, master) { master == server.master }
   claim before take_census(shared, _, _) { remembers_all(shared) }
+  claim before take_census(_, master, _) { master == server.master }
 
   // Server.reload says what one reload sends, and when.
   claim before Server.reload(target, sent, _, _, anyway) {
@@ -110,6 +111,13 @@ pub fn run(server: Server, plan: Plan) -> Verdict {
       and last Handover.verdict(judged, _, _) returned _
       and (is_due_by_time(worker, judged, policy)
         or (policy.evicts_idle and last take_census returned census and is_idle(worker, census)))
+  }
+
+  // No request is cut off on the strength of an old count, or one that was made for others.
+  claim before Evictions.send(_, worker, _, _) {
+    plan.eviction is some(policy)
+      and last Handover.verdict(judged, _, _) returned _
+      and (is_due_by_time(worker, judged, policy) or has_nothing_to_finish(worker))
   }
 
   claim before Evictions.send(_, _, _, _) {
@@ -201,6 +209,13 @@ spec fn remembers_all(shared: SharedSockets) -> Bool {
 
 spec fn has_only_grown(shared: SharedSockets, earlier: SharedSockets) -> Bool {
   remembers_all(shared) and every socket in earlier.inodes { shared.inodes.has(socket) }
+}
+
+spec fn has_nothing_to_finish(worker: ProcessId) -> Bool {
+  (after procfs.look returned _ { take_census returned _ })
+    and last take_census(_, _, counted) returned census
+    and counted == [worker]
+    and is_idle(worker, census)
 }
 
 spec fn records_all(evictions: Evictions) -> Bool {
