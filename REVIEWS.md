@@ -69,3 +69,77 @@ I saw each of these. They follow README.md, NOTES.md or a ticket, but could hurt
 7. **A worker whose own child holds the connection is idle,** and is evicted.
 8. **Busy workers delay noticing an idle one.** It took 0.8 s or less with 20,000 sockets on the other old
    workers, 1.2 s with 80,000, and over 3 s with 240,000. README.md says "within about a second".
+
+## 2027-01-07, second review, of 93f034a
+
+The code is the same as above, so those findings stand, and I didn't repeat them. I looked at the master's own
+death, many servers on one machine, what counts as a death, and threads, in the same way and on 4 cores.
+I didn't try nginx, gunicorn, a second user or a reused pid.
+
+Nothing was wrong with process names that hold newlines or parentheses, a worker that has outlived its main
+thread or keeps calling `exec` from another, odd `--ignore` texts, descriptors that may not be read, a record
+that can't be saved, or Ctrl-C while counting 760,000 sockets. Too low a limit on open files sent nothing.
+
+### Bugs, worst first
+
+**1. A run says "complete", and evicts, after the master has crashed.**
+- Input: a master with 2 GB of memory, 2 workers, and core dumps on. It starts two new workers at its HUP, and
+  aborts 4.5 s later. Writing its core takes 2 to 3 s. Run `-w 2 -q --evict-after 0s`.
+- Right: exit 6, and no signal. The master will never run again, and README.md says that a look "only counts if
+  the master was still running afterward". A new worker that's dumping core already counts as dead.
+- Seen: half a second after the crash, it sent both old workers SIGTERM, said "complete" and exited 0, 4 times
+  of 4. The master's status had `CoreDumping: 1`. A run without eviction, and a preview, also said "complete".
+  With core dumps off, it exits 6.
+
+**2. A healthy reload is called "dying", but only without `-q`.**
+- Input: 16 old workers, each with 10,000 sockets, leave 25 s after the HUP. The master recycles its workers:
+  each new one exits after 1.2 s and is replaced at once. Run `-w 16 --trial 500ms`.
+- Right: "complete" and "0 died in it", as it says with `-q`. Every new worker lived over twice its trial.
+  NOTES.md says that "a worker that exits after its trial isn't a death", and that the count of connections
+  "never decides the verdict". README.md's "within its trial when last seen" permits this, and says too little.
+- Seen: exit 4 with "48 died in it", after 15 and 20 s, 2 times of 2. With the default trial, workers that live
+  6 s, and 24 old ones with 19,000 sockets each, one run of two exited 4, and the other said "48 died in it".
+- A pause does it on a small server too. Two old workers stay, and two new ones are recycled every 2 s. Run
+  `-w 2 -q --trial 1s --timeout 4500ms`, and suspend it from 0.5 s to 4.6 s. It exits 4, and not 3.
+
+**3. When many separate servers are reloaded at once, some aren't reloaded at all.**
+- Input: 200 healthy servers of 4 workers each. Start `PID -w 4 -q` for all of them at once, with one `--state`
+  folder, as the default gives them. Once those have finished, do it again.
+- Right: 200 times "complete". The servers have nothing to do with each other, NOTES.md says that "a reload never
+  waits for an earlier one to finish", and with a folder for each, they all succeed in 10 s.
+- Seen: the first round succeeds. In three later rounds, 35, 70 and 43 runs exited 1 with
+  `handover: "FOLDER/": it's busy`, and their masters got no signal. With 5,000 other processes on the machine,
+  a third of 100 servers failed, in 2 rounds of 2. There, 60 servers all succeeded.
+
+**4. A threaded worker's connection can be missed, and `--evict-idle` then cuts it off.** Both inputs are rare.
+- Input: a thread of an old worker calls `unshare(CLONE_FILES)`, and then opens a TCP connection and keeps it.
+  Run `-w 1 -q --trial 300ms --timeout 1s`, and then the same with `--no-signal --evict-idle --timeout 3s`.
+- Right: "1 connection", no signal, and exit 3, by rules 4 and 12 of NOTES.md. The socket is in that thread's
+  descriptor list all along, and README.md gives no such limit.
+- Seen: "no connections", and then "was sent SIGTERM with 0 connections open" and exit 0, 3 times of 3.
+- It also happens with ordinary threads and a socket that never closes, if the main thread has exited, and each
+  other one lives 1 ms and starts the next. In 40 s, `--evict-idle` evicted 3 of 8 such workers.
+
+### Gaps for the owner to decide
+
+I saw each of these. They follow README.md, NOTES.md or a ticket, but could hurt.
+
+1. **Background jobs make a healthy reload "dying".** The master is a subreaper, as a container's pid 1 is, and each
+   of its two workers runs `sleep 0.3 &` once a second. `-w 2` exited 4 after 2.3 s with "6 died in it", though no
+   worker had died. `--ignore sleep` cures it. README.md's limit doesn't warn of this. Should an adopted child's
+   exit be a death?
+2. **Four quick reloads make a healthy server "dying".** The master queues its HUPs, and takes 1 s over each. Four
+   runs with `-w 2`, 0.15 s apart, all exited 4, since the workers that it replaced counted as deaths. A preview
+   then said "complete". Three such runs all exit 0.
+3. **An ignored helper turns a rejected reload into "dying".** The master rejected the reload, and runs `sleep 0.01`
+   once a second. `-w 2 --ignore sleep --timeout 6s` exited 4, and not 5, with "0 died in it, and at least 5 too
+   quickly to be seen". It had never started a new worker.
+4. **An `--evict-gap` below 100 ms acts as one of over 100 ms.** With 1,000 old workers and `--evict-after 0s
+   --evict-gap 10ms`, which should take 10 s, 502 were left after 60 s, and it exited 3. Only NOTES.md hints at this.
+5. **Sockets that only io_uring holds don't keep a worker.** A worker registered two with its ring and closed their
+   descriptors. `--evict-idle` evicted it "with 0 connections open". SPEC.md asks for descriptor lists alone, but
+   README.md says that any socket of its own keeps a worker.
+6. **A thread's id is taken for a master.** Given the id of the master's second thread, as htop lists it, a run
+   did reload the server. But it saw "0 workers" and exited 5. Should it be refused?
+7. **A run that the master starts waits for itself.** As the master's child, it counts as an old worker, so a good
+   reload ends in "stalled drain: 1 worker", with the run's own pid.
