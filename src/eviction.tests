@@ -909,3 +909,24 @@ test "however connections come and go, no busy worker is cut off early, and no i
     }
   }
 }
+
+test "a run whose master crashes evicts nobody, and isn't complete" {
+  (option, leaving) = each(("--evict-after 0s", List<Pid>()), ("", [11, 12]))
+  flags = each(exiting_flags)
+  expect run_while("-q {option}", trial: "5s", server: () => {
+    reload(leaving)
+    then(4700ms)
+    begin_exit(10, flags)
+  }) == Outcome { code: 6, took: "4.8s" }
+
+  expect printed().is_empty() and Log.lines == ["handover: the master isn't running"]
+}
+
+test "a preview or a run that starts after the crash sends nothing, and records nothing" {
+  expect run_while("", () => reload([11, 12])).code == 0
+  record = copy Fs.files["/run/handover/boot-10-0.json"]
+  begin_exit(10, each(exiting_flags))
+  expect run_while(each("--no-signal --timeout 0s", "", "--signal-anyway"), () => {}).code == 6
+  expect ProcessControl.sent_signals.size == 1
+  expect Fs.files["/run/handover/boot-10-0.json"] == record
+}

@@ -81,11 +81,11 @@ pub fn then(pause: Duration, start: [Pid] = [], stop: [Pid] = []) {
   for pid in stop { io.remove("/proc/{pid}/stat", durable: false) }
 }
 
-// The child will run no more of its code, but isn't a zombie yet.
+// The process will run no more of its code, but isn't a zombie yet.
 pub fn begin_exit(pid: Pid, flags: Int) {
-  child = procfs.status(pid) else return
-  if child.has_exited { return }
-  line = FakeStatus { id: child.id, parent: 10, flags }.line()
+  process = procfs.status(pid) else return
+  if process.has_exited { return }
+  line = FakeStatus { id: process.id, parent: process.parent, flags }.line()
   io.save("/proc/{pid}/stat", line, durable: false)
 }
 

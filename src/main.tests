@@ -56,6 +56,11 @@ test "right command lines get as far as looking for the master" with scenarios {
     expect is_refused("4194304 -w 2 --evict-idle --kill-after 2s --evict-gap 1s", 6, "running")
     preview = "4194304 -w 2 --no-signal --timeout 0s"
     expect is_refused("{preview} --evict-idle --evict-after 1h", 6, "running")
+    expect is_refused("4194304 -w 2 -q --evict-after 0s", 6, "running")
+    expect is_refused("{by_file} --no-signal --timeout 0s", 6, "running")
+    expect is_refused("4194304 -w 4 -q --trial 500ms --evict-idle --timeout 30s", 6, "running")
+    patient = "--timeout 100s --max-deaths 100000000"
+    expect is_refused("4194304 -w 24 -q --no-signal {patient}", 6, "running")
   })
 }
 

@@ -1,4 +1,4 @@
-"""Starts the demo server, and runs the built program on it."""
+"""Starts the demo server or a staged one, and runs the built program on it."""
 import os
 import re
 import signal
@@ -11,6 +11,7 @@ import unittest
 from pathlib import Path
 
 SERVER = Path(__file__).resolve().parent.parent / "demo" / "server.py"
+STAGED_SERVER = Path(__file__).resolve().parent / "staged_server.py"
 
 # The test runner's own streams may be sockets, which the server would share with its workers.
 NO_STREAMS = dict.fromkeys(["stdin", "stdout", "stderr"], subprocess.DEVNULL)
@@ -22,17 +23,24 @@ signal.signal(signal.SIGHUP, signal.SIG_DFL)
 
 class ServerTest(unittest.TestCase):
     def start_server(self, workers):
+        self.start_master(SERVER, workers)
+        self.port = int((self.folder / "port").read_text())
+
+    def stage_server(self, workers, *options):
+        self.start_master(STAGED_SERVER, workers, *options)
+        self.old_workers = [int(pid) for pid in (self.folder / "old").read_text().split()]
+
+    def start_master(self, script, workers, *options):
         temporary = tempfile.TemporaryDirectory()
         self.addCleanup(temporary.cleanup)
         self.folder = Path(temporary.name)
         self.workers = workers
-        self.master = self.start([sys.executable, SERVER, self.folder, str(workers)])
+        self.master = self.start([sys.executable, script, self.folder, str(workers), *options])
         pid_file = self.folder / "pid"
         end = time.monotonic() + 30
         while not (pid_file.exists() and pid_file.read_text()):
             self.assertLess(time.monotonic(), end, "the server didn't start")
             time.sleep(0.01)
-        self.port = int((self.folder / "port").read_text())
 
     def start(self, command, **options):
         """Starts a process, which is killed along with its children when the test ends."""
@@ -81,6 +89,17 @@ class ServerTest(unittest.TestCase):
 
     def handover(self, exit_code, *options, **times):
         return self.finish(self.start_handover(*options, **times), exit_code)
+
+
+def status_of(pid):
+    return Path(f"/proc/{pid}/status").read_text()
+
+
+def is_alive(pid):
+    try:
+        return "\nState:\tZ" not in status_of(pid)
+    except (FileNotFoundError, ProcessLookupError):
+        return False
 
 
 def sent_line(worker, connections="1 connection", generation=0):
