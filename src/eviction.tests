@@ -930,3 +930,44 @@ test "a preview or a run that starts after the crash sends nothing, and records 
   expect ProcessControl.sent_signals.size == 1
   expect Fs.files["/run/handover/boot-10-0.json"] == record
 }
+
+test "whenever the master crashes, a run sends nothing more, and gives no verdict" (
+  moment: u8,
+  holdup: Holdup,
+  does_evict: Bool,
+  does_insist: Bool,
+) {
+  open_sockets(10, [80])
+  slow_file = match holdup {
+    :look => "/proc/22/stat"
+    :count => descriptor_path(10, 80)
+    :nothing | :lock => ""
+  }
+
+  flags = each(exiting_flags)
+  options = "-q --timeout 9s"
+    + (if does_evict { " --evict-after 0s --kill-after 1s" } else { "" })
+    + if does_insist { " --signal-anyway" } else { "" }
+  io.make_folders("/run/handover")
+  (_, outcome, (sent_before, had_record, printed_before)) = tasks.all(
+    () => if holdup == :lock {
+      _lock = io.lock("/run/handover/")
+      then(1s)
+    },
+    () => run_while(options, stubborn: [11, 12], slow_file: slow_file, server: () => {
+      then(1050ms, start: [21, 22], stop: if does_evict { [] } else { [11, 12] })
+    }),
+    () => {
+      then(15ms + 60ms * moment)  // That's never in the same instant as anything that the run does.
+      begin_exit(10, flags)
+      (copy ProcessControl.sent_signals, Fs.files.has("/run/handover/boot-10-0.json"), printed())
+    },
+  )
+
+  expect ProcessControl.sent_signals == sent_before
+  expect Fs.files.has("/run/handover/boot-10-0.json") == had_record
+  if printed_before.is_empty() {
+    expect outcome.code == 6 and printed() == eviction_lines()
+    expect printed().size == sent_before.count(sent => sent.what == :term)
+  }
+}

@@ -139,6 +139,10 @@ pub fn run(server: Server, plan: Plan) -> Verdict {
       and after take_census returned _ { Server.history returned _ }
   }
 
+  // After the last count, the master was found running. Otherwise nothing is sent, or concluded.
+  claim before Evictions.send(_, _, _, _) { is_still_running(server.master) }
+  claim before report.summary(_, _, _, _) { is_still_running(server.master) }
+
   // An interruption is checked for just before each signal, and before a verdict is printed.
   claim before Evictions.send(_, _, _, _) {
     after procfs.is_live_worker returned _ { Catcher.stop_if_interrupted returned _ }
@@ -209,6 +213,11 @@ spec fn remembers_all(shared: SharedSockets) -> Bool {
 
 spec fn has_only_grown(shared: SharedSockets, earlier: SharedSockets) -> Bool {
   remembers_all(shared) and every socket in earlier.inodes { shared.inodes.has(socket) }
+}
+
+spec fn is_still_running(master: ProcessId) -> Bool {
+  procfs.was_found_running(master)
+    and after take_census returned _ { procfs.live_thread returned _ }
 }
 
 spec fn has_nothing_to_finish(worker: ProcessId) -> Bool {

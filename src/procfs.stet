@@ -105,6 +105,8 @@ pub fn look(
     last status returned some(found) and found.id == master and not found.has_exited
   }
 
+  claim if succeeds and result is not none { was_found_running(master) }
+
   at = now()
   before = try live_status(master)
   var children = Map<ProcessId, ChildState>()
@@ -132,6 +134,11 @@ pub fn look(
 pub fn is_live_worker(worker: ProcessId, master: ProcessId, helpers: [Text]) -> Bool {
   child = live_status(worker) else return false
   child.parent == master.pid and state_of(child, helpers, was_helper: false) is :working | :stopped
+}
+
+// The last process whose threads were read was this one, and one of them wasn't exiting.
+pub spec fn was_found_running(process: ProcessId) -> Bool {
+  last live_thread(found) returned some(_) and found.id == process and not found.has_exited
 }
 
 spec fn is_child(process: Status, master: ProcessId, at: Int) -> Bool {

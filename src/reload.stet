@@ -60,6 +60,11 @@ pub fn Server.reload(
   claim before io.save(_, _) { signals_anyway or last procfs.expects_signal returned true }
   claim if signals_anyway { procfs.expects_signal never called }
 
+  // Nor is one for a master that's no longer running after the wait for the lock.
+  claim before io.save(_, _) {
+    procfs.was_found_running(@master) and after io.lock returned _ { procfs.live_thread returned _ }
+  }
+
   // It's read and timed under the lock, and saved with the new reload before that's sent.
   claim before io.lock(_, _, is_shared) { not is_shared }
   claim before Server.load(_) { io.lock returned _ }
