@@ -21,6 +21,7 @@ None.
 11. A reload that didn't take never shortens the time that a worker has to finish.
 12. `--evict-idle` is never the reason for a signal to a worker that had a connection when it was last
     counted, or whose connections couldn't be counted.
+13. I'm never told "complete", and nobody is signaled, once the run has seen that the master crashed.
 
 They hold within the limits that README.md gives, such as a /proc that hides processes.
 
@@ -46,7 +47,9 @@ They hold within the limits that README.md gives, such as a /proc that hides pro
 - Once the time is up, two deaths are enough to call a generation dying, if too few of its workers
   have outlived the trial. Only then do children that died between two looks count as deaths. With
   `--ignore`, that goes for those that were first seen dead too, since they may have been helpers.
-- If the master exits, so does the run, with 6. An upgrade that starts a new master isn't followed.
+- If the master is exiting, dumping core or gone, the run exits with 6, even if it only finds that after
+  the count for its report. An upgrade that starts a new master isn't followed.
+- A process is exiting once all of its threads are. It may run on without its main thread.
 - All of a worker's own sockets count as connections, even one to a database or a listener that the
   master doesn't hold. The count explains a stall and tells who's idle, but never decides the verdict.
 - A socket that the master has held at the start or the end of any census, or just before the signal,

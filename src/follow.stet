@@ -185,6 +185,7 @@ pub fn run(server: Server, plan: Plan) -> Verdict {
     () => {
       verdict = watch(server, plan, began, catcher, edit handover, edit shared, edit evictions)
       census = take_census(edit shared, server.master, handover.old_workers())
+      server.check_master()
       catcher.stop_if_interrupted()
       (verdict, census)
     },
@@ -280,6 +281,7 @@ fn watch(
     if handover.verdict(plan.goal, is_late) is some(verdict) { return verdict }
     evictions.note_adoptions(before.look, handover.look)
     evict(server, plan, began, catcher, handover, census, edit shared, edit evictions)
+    prove has_only_grown(shared, old shared)
 
     if (evicts_idle or not plan.is_quiet) and handover.look.at >= next_census {
       latest = take_census(edit shared, server.master, handover.old_workers())
@@ -335,6 +337,7 @@ inline fn evict(
     lock = server.hold_off_reloads()
     if server.history() != handover.history { return }
     if not procfs.is_live_worker(worker, server.master, plan.helpers) { continue }
+    server.check_master()
     catcher.stop_if_interrupted()
     now = procfs.now()
     if is_out_of_time(handover, now, began, plan.timeout) { return }

@@ -154,18 +154,24 @@ test "if either list can't be read, no connections are counted, and the verdict 
     == ["    its connections are unknown: \"{hidden}\": access is denied"]
 }
 
-test "a worker or a master that exits during the last census isn't said to hold nothing" {
-  (leaver, finding) =
-    each((12, "it has just exited"), (10, "its connections are unknown: the master has exited"))
-
+// The one census is at the end, and lasts from about 5s to 6s.
+fn exit_during_last_census(leaver: Pid) -> Verdict {
   open_sockets(12, [901])
   quiet = Plan { ..plan, is_quiet: true }
-  _ = tasks.all(
+  tasks.all(
     () => with Fs = (SlowFile { path: descriptor_path(12, 901) }) { follow(quiet) },
     () => then(5.6s, stop: [leaver]),
-  )
+  ).0
+}
 
-  expect printed().last() == "    {finding}"
+test "a worker that exits during the last census isn't said to hold nothing" {
+  _ = exit_during_last_census(12)
+  expect printed().last() == "    it has just exited"
+}
+
+test "a master that exits during the last census leaves no verdict" {
+  expect exit_during_last_census(10) fails MasterGone {}
+  expect printed().is_empty()
 }
 
 test "a generation that keeps dying" {
@@ -289,6 +295,7 @@ test "brief helpers that are only seen as zombies don't make a healthy generatio
 }
 
 test "a master that ignores the reload" {
+  sim.set_max_delay(0ms)  // The times are exact, so the fakes mustn't take any.
   began = Clock.monotonic()
   expect follow() == :incomplete
   expect 5s <= Clock.monotonic() - began <= 5.2s

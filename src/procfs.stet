@@ -45,7 +45,13 @@ pub fn live_status(process: ProcessId) -> Status? {
   if found.id == process and not found.has_exited { found } else { none }
 }
 
-// Returns none if the master has exited. A child is a helper if its command line contains one of
+// Returns none as soon as it's exiting or dumping core, since it will never run again.
+pub fn running_status(process: ProcessId) -> Status? {
+  found = try live_status(process)
+  if live_thread(found) is none { none } else { found }
+}
+
+// Returns none if the master isn't running. A child is a helper if its command line contains one of
 // `helpers`, or if it was one in the `earlier` look and no longer has a command line. But an
 // `evicted` worker can't get away by renaming itself. It then counts as exiting, and so as still
 // there.
@@ -108,7 +114,7 @@ pub fn look(
   claim if succeeds and result is not none { was_found_running(master) }
 
   at = now()
-  before = try live_status(master)
+  before = try running_status(master)
   var children = Map<ProcessId, ChildState>()
   for pid in list_pids() {
     child = status(pid) else continue
@@ -119,7 +125,7 @@ pub fn look(
   }
 
   // A master that exited during the scan has lost its children to another parent.
-  after = try live_status(master)
+  after = try running_status(master)
   Look {
     at,
     children,
@@ -242,15 +248,21 @@ fn live_thread(process: Status) -> Status? {
   }
 
   if not process.is_thread_exiting { return process }
-  threads: Path = "/proc/{process.id.pid}/task"
-  for name in list_if_present(threads) {
-    path: Path = "{threads}/{name}/stat"
-    line = read_if_present(path) else continue
-    thread = parse_status(process.id.pid, line) else fail io.error(path, :invalid)
-    if not thread.is_thread_exiting { return thread }
-  }
+  folder: Path = "/proc/{process.id.pid}/task"
+  var threads = list_if_present(folder)
+  loop {
+    for name in threads {
+      path: Path = "{folder}/{name}/stat"
+      line = read_if_present(path) else continue
+      thread = parse_status(process.id.pid, line) else fail io.error(path, :invalid)
+      if not thread.is_thread_exiting { return thread }
+    }
 
-  none
+    // One of them may have started another before it exited.
+    later = list_if_present(folder)
+    if later == threads { return none }
+    threads = later
+  }
 }
 
 // If a process exits between the open and the read, the read fails with ESRCH, which looks like any

@@ -121,6 +121,31 @@ test "a master is gone if it's missing, a zombie or replaced" {
     is none
 }
 
+test "a master that has outlived its main thread is running, even if its threads take turns" {
+  main_thread = FakeStatus {
+    id: master,
+    parent: 1,
+    state: "Z",
+    flags: exiting_flags[0],
+    threads: 2,
+  }
+
+  Fs.files["/proc/10/stat"] = main_thread.line()
+  Fs.files["/proc/10/task/10/stat"] = main_thread.line()
+  Fs.files["/proc/10/task/14/stat"] = FakeStatus { id: master, parent: 1 }.line()
+  flags = each([running_flags] + exiting_flags)
+  (seen, _) = tasks.all(
+    () => with Fs = (SlowFile { path: "/proc/10/task/14/stat" }) { look(master) },
+    () => {
+      _ = tasks.sleep(500ms)
+      Fs.files["/proc/10/task/15/stat"] = FakeStatus { id: master, parent: 1, flags }.line()
+      io.remove_tree("/proc/10/task/14")
+    },
+  )
+
+  expect (seen is not none) == (flags == running_flags)
+}
+
 test "a worker that can't be read isn't taken for gone" {
   Fs.denied = ["/proc/11/stat"]
   expect look(master) fails io.Error { reason: :denied, .. }

@@ -24,6 +24,13 @@ pub fn Server.open(master: ProcessId, folder: Path) -> Server {
   Server { master, folder, file_name: "{procfs.boot_id()}-{master.pid}-{master.started}.json" }
 }
 
+// Fails unless the master is running.
+pub fn Server.check_master(self) {
+  claim if succeeds { procfs.was_found_running(@master) }
+
+  if procfs.running_status(@master) is none { fail MasterGone {} }
+}
+
 // Any reload that this leaves out will begin after the present tick. So call it after a look, and
 // that look's workers have their final generations.
 pub fn Server.history(self) -> History {
@@ -118,8 +125,9 @@ pub fn Server.reload(
 
   // This comes after the wait for the lock and that look, during which the master may change its
   // handlers or exit.
-  if not signals_anyway and not procfs.expects_signal(@master.pid, signal) {
-    if procfs.live_status(@master) is none { fail MasterGone {} }
+  may_signal = signals_anyway or procfs.expects_signal(@master.pid, signal)
+  @check_master()
+  if not may_signal {
     problem: LogLine = "process {@master.pid} neither catches nor blocks {signal_name(signal)}"
     fail error.other("{problem}, so it wasn't signaled: if it uses sigwait, give --signal-anyway")
   }
