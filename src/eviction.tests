@@ -971,3 +971,24 @@ test "whenever the master crashes, a run sends nothing more, and gives no verdic
     expect printed().size == sent_before.count(sent => sent.what == :term)
   }
 }
+
+// The look at 1.1s allows eviction, and the run then waits until 4.1s to read the record.
+test "a run that was held up evicts nobody if the new workers have died meanwhile" {
+  do_die = each(true, false)
+  expect run_while("--evict-after 0s --timeout 8s", () => {
+    reload([11])
+    then(1s)
+    _lock = io.lock("/run/handover/")
+    then(2s, stop: if do_die { [21, 22] } else { [] })
+    then(1050ms)
+  })
+    == if do_die {
+      Outcome { code: 5, took: "8.1s" }
+    } else {
+      Outcome { code: 0, took: "4.2s", signals: ["4.1s term 12"] }
+    }
+}
+
+test "nor after a slow count of a worker that then exits" {
+  expect count_slowly("--timeout 4s", () => then(0s, stop: [11, 22])).is_empty()
+}

@@ -68,11 +68,11 @@ class ServerTest(unittest.TestCase):
                 client.close()
         return clients
 
-    def start_handover(self, *options, trial="500ms", timeout="30s"):
+    def start_handover(self, *options, trial="500ms", timeout="30s", stdout=subprocess.PIPE):
         command = [os.environ["PROGRAM"], "--pid-file", self.folder / "pid"]
         command += ["--state", self.folder / "state", "-w", str(self.workers)]
         command += ["--trial", trial, "--timeout", timeout, *options]
-        return self.start(command, stdout=subprocess.PIPE, stderr=subprocess.STDOUT, text=True)
+        return self.start(command, stdout=stdout, stderr=subprocess.STDOUT, text=True)
 
     def read_until(self, run, text):
         seen = ""

@@ -14,6 +14,7 @@ parser = argparse.ArgumentParser()
 parser.add_argument("folder", type=Path)
 parser.add_argument("workers", type=int)
 parser.add_argument("--crash-after", type=float, help="the master dumps core this long after SIGHUP")
+parser.add_argument("--new-life", type=float, default=300, help="each new worker exits at this age")
 options = parser.parse_args()
 
 END = time.monotonic() + 300
@@ -22,6 +23,10 @@ CORE_BYTES = 4 << 30  # Writing this takes a few seconds.
 
 def stay():
     time.sleep(max(END - time.monotonic(), 0))
+
+
+def work_as_new():
+    time.sleep(min(options.new_life, END - time.monotonic()))
 
 
 def spawn(work):
@@ -51,7 +56,7 @@ def supervise():
     while not reloads and time.monotonic() < END:
         time.sleep(0.005)
     for _ in range(options.workers):
-        spawn(stay)
+        spawn(work_as_new)
     if options.crash_after:
         crash_at(reloads[0] + options.crash_after)
     stay()
