@@ -27,14 +27,16 @@ with Process, ProcessControl = FakeProcess { live_pids: [10, 11, 12, 13, 21, 22,
 // The signals are those that workers got, as in "1.1s term 12".
 data Outcome { code: Int, took: Text, signals: List<Text> = [] }
 
-// A worker dies at its first signal, unless it's stubborn and that's SIGTERM. Each read of the slow
-// file takes a second.
+// A worker dies at its first signal, unless it's stubborn and that's SIGTERM. The slow file is as
+// in SlowFile.
 fn run_while(
   options: Str,
   server: concurrent fn() fails io.Error,
   stubborn: [Pid] = [],
   slow_file: Str = "",
   trial: Str = "1s",
+  delay: Duration = 1s,
+  once_from: MonotonicTime? = none,
 ) -> Outcome {
   sim.set_max_delay(0ms)  // The times are exact, so the fakes mustn't take any.
   Env.arguments = "10 -w 2 --trial {trial} {options}".words().map(word => copy word)
@@ -44,7 +46,7 @@ fn run_while(
   tasks.all(() => {
     (code, signals) = tasks.race(
       () => {
-        with Fs = (SlowFile { path: slow_file }) { run_main() }
+        with Fs = (SlowFile { path: slow_file, delay, once_from }) { run_main() }
       },
       () => deliver_signals(stubborn, began),
     )
@@ -991,4 +993,71 @@ test "a run that was held up evicts nobody if the new workers have died meanwhil
 
 test "nor after a slow count of a worker that then exits" {
   expect count_slowly("--timeout 4s", () => then(0s, stop: [11, 22])).is_empty()
+}
+
+// Each of these leaves the new workers short of the goal.
+type Setback = one_dies | one_is_stopped | one_too_many
+
+table Step              | path: Str {
+  scanning_a_new_worker | "/proc/22/stat"
+  checking_the_master   | "/proc/10/stat"
+  checking_the_worker   | "/proc/11/stat"
+  reading_the_record    | "/run/handover/boot-10-0.json"
+  counting_the_master   | "/proc/10/task/10/fdinfo/80"
+  counting_the_worker   | "/proc/11/task/11/fdinfo/80"
+}
+
+// These are in tenths of a second. If nothing goes wrong, the signals come from 1.1s to 2.8s.
+type DuringEvictions = Int where 10 <= it <= 28
+type Lag = Int where -2 <= it <= 10
+
+test "wherever a run is held up, it evicts unless there's a setback, and not a second after one" (
+  step: Step,
+  held_from: DuringEvictions,
+  held_for: Tenths,
+  setback: Setback?,
+  setback_lag: Lag,
+  waits_for_idleness: Bool,
+) {
+  for pid in [10, 11, 12] { open_sockets(pid, [80]) }
+  reason = if waits_for_idleness { "--evict-idle" } else { "--evict-after 0s" }
+  outcome = run_while(
+    "-q {reason} --kill-after 1s --evict-gap 500ms --timeout 12s",
+    stubborn: [11, 12],
+    slow_file: step.path,
+    delay: 100ms * held_for,
+    once_from: Clock.monotonic() + 100ms * held_from,
+    server: () => {
+      reload()
+      then(100ms * (held_from + setback_lag))
+      match (setback else return) {
+        :one_dies => then(0s, stop: [21])
+        :one_is_stopped => set_state(21, "T")
+        :one_too_many => then(0s, start: [23])
+      }
+
+      then(1s)
+      sent = ProcessControl.sent_signals.size
+      then(20s)
+      expect ProcessControl.sent_signals.size == sent
+    },
+  )
+
+  if setback is none { expect outcome.code == 0 and outcome.signals.size == 4 }
+}
+
+test "a worker is evicted, however long each of its counts takes" (hundredths: u8) {
+  for pid in [10, 11] { open_sockets(pid, [80]) }
+  expect run_while(
+    "-q {each("--evict-idle", "--evict-after 0s")} --kill-after 1s",
+    () => {
+      while ProcessControl.sent_signals.is_empty() { then(10ms) }
+      reload([12])
+    },
+    stubborn: [11],
+    slow_file: descriptor_path(each(10, 11), 80),
+    delay: 10ms * hundredths,
+  ).code == 0
+
+  expect eviction_lines() == ["{sent_line(11)}, and then SIGKILL"]
 }

@@ -104,12 +104,21 @@ pub fn leave_zombie(pid: Pid) {
   io.save("/proc/{pid}/stat", line, durable: false)
 }
 
-// Each read of one file takes a second, so a test can change the server in the middle of a scan.
-pub data SlowFile { path: Text }
+// Each read of one file is slow, so a test can change the server in the middle of a scan.
+pub data SlowFile {
+  path: Text,
+  delay: Duration = 1s,
+  once_from: MonotonicTime? = none,  // Then just one read is, as if the run were suspended there.
+}
+
+fn SlowFile.is_slow_now(self) -> Bool {
+  from = @once_from else return true
+  from <= Clock.monotonic() < from + @delay
+}
 
 pub SlowFile is Fs {
   fn read(self, at: system.At, max_bytes: Int) -> Fs.read {
-    if at is :path(path) and path.display() == @path { _ = tasks.sleep(1s) }
+    if at is :path(path) and path.display() == @path and @is_slow_now() { _ = tasks.sleep(@delay) }
     Fs.read(at, max_bytes)
   }
 

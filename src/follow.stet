@@ -1,5 +1,6 @@
 // Reloads a server, and watches it until there's a verdict.
 import error
+import io
 import tasks
 import unix { SignalKind }
 import ./census { Census, connections_of, read_master, take_census }
@@ -103,6 +104,26 @@ pub fn run(server: Server, plan: Plan) -> Verdict {
   // A worker is only signaled if the latest look allows it, and the time isn't up.
   claim before Evictions.send(_, worker, _, _) {
     last Handover.verdict(judged, _, _) returned none and can_be_spared(worker, judged, plan.goal)
+  }
+
+  // That was still so at the very last look, which began under a second ago. Times are rounded down
+  // to a tick, so 100 ticks could be over a second.
+  claim before Evictions.send(_, _, _, _) {
+    last Handover.can_spare_old_workers(seen, goal) returned true
+      and goal == plan.goal
+      and last Server.history returned history
+      and seen.history == history
+      and last procfs.look returned some(look)
+      and identical(seen.look, look)
+      and last procfs.now returned now
+      and now - look.at < 100
+  }
+
+  // Nothing that could hold the run up comes between that reading of the clock and the signal.
+  claim before Evictions.send(_, _, _, _) {
+    (after procfs.read_if_present returned _ { procfs.now returned _ })
+      and (after io.lock returned _ { procfs.now returned _ })
+      and after print_progress returned _ { procfs.now returned _ }
   }
 
   // It has had its time, or else the latest count found it idle.
