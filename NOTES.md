@@ -22,6 +22,8 @@ None.
 12. `--evict-idle` is never the reason for a signal to a worker that had a connection when it was last
     counted, or whose connections couldn't be counted.
 13. I'm never told "complete", and nobody is signaled, once the run has seen that the master crashed.
+14. No worker is signaled if, at the last check before its signal, the run's view of the new workers was
+    over a second old.
 
 They hold within the limits that README.md gives, such as a /proc that hides processes.
 
@@ -80,6 +82,8 @@ They hold within the limits that README.md gives, such as a /proc that hides pro
   lines follow those counts. The report lists as due those that its own count finds idle.
 - A worker that's only due for being idle is counted again just before each signal. If the signal is
   then held up for longer than the pause between looks, it waits for a new look and a new count.
+- A look's age counts from when it began. At 0.9 s, signals wait for the next one. But if it reaches that
+  age during a worker's count, the run looks again at once and keeps the count, even one of an idle worker.
 - A worker that's no longer due gets nothing, not even SIGKILL, until it's due again. A reload that's
   sent during a worker's count makes all signals wait for the next look.
 - Signals follow looks, so each may come a look later than its time, and `--kill-after 0s` means the

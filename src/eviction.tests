@@ -301,10 +301,15 @@ test "nor does a SIGTERM that couldn't be sent" {
   }).signals == ["1.1s term 12"]
 }
 
-// The count of worker 11's connections lasts from 1.1s to 2.1s.
-fn count_slowly(options: Str, at_one_and_a_half: concurrent fn() fails io.Error) -> List<Text> {
+// The count of worker 11's connections begins at 1.1s, and lasts for `delay`.
+fn count_slowly(
+  options: Str,
+  at_one_and_a_half: concurrent fn() fails io.Error,
+  delay: Duration = 1s,
+) -> List<Text> {
   open_sockets(11, [901])
-  run_while("--evict-after 0s -q {options}", slow_file: descriptor_path(11, 901), server: () => {
+  slow_file = descriptor_path(11, 901)
+  run_while("--evict-after 0s -q {options}", slow_file: slow_file, delay: delay, server: () => {
     reload()
     then(1450ms)
     at_one_and_a_half()
@@ -320,8 +325,9 @@ test "the gap runs from the signal, and not from the look before its count" {
   expect count_slowly("--evict-gap 1s", () => {}) == ["2.1s term 11", "3.2s term 12"]
 }
 
-test "after a slow count, the next worker waits for another look" {
-  expect count_slowly("--timeout 4s", () => then(0s, stop: [22])) == ["2.1s term 11"]
+test "after a slow count, the next worker waits for another look, and after a second, both do" {
+  (delay, signals) = each((500ms, "1.6s term 11"), (1s, ""))
+  expect count_slowly("--timeout 4s", () => then(0s, stop: [22]), delay).join(", ") == signals
 }
 
 type Change = exits | is_reaped | dumps_core | loses_its_pid | is_orphaned | becomes_a_helper
@@ -587,11 +593,12 @@ test "nor does one get SIGTERM if it stops being due during its count" {
 test "no reload is sent between the last check of a worker and its signal" {
   for pid in [11, 12, 21, 22] { Fs.files["/proc/{pid}/cmdline"] = copy "server".bytes }
 
-  // Each look takes a second, and the check of worker 12 lasts from 5.4s to 6.4s.
+  // Each look takes 0.3s, and the check of worker 12 lasts from 3.9s to 4.2s.
   options = "--evict-after 3s --timeout 9s --ignore logger"
-  _ = run_while(options, slow_file: "/proc/12/cmdline", server: () => {
-    then(1050ms, start: [21, 22], stop: [11])
-    then(4800ms)
+  _ = run_while(options, slow_file: "/proc/12/cmdline", delay: 300ms, server: () => {
+    then(350ms, start: [21, 22], stop: [11])
+    then(3700ms)
+    expect ProcessControl.sent_signals.size == 1
     reload_from_another_run(trial: 1000)
   })
 
@@ -987,7 +994,7 @@ test "a run that was held up evicts nobody if the new workers have died meanwhil
     == if do_die {
       Outcome { code: 5, took: "8.1s" }
     } else {
-      Outcome { code: 0, took: "4.2s", signals: ["4.1s term 12"] }
+      Outcome { code: 0, took: "4.3s", signals: ["4.2s term 12"] }
     }
 }
 

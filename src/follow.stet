@@ -23,6 +23,9 @@ const pause_between_looks = 100ms
 const pause_between_censuses = 1s / tick
 const pause_between_idle_censuses = 500ms / tick
 
+// No worker is signaled on the strength of a look that began this long ago.
+const max_look_age = 1s / tick
+
 pub data Plan {
   goal: Goal,
   signal: SignalKind?,           // With none, it follows the last reload that was recorded.
@@ -62,8 +65,9 @@ pub fn run(server: Server, plan: Plan) -> Verdict {
   claim Handover.new.calls.size <= 1
   claim before Handover.observe(_, _, _, trial) { trial == plan.goal.trial }
 
-  // Every look after the first is judged, and the first verdict ends the run.
-  claim never uses procfs.look except [look_at, Server.reload]
+  // Every look after the first is judged, but for those that only check before a signal, and the
+  // first verdict ends the run.
+  claim never uses procfs.look except [look_at, look_again, Server.reload]
   claim before look_at(_, _) {
     look_at.calls.size <= Handover.verdict.calls.size + 1
       and every Handover.verdict returned verdict { verdict is none }
@@ -101,7 +105,7 @@ pub fn run(server: Server, plan: Plan) -> Verdict {
   // Otherwise the verdict could be on an earlier reload's workers.
   claim before Handover.verdict(_, _, _) { plan.signal is none or Server.reload returned _ }
 
-  // A worker is only signaled if the latest look allows it, and the time isn't up.
+  // A worker is only signaled if the look that was last judged allows it, and the time isn't up.
   claim before Evictions.send(_, worker, _, _) {
     last Handover.verdict(judged, _, _) returned none and can_be_spared(worker, judged, plan.goal)
   }
@@ -109,14 +113,20 @@ pub fn run(server: Server, plan: Plan) -> Verdict {
   // That was still so at the very last look, which began under a second ago. Times are rounded down
   // to a tick, so 100 ticks could be over a second.
   claim before Evictions.send(_, _, _, _) {
-    last Handover.can_spare_old_workers(seen, goal) returned true
+    last Handover.verdict(judged, _, _) returned _
+      and last Handover.can_spare_old_workers(seen, goal) returned true
       and goal == plan.goal
-      and last Server.history returned history
-      and seen.history == history
-      and last procfs.look returned some(look)
-      and identical(seen.look, look)
+      and seen.history.reloads == judged.history.reloads
       and last procfs.now returned now
-      and now - look.at < 100
+      and now - seen.look.at < 100
+  }
+
+  claim before Handover.can_spare_old_workers(seen, _) {
+    last procfs.look returned some(look) and identical(seen.look, look)
+  }
+
+  claim before Evictions.send(_, _, _, _) {
+    after procfs.look returned _ { Handover.can_spare_old_workers returned _ }
   }
 
   // Nothing that could hold the run up comes between that reading of the clock and the signal.
@@ -142,7 +152,7 @@ pub fn run(server: Server, plan: Plan) -> Verdict {
   }
 
   claim before Evictions.send(_, _, _, _) {
-    after procfs.look returned _ { Handover.verdict returned _ }
+    after look_at returned _ { Handover.verdict returned _ }
   }
 
   claim before Evictions.send(_, _, _, _) {
@@ -243,7 +253,7 @@ spec fn is_still_running(master: ProcessId) -> Bool {
 }
 
 spec fn has_nothing_to_finish(worker: ProcessId) -> Bool {
-  (after procfs.look returned _ { take_census returned _ })
+  (after look_at returned _ { take_census returned _ })
     and last take_census(_, _, counted) returned census
     and counted == [worker]
     and is_idle(worker, census)
@@ -329,17 +339,26 @@ inline fn evict(
   edit evictions: Evictions,
 ) {
   proved require are_all_old(evictions, handover)
+  claim are_all_old(evictions, handover)
+  claim records_all(evictions) and has_kept(evictions, old evictions)
+  claim has_only_grown(shared, old shared)
 
   policy = plan.eviction else return
   if not handover.can_spare_old_workers(plan.goal) { return }
+  var allowed_at = handover.look.at
   next_look = procfs.since_boot() + pause_between_looks
   for worker in due_workers(handover, policy, census) {
     invariant has_only_grown(shared, old shared)
     invariant records_all(evictions) and has_kept(evictions, old evictions)
     invariant are_all_old(evictions, handover)
+    invariant last Handover.can_spare_old_workers(seen, goal) returned true
+      and goal == plan.goal
+      and seen.history.reloads == handover.history.reloads
+      and seen.look.at == allowed_at
 
     if not handover.look.has_live_worker(worker) or worker.pid == Process.pid() { continue }
     signal = evictions.next_signal(worker, policy, handover.look.at) else continue
+    if is_nearly_stale(allowed_at) { return }
     must_be_idle = not has_had_its_time(worker, handover, policy)
     connections = if signal == :term or must_be_idle {
       connections_of(worker, take_census(edit shared, server.master, [worker]))
@@ -347,11 +366,19 @@ inline fn evict(
       none
     }
 
-    counted = procfs.now()
     if must_be_idle and connections != 0 {
       if procfs.since_boot() >= next_look { return }
       continue
     }
+
+    // To wait for the next look would mean another count, which may be just as slow.
+    if is_nearly_stale(allowed_at) {
+      latest = look_again(server, plan, handover)
+      if not latest.can_spare_old_workers(plan.goal) { return }
+      allowed_at = latest.look.at
+    }
+
+    ready_at = procfs.now()
 
     // A count can be slow, so these checks come after it. Another reload may leave the worker no
     // longer due, so the next look decides.
@@ -362,9 +389,10 @@ inline fn evict(
     catcher.stop_if_interrupted()
     now = procfs.now()
     if is_out_of_time(handover, now, began, plan.timeout) { return }
+    if now - allowed_at >= max_look_age { return }
 
     // The lock can take seconds, which is time enough to open a connection.
-    if must_be_idle and now - counted > pause_between_looks / tick { return }
+    if must_be_idle and now - ready_at > pause_between_looks / tick { return }
 
     answer = evictions.send(worker, signal, connections)
     _ = take lock  // A print can wait for its reader.
@@ -373,6 +401,16 @@ inline fn evict(
     // By now the new workers may have died, so the rest wait for another look.
     if procfs.since_boot() >= next_look { return }
   }
+}
+
+// This leaves time for the last checks before a signal.
+fn is_nearly_stale(looked: Ticks) -> Bool {
+  procfs.now() - looked >= max_look_age - pause_between_looks / tick
+}
+
+fn look_again(server: Server, plan: Plan, handover: Handover) -> Handover {
+  look = procfs.look(server.master, plan.helpers, handover.look) else fail MasterGone {}
+  handover.as_of(look)
 }
 
 // The workers in `first` were recorded before the signal, so they're all old.

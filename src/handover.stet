@@ -96,6 +96,9 @@ pub fn Handover.can_spare_old_workers(self, goal: Goal) -> Bool {
   @survivors(goal.trial) >= goal.workers and @new_workers().size <= goal.max_workers
 }
 
+// Returns how the same generation stands at a later look, but without the deaths since this one.
+pub fn Handover.as_of(self, take look: Look) -> Handover { Handover { ..self, look } }
+
 // Moves on to a later look, and to the history as it was after that look.
 pub fn Handover.observe(edit self, take look: Look, take history: History, trial: Ticks) {
   // No worker that has been seen changes its generation.
