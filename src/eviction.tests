@@ -1068,3 +1068,29 @@ test "a worker is evicted, however long each of its counts takes" (hundredths: u
 
   expect eviction_lines() == ["{sent_line(11)}, and then SIGKILL"]
 }
+
+// Each count takes 80ms to get past descriptor 500, and by then the socket that it listed has gone.
+fn keep_reconnecting(options: Str) -> Outcome {
+  Fs.files[descriptor_path(11, 500)] = descriptor_info(32, 700)
+  open_sockets(11, [600])
+  run_while("-q {options}", slow_file: descriptor_path(11, 500), delay: 80ms, server: () => {
+    reload([12])
+    for inode in 601..700 {
+      open_sockets(11, [inode])
+      close_socket(11, inode - 1)
+      then(50ms)
+    }
+  })
+}
+
+test "a worker that keeps replacing its connection isn't idle, and its count is unknown" {
+  outcome = keep_reconnecting("--evict-idle --timeout 4s")
+  expect outcome.code == 3 and outcome.signals.is_empty() and eviction_lines().is_empty()
+  expect printed().last()
+    == "    its connections are unknown: its descriptors changed while they were being counted"
+}
+
+test "it's still evicted once it has had its time" {
+  expect keep_reconnecting("--evict-idle --evict-after 2s --timeout 4s").code == 0
+  expect eviction_lines() == [sent_line(11, "an unknown number of connections")]
+}

@@ -7,6 +7,7 @@ import argparse
 import os
 import resource
 import signal
+import socket
 import time
 from pathlib import Path
 
@@ -15,6 +16,9 @@ parser.add_argument("folder", type=Path)
 parser.add_argument("workers", type=int)
 parser.add_argument("--crash-after", type=float, help="the master dumps core this long after SIGHUP")
 parser.add_argument("--new-life", type=float, default=300, help="each new worker exits at this age")
+parser.add_argument("--old-files", type=int, default=0, help="each old worker holds this many files")
+parser.add_argument("--reconnect", type=float, help="and replaces its one socket this often")
+parser.add_argument("--reopen", type=float, help="or opens and closes another file this often")
 options = parser.parse_args()
 
 END = time.monotonic() + 300
@@ -23,6 +27,17 @@ CORE_BYTES = 4 << 30  # Writing this takes a few seconds.
 
 def stay():
     time.sleep(max(END - time.monotonic(), 0))
+
+
+def work_as_old():
+    _files = [open(os.devnull) for _ in range(options.old_files)]
+    while options.reconnect and time.monotonic() < END:
+        _connection = socket.socket()  # The last one only closes once this is open.
+        time.sleep(options.reconnect)
+    while options.reopen and time.monotonic() < END:
+        open(os.devnull).close()
+        time.sleep(options.reopen)
+    stay()
 
 
 def work_as_new():
@@ -50,7 +65,7 @@ def crash_at(moment):
 def supervise():
     reloads = []
     signal.signal(signal.SIGHUP, lambda *_: reloads.append(time.monotonic()))
-    old_workers = [spawn(stay) for _ in range(options.workers)]
+    old_workers = [spawn(work_as_old) for _ in range(options.workers)]
     Path("old").write_text(" ".join(map(str, old_workers)))
     Path("pid").write_text(f"{os.getpid()}\n")
     while not reloads and time.monotonic() < END:
