@@ -24,6 +24,7 @@ None.
 13. I'm never told "complete", and nobody is signaled, once the run has seen that the master crashed.
 14. No worker is signaled if, at the last check before its signal, the run's view of the new workers was
     over a second old.
+15. A worker that's still there but can't be read is never taken for gone, or for idle.
 
 They hold within the limits that README.md gives, such as a /proc that hides processes.
 
@@ -80,6 +81,8 @@ They hold within the limits that README.md gives, such as a /proc that hides pro
 - A worker is idle if its latest count found no connections, even if it's stopped or never had any.
   With `--evict-idle`, the old workers are counted every half second, also with `-q`, and the progress
   lines follow those counts. The report lists as due those that its own count finds idle.
+- A count that finds no connections has failed if a descriptor that it listed was gone when it was read, or
+  the list differed afterward, or every thread that it tried had been replaced. It isn't tried again at once.
 - A worker that's only due for being idle is counted again just before each signal. If the signal is
   then held up for longer than the pause between looks, it waits for a new look and a new count.
 - A look's age counts from when it began. At 0.9 s, signals wait for the next one. But if it reaches that

@@ -1,12 +1,12 @@
 // Finds out what each old worker is still finishing. No verdict depends on it, so a descriptor list
 // that can't be read is reported, and doesn't stop the run.
-import ./descriptors { Holdings, Inode, SharedSockets, sockets_of }
+import ./descriptors { Held, Holdings, Inode, SharedSockets, sockets_of }
 import ./processes { ProcessId }
 
 pub type Finding = holds(Holdings) | just_exited | unknown(reason: Text)
 pub type Census = Map<ProcessId, Finding>
 
-type Listing = held(List<Inode>) | exited | unreadable(reason: Text)
+type Listing = held(Held) | exited | unreadable(reason: Text)
 
 // The master's list is read both before and after the workers', since in between it may close a
 // socket, or open one and hand it out, as nginx does for each worker that it starts.
@@ -21,12 +21,13 @@ pub fn take_census(edit shared: SharedSockets, master: ProcessId, workers: [Proc
     shared.inodes.has(socket) == ((old shared.inodes).has(socket) or was_seen_in_master(socket))
   }
 
-  // Every worker is reported. Its connections are its sockets that aren't shared.
+  // Every worker is reported. Its connections are its sockets that aren't shared, and it's only
+  // said to have none if its descriptors were steady.
   claim every worker in workers { result.has(worker) }
   claim every worker, finding in result {
     if finding is :holds(holdings) {
-      any list_sockets(process) returned :held(sockets) {
-        process == worker and are_connections(holdings.connections, sockets, shared)
+      any list_sockets(process) returned :held(held) {
+        process == worker and are_connections(holdings.connections, held, shared)
       }
     }
   }
@@ -53,8 +54,8 @@ pub fn take_census(edit shared: SharedSockets, master: ProcessId, workers: [Proc
     invariant every listed, _ in listings { _rest.has(listed) or census.has(listed) }
     invariant every judged, finding in census {
       if finding is :holds(holdings) {
-        listings.get(judged) is some(:held(sockets))
-          and are_connections(holdings.connections, sockets, shared)
+        listings.get(judged) is some(:held(held))
+          and are_connections(holdings.connections, held, shared)
       }
     }
 
@@ -73,9 +74,9 @@ spec fn was_seen_in_master(socket: Inode) -> Bool {
   any SharedSockets.remember(_, held) returned _ { held.has(socket) }
 }
 
-spec fn are_connections(connections: [Inode], sockets: [Inode], shared: SharedSockets) -> Bool {
-  every socket: Inode {
-    connections.has(socket) == (sockets.has(socket) and not shared.inodes.has(socket))
+spec fn are_connections(connections: [Inode], held: Held, shared: SharedSockets) -> Bool {
+  (held.is_steady or not connections.is_empty()) and every socket: Inode {
+    connections.has(socket) == (held.sockets.has(socket) and not shared.inodes.has(socket))
   }
 }
 
@@ -86,16 +87,16 @@ pub fn read_master(edit shared: SharedSockets, master: ProcessId) -> Text? {
   claim every socket: Inode {
     shared.inodes.has(socket)
       == ((old shared.inodes).has(socket)
-        or any sockets_of returned some(held) { held.has(socket) })
+        or any sockets_of returned some(held) { held.sockets.has(socket) })
   }
 
   held = sockets_of(master) catch e { return "{e}" }
-  shared.remember(held else return "the master has exited")
+  shared.remember((held else return "the master has exited").sockets)
   none
 }
 
 fn list_sockets(worker: ProcessId) -> Listing {
-  claim if result is :held(sockets) { sockets_of(worker) returned some(sockets) }
+  claim if result is :held(held) { sockets_of(worker) returned some(held) }
   claim (result is :exited) == (sockets_of(worker) returned none)
 
   held = sockets_of(worker) catch e { return :unreadable("{e}") }
@@ -103,13 +104,20 @@ fn list_sockets(worker: ProcessId) -> Listing {
 }
 
 fn judge(listing: Listing, shared: SharedSockets) -> Finding {
-  claim (result is :holds(_)) == (listing is :held(_))
-  claim if result is :holds(holdings) and listing is :held(sockets) {
-    are_connections(holdings.connections, sockets, shared)
+  claim (result is :holds(_))
+    == (listing is :held(held)
+      and (held.is_steady or any socket in held.sockets { not shared.inodes.has(socket) }))
+
+  claim if result is :holds(holdings) and listing is :held(held) {
+    are_connections(holdings.connections, held, shared)
   }
 
   match listing {
-    :held(sockets) => :holds(shared.sort_out(sockets))
+    :held(held) => {
+      holdings = shared.sort_out(held.sockets)
+      if held.is_steady or not holdings.connections.is_empty() { return :holds(holdings) }
+      :unknown("its descriptors changed while they were being counted")
+    }
     :exited => :just_exited
     :unreadable(reason) => :unknown(reason)
   }

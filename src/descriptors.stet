@@ -39,14 +39,22 @@ pub fn SharedSockets.sort_out(self, worker_sockets: [Inode]) -> Holdings {
   }
 }
 
-// Returns the sockets that a process holds, each once, or none if it has exited.
-pub fn sockets_of(process: ProcessId) -> List<Inode>? {
+// A process's sockets, each once. Descriptors are read one at a time, so unless they were steady, a
+// socket may have been missed even though the process always had one.
+pub data Held {
+  sockets: List<Inode>,
+  is_steady: Bool = true,  // No descriptor was seen to come or go.
+}
+
+// Returns none if the process has exited.
+pub fn sockets_of(process: ProcessId) -> Held? {
   mount = socket_mount()
-  held = descriptors_of(process.pid).filter(each => each.mount == mount).map(each => each.inode)
+  (found, is_steady) = descriptors_of(process.pid)
+  inodes = found.filter(each => each.mount == mount).map(each => each.inode)
 
   // Otherwise the list may be cut short, or be that of a stranger who has taken the pid.
   _ = try procfs.live_status(process)
-  Set.of(held).keys().sorted()
+  Held { sockets: Set.of(inodes).keys().sorted(), is_steady }
 }
 
 data Descriptor { mount: u64, inode: Inode, is_unix_socket: Bool }
@@ -55,27 +63,36 @@ data Descriptor { mount: u64, inode: Inode, is_unix_socket: Bool }
 // recognized by itself, so we make one and see where it is.
 fn socket_mount() -> u64 {
   :ok(_one, _other) = Sockets.pair() else fail error.other("no socket could be opened")
-  own = descriptors_of(Process.pid()).first_where(each => each.is_unix_socket)?.mount
+  (found, _) = descriptors_of(Process.pid())
+  own = found.first_where(each => each.is_unix_socket)?.mount
   own else fail error.other("this kernel doesn't describe sockets in fdinfo")
 }
 
+// Returns a process's descriptors, and whether they were steady.
+//
 // Threads share their descriptors, but a thread that has exited lists none, even if it's the main
 // one. That one is tried first, since it usually lasts longest.
-fn descriptors_of(pid: Pid) -> List<Descriptor> {
+fn descriptors_of(pid: Pid) -> (List<Descriptor>, Bool) {
   threads = procfs.list_if_present("/proc/{pid}/task")
+  var were_any_listed = false
   for thread in threads.sorted_by(name => name.to_int() != pid) {
     folder: Path = "/proc/{pid}/task/{thread}/fdinfo"
+    numbers = procfs.list_if_present(folder)
     var found = List<Descriptor>()
-    for number in procfs.list_if_present(folder) {
+    for number in numbers {
       info = procfs.read_if_present("{folder}/{number}") else continue  // It was just closed.
       found.push(parse_descriptor(info) else fail error.other("that takes Linux 5.14 or later"))
     }
 
     // If the thread exited meanwhile, the rest of its descriptors only seemed to be closed.
-    if not procfs.list_if_present(folder).is_empty() { return found }
+    later = procfs.list_if_present(folder)
+    is_steady = found.size == numbers.size and later == numbers
+    if not later.is_empty() { return (found, is_steady) }
+    if not numbers.is_empty() { were_any_listed = true }
   }
 
-  []
+  // They may all have been left to a thread that has started since.
+  ([], not were_any_listed and procfs.list_if_present("/proc/{pid}/task") == threads)
 }
 
 fn parse_descriptor(info: [u8]) -> Descriptor? {

@@ -22,7 +22,7 @@ test "only sockets are listed, and each of them once" {
   // An epoll descriptor also names the inodes that it watches.
   watched = "tfd:        3 events:       19 data: 3  pos:0 ino:384 sdev:8\n"
   Fs.files[descriptor_path(11, 6)] = concat([descriptor_info(15, 1057), watched])
-  expect sockets_of(worker) == [800, 900]
+  expect sockets_of(worker) == Held { sockets: [800, 900] }
 }
 
 test "every socket is listed, however many there are" {
@@ -32,20 +32,20 @@ test "every socket is listed, however many there are" {
   }
 
   held = sockets_of(worker) else panic("the worker is running")
-  expect held.size == 6000 and held == inodes
+  expect held.sockets.size == 6000 and held == Held { sockets: inodes }
 }
 
 test "a file's inode may take all 64 bits" {
   inode = each("9223372036854775808", "18446744073709551615")
   Fs.files[descriptor_path(11, 2)] = concat(["pos:\t0\nflags:\t02\nmnt_id:\t32\nino:\t{inode}\n"])
   Fs.files[descriptor_path(11, 3)] = socket_info(900)
-  expect sockets_of(worker) == [900]
+  expect sockets_of(worker) == Held { sockets: [900] }
 }
 
 test "a process whose main thread has exited still has its sockets" {
   io.make_folders("/proc/11/task/11/fdinfo")
   Fs.files["/proc/11/task/12/fdinfo/3"] = socket_info(900)
-  expect sockets_of(worker) == [900]
+  expect sockets_of(worker) == Held { sockets: [900] }
 }
 
 test "a stranger's sockets aren't taken for a worker's" {
@@ -79,10 +79,26 @@ test "a descriptor that's closed as it's read doesn't cut the list short" {
     },
   )
 
-  expect held == [903, 905]
+  expect held == Held { sockets: [903, 905], is_steady: false }
 }
 
-test "nor does a thread that exits as its list is read" {
+test "one that's missing when it's read isn't steady, even if its number is then used again" {
+  for number in 3..5 {
+    Fs.files[descriptor_path(11, number)] = socket_info(900 + number)
+  }
+
+  (held, _) = tasks.all(
+    () => with Fs = (SlowFile { path: descriptor_path(11, 4) }) { sockets_of(worker) },
+    () => {
+      _ = tasks.sleep(500ms)
+      Fs.read.answer_next(:failed(:missing))
+    },
+  )
+
+  expect held == Held { sockets: [903], is_steady: false }
+}
+
+test "a thread that exits as its list is read doesn't cut it short" {
   // The pids have wrapped around, so that this thread is listed before the main one.
   for thread in [11, 100] {
     for number in 3..6 {
@@ -98,7 +114,7 @@ test "nor does a thread that exits as its list is read" {
     },
   )
 
-  expect held == [903, 904, 905]
+  expect held == Held { sockets: [903, 904, 905] }
 }
 
 test "every socket is listed as long as one thread is left, whenever the others exit" {
@@ -124,14 +140,14 @@ test "every socket is listed as long as one thread is left, whenever the others 
     },
   )
 
-  expect held == [903, 904, 905]
+  expect held == Held { sockets: [903, 904, 905] }
 }
 
 test "our own files don't pass for the socket that we compare with" {
   Fs.files[descriptor_path(Process.pid(), 0)] = descriptor_info(32, 5)
   Fs.files[descriptor_path(11, 0)] = descriptor_info(32, 700)
   Fs.files[descriptor_path(11, 3)] = socket_info(900)
-  expect sockets_of(worker) == [900]
+  expect sockets_of(worker) == Held { sockets: [900] }
 
   _ = Fs.files.swap_remove(descriptor_path(Process.pid(), 3))
   expect sockets_of(worker) fails error.Error { .. }

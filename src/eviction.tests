@@ -837,28 +837,27 @@ test "a run that only evicts idle workers reports them if it's interrupted" {
   expect printed() == [sent_line(11)] and Signals.exit_signal == :int
 }
 
-// Worker 11 is counted from 1.1s to 2.1s, and then the run waits for another's lock until 3.1s.
+// Worker 11 is counted from 1.1s to 1.6s, and then the run waits for another's lock until 2s.
 test "a count that a wait has made stale is taken again" {
   connect_both()
   close_socket(11, 911)
   does_connect = each(false, true)
   signals = run_while(
     "--evict-idle --timeout 9s",
-    slow_file: descriptor_path(11, 999),
+    slow_file: descriptor_path(11, 80),
+    delay: 500ms,
+    once_from: Clock.monotonic() + 1s,
     server: () => {
       reload()
-      then(700ms)
-      Fs.files[descriptor_path(11, 999)] = descriptor_info(32, 700)  // It isn't a socket.
-      then(750ms)
+      then(1450ms)
       _lock = io.lock("/run/handover/")
-      close_socket(11, 999)
-      then(1s)
+      then(300ms)
       if does_connect { open_sockets(11, [911]) }
-      then(600ms)
+      then(200ms)
     },
   ).signals
 
-  expect signals == if does_connect { [] } else { ["3.2s term 11"] }
+  expect signals == if does_connect { [] } else { ["2.1s term 11"] }
 }
 
 // These times are in tenths of a second. A worker starts with a connection, and at each of its

@@ -409,6 +409,8 @@ fn is_nearly_stale(looked: Ticks) -> Bool {
 }
 
 fn look_again(server: Server, plan: Plan, handover: Handover) -> Handover {
+  claim if succeeds { result.history.reloads == handover.history.reloads }
+
   look = procfs.look(server.master, plan.helpers, handover.look) else fail MasterGone {}
   handover.as_of(look)
 }
