@@ -468,3 +468,38 @@ test "following an old reload again takes a whole timeout too" {
   expect follow(Plan { ..plan, signal: none }) == :incomplete
   expect 5s - tick <= Clock.monotonic() - began <= 5.2s
 }
+
+// The master replaces both new workers every 2s, and the run sees nothing from 0.5s to 4.6s.
+test "workers that were recycled after their trial, while a run wasn't looking, haven't died" {
+  sim.set_max_delay(0ms)  // The times are exact, so the fakes mustn't take any.
+  suspension = SlowFile { path: "/proc/10/stat", delay: 4.1s, once_from: Clock.monotonic() + 500ms }
+  (verdict, _) = tasks.all(
+    () => with Fs = suspension { follow(Plan { ..plan, timeout: 450, is_quiet: true }) },
+    () => {
+      then(50ms, start: [21, 22])
+      for pid in [23, 25] { then(2s, start: [pid, pid + 1], stop: [pid - 2, pid - 1]) }
+    },
+  )
+
+  expect verdict == :stalled
+  expect printed()[1] == "  generation 1: 2 running, 0 of 2 past the 1s trial, 0 died in it"
+}
+
+test "a slow count of the old workers doesn't make recycled ones dying, with or without -q" {
+  open_sockets(12, [901])
+  slow_count = SlowFile { path: descriptor_path(12, 901), delay: 3s }
+  (life, expected) = each((1200ms, Verdict.complete), (200ms, Verdict.dying))
+  goal = Goal { ..plan.goal, trial: 50 }
+  chosen = Plan { ..plan, goal, timeout: 6000, is_quiet: each(false, true) }
+  (verdict, _, _) = tasks.all(
+    () => with Fs = slow_count { follow(chosen) },
+    () => {
+      then(50ms, start: [21, 22])
+      for pid in 23..83 by 2 { then(life, start: [pid, pid + 1], stop: [pid - 2, pid - 1]) }
+    },
+    () => then(25s, stop: [11, 12]),
+  )
+
+  expect verdict == expected
+  expect printed().any(line => line.ends_with(", 0 died in it")) == (verdict == :complete)
+}

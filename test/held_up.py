@@ -46,5 +46,15 @@ class HeldUp(ServerTest):
         self.assertEqual(self.pause_at_a_progress_line(), 0)
         self.assertFalse(is_alive(self.old_workers[1]))
 
+    def test_workers_that_are_recycled_while_a_run_is_suspended_have_not_died(self):
+        self.stage_server(2, "--new-life=2", "--replace")
+        run = self.start_handover("-q", trial="1s", timeout="4500ms")
+        self.wait_for_reload()
+        self.wait_until(0.5)
+        run.send_signal(signal.SIGSTOP)
+        self.wait_until(4.6)
+        run.send_signal(signal.SIGCONT)
+        self.assertIn(", 0 died in it", self.finish(run, 3))
+
 
 unittest.main()

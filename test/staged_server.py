@@ -16,6 +16,9 @@ parser.add_argument("folder", type=Path)
 parser.add_argument("workers", type=int)
 parser.add_argument("--crash-after", type=float, help="the master dumps core this long after SIGHUP")
 parser.add_argument("--new-life", type=float, default=300, help="each new worker exits at this age")
+parser.add_argument("--replace", action="store_true", help="and is replaced at once")
+parser.add_argument("--old-life", type=float, help="the old workers leave this long after SIGHUP")
+parser.add_argument("--old-sockets", type=int, default=0, help="each of them holds this many sockets")
 parser.add_argument("--old-files", type=int, default=0, help="each old worker holds this many files")
 parser.add_argument("--reconnect", type=float, help="and replaces its one socket this often")
 parser.add_argument("--reopen", type=float, help="or opens and closes another file this often")
@@ -30,6 +33,9 @@ def stay():
 
 
 def work_as_old():
+    _, limit = resource.getrlimit(resource.RLIMIT_NOFILE)
+    resource.setrlimit(resource.RLIMIT_NOFILE, (limit, limit))
+    _sockets = [socket.socket() for _ in range(options.old_sockets)]
     _files = [open(os.devnull) for _ in range(options.old_files)]
     while options.reconnect and time.monotonic() < END:
         _connection = socket.socket()  # The last one only closes once this is open.
@@ -74,7 +80,18 @@ def supervise():
         spawn(work_as_new)
     if options.crash_after:
         crash_at(reloads[0] + options.crash_after)
-    stay()
+    if options.old_life:
+        signal.signal(signal.SIGALRM, lambda *_: [os.kill(pid, signal.SIGTERM) for pid in old_workers])
+        signal.setitimer(signal.ITIMER_REAL, options.old_life)
+    while time.monotonic() < END:
+        try:
+            pid, _ = os.wait()
+        except ChildProcessError:
+            return stay()
+        if pid in old_workers:
+            old_workers.remove(pid)
+        elif options.replace:
+            spawn(work_as_new)
 
 
 os.chdir(options.folder)
