@@ -5,8 +5,8 @@ import io
 import sim
 import unix { FakeProcess }
 import ./fake_proc {
-  SlowFile, begin_exit, descriptor_path, disk_with_server, exiting_flags, leave_zombie, master,
-  set_state, signal_status, socket_info, then,
+  FakeStatus, SlowFile, begin_exit, descriptor_path, disk_with_server, exiting_flags, leave_zombie,
+  master, set_state, signal_status, socket_info, then,
 }
 import ./handover { HistoryRewritten }
 import ./processes { Pid }
@@ -502,4 +502,39 @@ test "a slow count of the old workers doesn't make recycled ones dying, with or 
 
   expect verdict == expected
   expect printed().any(line => line.ends_with(", 0 died in it")) == (verdict == :complete)
+}
+
+// These are in tenths of a second. The trial takes 5.
+type LongLife = Int where 11 <= it <= 20
+type Pause = Int where 0 <= it <= 40
+
+// One worker runs at a time. The slow file holds up every look, every count, or the time between.
+test "however seldom a run looks, workers that live half a second past their trial haven't died" (
+  life: LongLife,
+  as_zombie: Pause,
+  between_workers: Pause,
+  delay: Pause,
+  has_helpers: Bool,
+) {
+  sim.set_max_delay(0ms)  // The times are exact, so the fakes mustn't take any.
+  open_sockets(12, [901])
+  path = each("/proc/11/stat", "state/boot-10-0.json", descriptor_path(12, 901))
+  for pid in 11..41 { Fs.files["/proc/{pid}/cmdline"] = copy "server".bytes }
+  goal = Goal { workers: 2, max_workers: 2, trial: 50, max_deaths: 1 }
+  chosen = Plan { ..plan, goal, timeout: 1500, helpers: if has_helpers { ["logger"] } else { [] } }
+  (verdict, _) = tasks.all(
+    () => with Fs = (SlowFile { path, delay: 100ms * delay }) { follow(chosen) },
+    () => {
+      while ProcessControl.sent_signals.is_empty() { then(10ms) }
+      for pid in 21..41 {
+        then(100ms * between_workers, start: [pid])
+        then(100ms * life)
+        leave_zombie(pid)
+        then(100ms * as_zombie, stop: [pid])
+        Fs.files["/proc/10/stat"] = FakeStatus { id: master, parent: 1, reaped_faults: pid }.line()
+      }
+    },
+  )
+
+  expect verdict == :incomplete and printed().any(line => line.ends_with(", 0 died in it"))
 }

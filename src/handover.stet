@@ -117,6 +117,11 @@ pub fn Handover.observe(edit self, take look: Look, take history: History, trial
     @deaths == carried + death_count(old @look, @look, @history, trial)
   }
 
+  // After a long gap, a child that was never seen may have outlived its trial.
+  claim if succeeds and not is_found_in_time(old @look.at, @look, trial) {
+    @unseen_deaths <= old @unseen_deaths + first_seen_dead(old @look, @look, @history, trial)
+  }
+
   if not history.continues(@history, @look.at) { fail HistoryRewritten {} }
   if history.newest_generation() > @history.newest_generation() {
     @deaths = 0
@@ -256,20 +261,32 @@ pub spec fn newcomer_count(handover: Handover) -> Int {
 }
 
 // A death is a new worker that was last seen within its trial, or that's first seen dead where
-// there are no helpers.
+// there are no helpers. Either has to be found in time.
 pub spec fn death_count(earlier: Look, later: Look, history: History, trial: Int) -> Int {
   last_seen_on_trial = earlier.children.keys().count(child => {
     earlier.children.get(child) is some(:working | :stopped)
       and is_newest(child, history)
       and earlier.at <= child.started + trial
       and (later.children.get(child) else :exited) is :exiting | :exited
+      and is_found_in_time(child.started, later, trial)
   })
 
-  first_seen_dead = later.children.count((child, state) => {
-    state is :exiting | :exited and is_newest(child, history) and not earlier.children.has(child)
-  })
+  last_seen_on_trial
+    + if later.may_have_helpers { 0 } else { first_seen_dead(earlier, later, history, trial) }
+}
 
-  last_seen_on_trial + if later.may_have_helpers { 0 } else { first_seen_dead }
+pub spec fn first_seen_dead(earlier: Look, later: Look, history: History, trial: Int) -> Int {
+  later.children.count((child, state) => {
+    state is :exiting | :exited
+      and is_newest(child, history)
+      and not earlier.children.has(child)
+      and is_found_in_time(child.started, later, trial)
+  })
+}
+
+// That's no later than half a second, or 50 ticks, after its trial would have ended.
+pub spec fn is_found_in_time(started: Int, look: Look, trial: Int) -> Bool {
+  look.ended <= started + trial + 50
 }
 
 pub spec fn is_newest(child: ProcessId, history: History) -> Bool {

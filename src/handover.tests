@@ -7,7 +7,7 @@ fn look(at: Ticks, working: [Ticks], exited: [Ticks] = []) -> Look {
   var children = Map<ProcessId, ChildState>()
   for started in working { children[ProcessId { pid: started, started }] = :working }
   for started in exited { children[ProcessId { pid: started, started }] = :exited }
-  Look { at, children }
+  Look { at, ended: at, children }
 }
 
 // The workers 1 and 2 were running when the reload was sent, at 100.
@@ -59,7 +59,7 @@ test "a zombie is neither an old worker nor a survivor" {
 
 test "a worker that takes an old worker's pid is new" {
   children = Map.of_pairs([(ProcessId { pid: 1, started: 101 }, ChildState.working)])
-  handover = after([Look { at: 900, children }])
+  handover = after([Look { at: 900, ended: 900, children }])
   expect handover.old_workers().is_empty() and handover.survivors(goal.trial) == 1
 }
 
@@ -93,7 +93,7 @@ test "a worker that's only ever seen dead counts once" {
 
 test "where it could be a helper, it only counts once the time is up" {
   dead = Look { ..look(110, [], List.filled_by(9, n => 101 + n)), may_have_helpers: true }
-  handover = after([dead, Look { ..dead, at: 120 }])
+  handover = after([dead, Look { ..dead, at: 120, ended: 120 }])
   expect handover.deaths == 0 and handover.unseen_deaths == 9
   expect handover.verdict(goal, false) is none and handover.verdict(goal, true) == :dying
 }
@@ -157,4 +157,19 @@ test "a helper is neither old nor new, even if it first looked like a worker" {
   for pid in [1, 102] { later.children[ProcessId { pid, started: pid }] = :helping }
   handover.see(later)
   expect handover.has_drained() and handover.survivors(goal.trial) == 1 and handover.deaths == 0
+}
+
+test "a worker has died if it's found dead or gone by half a second after its trial, and no later" {
+  (ended, deaths) = each((201, 1), (202, 0))
+  (was_seen, is_reaped) = each((true, true), (true, false), (false, false))
+  found = Look { ..look(each(120, ended), [], if is_reaped { [] } else { [101] }), ended }
+  handover = after([look(110, if was_seen { [101] } else { [] }), found])
+  expect handover.deaths == deaths and handover.survivors(goal.trial) == 0
+}
+
+test "the same goes for one that could be a helper, or that came and went between two looks" {
+  (late, deaths) = each((0, 1), (1, 0))
+  expect after([Look { ..look(201 + late, [], [101]), may_have_helpers: true }]).unseen_deaths
+    == deaths
+  expect after([after_reaping(5, look(200 + late, [1, 2]))]).unseen_deaths == deaths
 }

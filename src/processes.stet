@@ -16,9 +16,11 @@ pub data ProcessId { pid: Pid, started: Ticks }
 // nothing open. A helper is one that the user has said isn't a worker, such as a cache manager.
 pub type ChildState = working | stopped | exiting | helping | exited
 
-// A master's children. Each had started by `at`, and was in that state at some time after it.
+// A master's children. Each had started by `at`, and was in that state at some time from then until
+// `ended`.
 pub data Look {
   at: Ticks,
+  ended: Ticks,
   children: Map<ProcessId, ChildState>,
   may_have_helpers: Bool = false,
   // The page faults of all the children that the master has reaped, before and after the look.

@@ -64,10 +64,11 @@ pub fn look(
   earlier: read Look? = none,
   evicted: [ProcessId] = [],
 ) -> Look? {
-  // The time is taken first, so whoever had started by then is listed.
-  claim before io.list_names(_) { now returned _ }
+  // The time is taken first, so whoever had started by then is listed. It's taken again last.
+  claim before io.list_names(_) { now returned _ and now.calls.size == 1 }
+  claim before status(_) { now.calls.size == 1 }
   claim if succeeds and result is some(seen) {
-    every now returned time { time == seen.at }
+    now.calls.map(call => call.result) == [seen.at, seen.ended]
   }
 
   // Every process that's listed is read, and a read that fails isn't skipped.
@@ -128,6 +129,7 @@ pub fn look(
   after = try running_status(master)
   Look {
     at,
+    ended: now(),
     children,
     may_have_helpers: not helpers.is_empty(),
     reaped_before: before.reaped_faults,

@@ -6,7 +6,7 @@ const newcomer = ProcessId { pid: 21, started: 101 }
 
 fn reloaded() -> Handover {
   children = Map.of_pairs([(newcomer, ChildState.working)])
-  Handover.new(History.new().with_reload_after(100), Look { at: 110, children })
+  Handover.new(History.new().with_reload_after(100), Look { at: 110, ended: 110, children })
 }
 
 fn headline(verdict: Verdict) -> Text { summary(reloaded(), goal, verdict, Census())[0] }
@@ -31,7 +31,7 @@ test "unseen deaths are only mentioned when they're the verdict" {
 
 test "a worker that turns out to be a helper isn't said to be gone" {
   var handover = reloaded()
-  later = Look { at: 120, children: Map.of_pairs([(newcomer, ChildState.helping)]) }
+  later = Look { at: 120, ended: 120, children: Map.of_pairs([(newcomer, ChildState.helping)]) }
   handover.observe(later, handover.history, goal.trial)
   expect changes(reloaded(), handover) == ["process 21 is a helper, and not a worker"]
 }
