@@ -46,6 +46,8 @@ They hold within the limits that README.md gives, such as a /proc that hides pro
   verdict.
 - A trial is counted from the worker's own start, so a replacement serves a whole one. A worker that
   exits after its trial isn't a death, but no longer counts toward success.
+- A new worker is only a death if the look that found it dead or gone had ended by half a second after
+  its trial would have. A child that came and went between two looks is taken to have started with the first.
 - Success comes before any other verdict, however many workers died on the way.
 - Once the time is up, two deaths are enough to call a generation dying, if too few of its workers
   have outlived the trial. Only then do children that died between two looks count as deaths. With

@@ -1,6 +1,9 @@
 // Follows a handover from one look at the server to the next, and decides how it ended.
 import ./history { History, only_grew_after }
-import ./processes { Look, ProcessId, Ticks }
+import ./processes { Look, ProcessId, Ticks, tick }
+
+// A worker that's found dead any longer than this after its trial may well have outlived it.
+const time_to_find_a_death = 500ms / tick
 
 pub type Count = Int where it >= 1, "has to be at least 1"
 
@@ -130,15 +133,22 @@ pub fn Handover.observe(edit self, take look: Look, take history: History, trial
 
   @history = history
   @deaths += @deaths_by(look, trial)
-  if look.may_have_helpers { @unseen_deaths += @dead_on_arrival(look) }
-  if has_unseen_death(@look, look) { @unseen_deaths += 1 }
+  if look.may_have_helpers { @unseen_deaths += @dead_on_arrival(look, trial) }
+  if has_unseen_death(@look, look, trial) { @unseen_deaths += 1 }
   @look = look
 }
 
+// Returns whether a worker that this look found dead can be taken to have died within its trial.
+fn is_soon_enough(started: Ticks, look: Look, trial: Ticks) -> Bool {
+  look.ended - started - trial <= time_to_find_a_death
+}
+
 // A worker that crashes as it starts may never be seen. But if the master has reaped somebody, and
-// everybody that we knew of is still there, then there was such a child.
-fn has_unseen_death(earlier: Look, later: Look) -> Bool {
+// everybody that we knew of is still there, then there was such a child. It may have started
+// as early as the earlier look.
+fn has_unseen_death(earlier: Look, later: Look, trial: Ticks) -> Bool {
   later.reaped_before != earlier.reaped_after
+    and is_soon_enough(earlier.at, later, trial)
     and earlier.children.all((child, _) => later.children.has(child))
 }
 
@@ -155,17 +165,21 @@ fn Handover.deaths_by(self, later: Look, trial: Ticks) -> Size {
   lost = @new_workers().count(worker => {
     later.children.get(worker) is none | some(:exiting | :exited)
       and not has_outlived(worker, trial, @look.at)
+      and is_soon_enough(worker.started, later, trial)
   })
 
   // A dead child has no command line, so it can't be told from a helper.
-  if later.may_have_helpers { lost } else { lost + @dead_on_arrival(later) }
+  if later.may_have_helpers { lost } else { lost + @dead_on_arrival(later, trial) }
 }
 
-fn Handover.dead_on_arrival(self, later: Look) -> Size {
+fn Handover.dead_on_arrival(self, later: Look, trial: Ticks) -> Size {
+  claim result == first_seen_dead(@look, later, @history, trial)
+
   later.children.count((child, state) => {
     state is :exiting | :exited
       and not @look.children.has(child)
       and not @history.is_old(child.started)
+      and is_soon_enough(child.started, later, trial)
   })
 }
 
