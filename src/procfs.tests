@@ -189,6 +189,12 @@ test "a process may exit while it's being read" {
   expect status(9) is none
 }
 
+test "or while its threads are being listed" {
+  Fs.files["/proc/11/stat"] = FakeStatus { id: worker, parent: 10, flags: exiting_flags[0] }.line()
+  Fs.list.answer_next(:failed(:other))
+  expect not is_live_worker(worker, master, [])
+}
+
 test "a helper is known by its command line" {
   Fs.files["/proc/11/cmdline"] = concat(["server", [0], "--cache", [0]])
   expect look(master, ["logger", "server --cache"])?.children.get(worker) == :helping

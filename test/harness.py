@@ -23,19 +23,19 @@ signal.signal(signal.SIGHUP, signal.SIG_DFL)
 
 class ServerTest(unittest.TestCase):
     def start_server(self, workers):
-        self.start_master(SERVER, workers)
+        self.start_master([sys.executable, SERVER], workers)
         self.port = int((self.folder / "port").read_text())
 
     def stage_server(self, workers, *options):
-        self.start_master(STAGED_SERVER, workers, *options)
+        self.start_master([sys.executable, STAGED_SERVER], workers, *options)
         self.old_workers = [int(pid) for pid in (self.folder / "old").read_text().split()]
 
-    def start_master(self, script, workers, *options):
+    def start_master(self, command, workers, *options):
         temporary = tempfile.TemporaryDirectory()
         self.addCleanup(temporary.cleanup)
         self.folder = Path(temporary.name)
         self.workers = workers
-        self.master = self.start([sys.executable, script, self.folder, str(workers), *options])
+        self.master = self.start([*command, self.folder, str(workers), *options])
         pid_file = self.folder / "pid"
         end = time.monotonic() + 30
         while not (pid_file.exists() and pid_file.read_text()):
