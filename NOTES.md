@@ -31,6 +31,7 @@ They hold within the limits that README.md gives, such as a /proc that hides pro
 ## Other rules
 - A worker is any direct child of the master. It's named by its pid and its start, so a reused pid is
   another worker. A zombie is gone.
+- A worker that exits while it's being read has just gone, and that never fails a run.
 - A worker that's stopped, by a signal or a debugger, is still there if it's old. If it's new, it's
   neither running nor past its trial until it continues, and the report names it. Its trial runs on
   meanwhile, so it's a death only if it dies within that time.

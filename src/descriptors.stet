@@ -49,7 +49,11 @@ pub data Held {
 // Returns none if the process has exited.
 pub fn sockets_of(process: ProcessId) -> Held? {
   mount = socket_mount()
-  (found, is_steady) = descriptors_of(process.pid)
+  (found, is_steady) = descriptors_of(process.pid) catch e {
+    _ = try procfs.live_status(process)  // Its exit may have been the cause.
+    fail e
+  }
+
   inodes = found.filter(each => each.mount == mount).map(each => each.inode)
 
   // Otherwise the list may be cut short, or be that of a stranger who has taken the pid.

@@ -71,6 +71,9 @@ fn reap(call: Int, lag: Int) {
   io.remove_tree("/proc/11")
 }
 
+// Call 3 reads the thread's state, and call 4 the process's command line.
+fn is_read_in_time(call: Int, lag: Int) -> Bool { call > 3 and call + lag > 4 }
+
 fn count() -> Finding {
   var shared = SharedSockets.new()
   take_census(edit shared, master, [worker])[worker]
@@ -86,7 +89,7 @@ test "whenever a worker exits, a look doesn't fail, and still finds the other wo
   )
 
   expect seen?.is_working(ProcessId { pid: 12, started: 0 }) == true
-  expect seen?.is_working(worker) == (call > 4)
+  expect seen?.is_working(worker) == is_read_in_time(call, lag)
 }
 
 test "nor does the last check before its signal" {
@@ -99,7 +102,7 @@ test "nor does the last check before its signal" {
     () => reap(call, lag),
   )
 
-  expect is_live == (call > 4)
+  expect is_live == is_read_in_time(call, lag)
 }
 
 // A process that's exiting may also stop being the user's own.

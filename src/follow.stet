@@ -62,7 +62,14 @@ pub fn run(server: Server, plan: Plan) -> Verdict {
   }
 
   // A process may exit during any call, so its files are only read by the two that allow for that.
-  claim never uses files except [procfs.read_if_present, procfs.list_if_present, procfs.list_pids, Server.load, Server.save, io.lock]
+  claim never uses files except [
+    procfs.read_if_present,
+    procfs.list_if_present,
+    procfs.list_pids,
+    Server.load,
+    Server.save,
+    io.lock,
+  ]
 
   // Generations and deaths are carried from each look to the next.
   claim Handover.new.calls.size <= 1

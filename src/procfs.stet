@@ -267,17 +267,12 @@ fn live_thread(process: Status) -> Status? {
   }
 }
 
-// If a process exits between the open and the read, the read fails with ESRCH, which looks like any
-// other error. The second try finds the file missing, if that was the cause.
+// Returns none if its process, thread or descriptor has gone.
 pub fn read_if_present(path: Path) -> List<u8>? {
   // No other failure is taken for an exit.
   claim if succeeds and result is none { io.read failed io.Error { reason: :missing, .. } }
 
-  {
-    io.read(path) catch io.Error { reason: :other, .. } { io.read(path) }
-  } catch io.Error { reason: :missing, .. } {
-    none
-  }
+  past_exits(() => io.read(path)) catch io.Error { reason: :missing, .. } { none }
 }
 
 // A process that has exited has no threads or descriptors to list.
@@ -286,7 +281,18 @@ pub fn list_if_present(folder: Path) -> List<Text> {
     io.list_names returned result or io.list_names failed io.Error { reason: :missing, .. }
   }
 
-  io.list_names(folder) catch io.Error { reason: :missing, .. } { [] }
+  past_exits(() => io.list_names(folder)) catch io.Error { reason: :missing, .. } { [] }
+}
+
+// If a thread or a process is reaped during a call, that fails with ESRCH, which looks like any
+// other error. The next try finds it missing, unless its process is reaped just then, so it takes
+// three to tell.
+fn past_exits<T>(call: fn() -> T fails io.Error) -> T {
+  for _ in 0..2 {
+    return call() catch io.Error { reason: :other, .. } { continue }
+  }
+
+  call()
 }
 
 // A process chooses its own name, which may hold spaces and parentheses, so the other fields begin

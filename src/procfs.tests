@@ -159,7 +159,7 @@ test "nor is one whose files make no sense, or keep failing" {
   Fs.files["/proc/11/stat"] = copy each("", "11 (server) S 10").bytes
   expect look(master) fails io.Error { reason: :invalid, .. }
 
-  for _ in 0..2 { Fs.read.answer_next(:failed(:other)) }
+  for _ in 0..3 { Fs.read.answer_next(:failed(:other)) }
   expect status(10) fails io.Error { reason: :other, .. }
 }
 
