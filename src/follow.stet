@@ -418,6 +418,7 @@ fn is_nearly_stale(looked: Ticks) -> Bool {
   procfs.now() - looked >= max_look_age - pause_between_looks / tick
 }
 
+// This look only checks, so any deaths that it finds are left for the next one to count.
 fn look_again(server: Server, plan: Plan, handover: Handover) -> Handover {
   claim if succeeds { result.history.reloads == handover.history.reloads }
 

@@ -112,7 +112,9 @@ pub fn look(
     last status returned some(found) and found.id == master and not found.has_exited
   }
 
-  claim if succeeds and result is not none { was_found_running(master) }
+  claim if succeeds and result is not none {
+    was_found_running(master) and after list_pids returned _ { live_thread returned _ }
+  }
 
   at = now()
   before = try running_status(master)
@@ -245,6 +247,7 @@ fn command_line(pid: Pid) -> List<u8>? {
 // Returns the main thread, or another if the process has outlived that one. With none, it's
 // exiting.
 fn live_thread(process: Status) -> Status? {
+  claim if succeeds and result is some(thread) { not thread.is_thread_exiting }
   claim if succeeds {
     list_if_present never failed and read_if_present never failed
   }
