@@ -5,7 +5,14 @@ fn with_tool(scene: fn()) {
   scenarios.run(
     main,
     autostart: false,
-    files: [("pid", "77\n"), ("zero", "0\n"), ("empty", ""), ("typo", "typo\n")],
+    files: [
+      ("pid", "77\n"),
+      ("padded", " 4194304\r\nnginx\n"),
+      ("zero", "0\n"),
+      ("negative", "-1\n"),
+      ("empty", ""),
+      ("typo", "typo\n"),
+    ],
     scene,
   )
 }
@@ -20,12 +27,15 @@ test "wrong command lines" with scenarios {
     expect is_refused("77", 2, "--workers is needed")
     expect is_refused("-w 2", 2, "give either a PID or --pid-file")
     expect is_refused("-w 2 77 --pid-file pid", 2, "give either a PID or --pid-file")
+    expect is_refused("4194304 --pid-file pid -w 2", 2, "give either a PID or --pid-file")
     expect is_refused("-w 2 -1", 2, "PID")
     expect is_refused("-w 0 77", 2, "has to be from 1")
     expect is_refused("-w 2 77 -s KILL", 2, "has to be a signal")
     expect is_refused("-w 2 77 --trial=-1s", 2, "--trial")
     expect is_refused("-w 2 77 --trial 1m", 2, "--timeout has to be longer than --trial")
+    expect is_refused("4194304 -w 2 --trial 5s --timeout 5s", 2, "has to be longer")
     expect is_refused("-w 2 77 --ignore=", 2, "would match every worker")
+    expect is_refused(`4194304 -w 2 --ignore logger --ignore " "`, 2, "a blank --ignore")
     expect is_refused("-w 2 77 --max-deaths 0", 2, "has to be at least 1")
     expect is_refused("4194304 -w 4 --max-workers 3", 2, "--max-workers can't be below")
     expect is_refused("4194304 -w 4 --max-workers 0", 2, "--max-workers")
@@ -59,6 +69,7 @@ test "right command lines get as far as looking for the master" with scenarios {
     expect is_refused("4194304 -w 2 -q --evict-after 0s", 6, "running")
     expect is_refused("{by_file} --no-signal --timeout 0s", 6, "running")
     expect is_refused("4194304 -w 4 -q --trial 500ms --evict-idle --timeout 30s", 6, "running")
+    expect is_refused("--pid-file padded --state state -w 2 -s sigusr1", 6, "running")
     patient = "--timeout 100s --max-deaths 100000000"
     expect is_refused("4194304 -w 24 -q --no-signal {patient}", 6, "running")
   })
@@ -69,6 +80,7 @@ test "pid files that don't lead to a master" with scenarios {
     expect is_refused("-w 2 --pid-file nowhere", 1, "no such file")
     expect is_refused("-w 2 --pid-file empty", 1, "doesn't begin with a pid")
     expect is_refused("-w 2 --pid-file zero", 1, "doesn't begin with a pid")
+    expect is_refused("--pid-file negative --state state -w 2", 1, "doesn't begin with a pid")
     expect is_refused("--pid-file typo --state state -w 2 -q --evict-after 0s", 1, "with a pid")
     expect run_command("-w 2 --pid-file pid")
       == CommandResult { exit_code: 6, stderr: "handover: the master isn't running\n" }

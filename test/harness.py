@@ -1,4 +1,5 @@
 """Starts the demo server or a staged one, and runs the built program on it."""
+import contextlib
 import os
 import re
 import signal
@@ -68,11 +69,12 @@ class ServerTest(unittest.TestCase):
                 client.close()
         return clients
 
-    def start_handover(self, *options, trial="500ms", timeout="30s", stdout=subprocess.PIPE):
+    def start_handover(self, *options, trial="500ms", timeout="30s", stdout=subprocess.PIPE,
+                       stderr=subprocess.STDOUT):
         command = [os.environ["PROGRAM"], "--pid-file", self.folder / "pid"]
         command += ["--state", self.folder / "state", "-w", str(self.workers)]
         command += ["--trial", trial, "--timeout", timeout, *options]
-        return self.start(command, stdout=stdout, stderr=subprocess.STDOUT, text=True)
+        return self.start(command, stdout=stdout, stderr=stderr, text=True)
 
     def read_until(self, run, text):
         seen = ""
@@ -100,6 +102,15 @@ def is_alive(pid):
         return "\nState:\tZ" not in status_of(pid)
     except (FileNotFoundError, ProcessLookupError):
         return False
+
+
+def children_of(parent):
+    children = set()
+    for pid in filter(str.isdigit, os.listdir("/proc")):
+        with contextlib.suppress(FileNotFoundError, ProcessLookupError):
+            if f"\nPPid:\t{parent}\n" in status_of(pid):
+                children.add(int(pid))
+    return children
 
 
 def sent_line(worker, connections="1 connection", generation=0):
