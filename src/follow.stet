@@ -13,8 +13,10 @@ import ./handover { Goal, Handover, Verdict }
 import ./interruption { Catcher }
 import ./processes { Look, ProcessId, Ticks, tick }
 import ./procfs
-import ./reload { MasterGone, Server, signal_name }
+import ./reload { Server, signal_name }
 import ./report
+
+part follow/evict
 
 const pause_between_looks = 100ms
 
@@ -22,9 +24,6 @@ const pause_between_looks = 100ms
 // noticed within about a second, which includes the census itself and the look after it.
 const pause_between_censuses = 1s / tick
 const pause_between_idle_censuses = 500ms / tick
-
-// No worker is signaled on the strength of a look that began this long ago.
-const max_look_age = 1s / tick
 
 pub data Plan {
   goal: Goal,
@@ -35,6 +34,12 @@ pub data Plan {
   helpers: List<Text> = [],
   is_quiet: Bool = false,
 }
+
+// What stays the same while a run watches.
+type Follower { server: Server, plan: Plan, began: Ticks, catcher: Catcher }
+
+// What a run has seen and done so far.
+type RunState { handover: Handover, shared: SharedSockets, evictions: Evictions }
 
 pub fn run(server: Server, plan: Plan) -> Verdict {
   // The answer is the verdict on the user's own goal.
@@ -77,7 +82,7 @@ pub fn run(server: Server, plan: Plan) -> Verdict {
 
   // Every look after the first is judged, but for those that only check before a signal, and the
   // first verdict ends the run.
-  claim never uses procfs.look except [look_at, look_again, Server.reload]
+  claim never uses procfs.look except [look_at, Follower.look_again, Server.reload]
   claim before look_at(_, _) {
     look_at.calls.size <= Handover.verdict.calls.size + 1
       and every Handover.verdict returned verdict { verdict is none }
@@ -218,30 +223,30 @@ pub fn run(server: Server, plan: Plan) -> Verdict {
   var shared = SharedSockets.new()
   _ = read_master(edit shared, server.master)
 
-  var handover = begin(server, plan, first), evictions = Evictions.new()
+  var state = RunState { handover: begin(server, plan, first), shared, evictions: Evictions.new() }
 
   // A run that can't have signaled a worker has nothing to report, so a signal just ends it.
   catcher = Catcher.new(is_needed: plan.eviction is not none)
+  follower = Follower { server, plan, began, catcher }
   (verdict, census) = tasks.cancel_when(
     () => {
-      verdict = watch(server, plan, began, catcher, edit handover, edit shared, edit evictions)
-      census = take_census(edit shared, server.master, handover.old_workers())
+      verdict = follower.watch(edit state)
+      census = take_census(edit state.shared, server.master, state.handover.old_workers())
       server.check_master()
-      catcher.stop_if_interrupted()
+      follower.catcher.stop_if_interrupted()
       (verdict, census)
     },
-    () => catcher.wait(),
+    () => follower.catcher.wait(),
   ) catch e {
-    print_lines(report.eviction_lines(handover, evictions, evictions.terminated.keys()))
-    catcher.stop_if_interrupted()  // If so, `e` may only be a read that was canceled.
+    state.print_evictions(state.evictions.terminated.keys())
+    follower.catcher.stop_if_interrupted()  // If so, `e` may only be a read that was canceled.
     fail e
   }
 
-  print_lines(report.summary(handover, plan.goal, verdict, census))
+  print_lines(report.summary(state.handover, plan.goal, verdict, census))
   if plan.eviction is some(policy) {
-    tried = evictions.terminated.keys() + evictions.refused.keys()
-    due = due_workers(handover, policy, census)
-    print_lines(report.eviction_lines(handover, evictions, tried + due))
+    tried = state.evictions.terminated.keys() + state.evictions.refused.keys()
+    state.print_evictions(tried + due_workers(state.handover, policy, census))
   }
 
   verdict
@@ -275,6 +280,12 @@ spec fn records_all(evictions: Evictions) -> Bool {
   }
 }
 
+spec fn records_only(worker: ProcessId, evictions: Evictions, earlier: Evictions) -> Bool {
+  records_all(evictions)
+    and has_kept(evictions, earlier)
+    and every other, _ in evictions.terminated { other == worker or earlier.terminated.has(other) }
+}
+
 spec fn evicted_are_gone() -> Bool {
   last procfs.look returned some(look)
     and every Evictions.send(_, worker, _, _) returned answer {
@@ -288,142 +299,43 @@ spec fn are_all_old(evictions: Evictions, handover: Handover) -> Bool {
   }
 }
 
-fn watch(
-  server: Server,
-  plan: Plan,
-  began: Ticks,
-  catcher: Catcher,
-  edit handover: Handover,
-  edit shared: SharedSockets,
-  edit evictions: Evictions,
-) -> Verdict {
-  proved require are_all_old(evictions, handover)
-  claim records_all(evictions)
-  claim if plan.eviction is none { Evictions.send never called }
+fn Follower.watch(self, edit state: RunState) -> Verdict {
+  proved require are_all_old(state.evictions, state.handover)
+  claim records_all(state.evictions)
+  claim if @plan.eviction is none { Evictions.send never called }
   claim if succeeds and result == :complete { evicted_are_gone() }
 
-  evicts_idle = plan.eviction?.evicts_idle == true
+  evicts_idle = @plan.eviction?.evicts_idle == true
   census_pause = if evicts_idle { pause_between_idle_censuses } else { pause_between_censuses }
-  var census = Census(), next_census = began
+  var census = Census(), next_census = @began
   loop {
-    invariant has_only_grown(shared, old shared)
-    invariant records_all(evictions) and are_all_old(evictions, handover)
+    invariant has_only_grown(state.shared, old state.shared)
+    invariant records_all(state.evictions) and are_all_old(state.evictions, state.handover)
 
     _ = tasks.sleep(pause_between_looks)
-    catcher.stop_if_interrupted()
-    before = copy handover
-    later = look_at(server, plan, handover.look, evictions.terminated.keys())
-    handover.observe(later, server.history(), plan.goal.trial)
-    for line in report.changes(before, handover) {
-      print_progress(plan, handover.look.at - began, line)
-    }
+    @catcher.stop_if_interrupted()
+    before = copy state.handover
+    later = look_at(@server, @plan, before.look, state.evictions.terminated.keys())
+    state.handover.observe(later, @server.history(), @plan.goal.trial)
+    looked_at = state.handover.look.at
+    for line in report.changes(before, state.handover) { @print_at(looked_at, line) }
 
-    is_late = is_out_of_time(handover, handover.look.at, began, plan.timeout)
-    if handover.verdict(plan.goal, is_late) is some(verdict) { return verdict }
-    evictions.note_adoptions(before.look, handover.look)
-    evict(server, plan, began, catcher, handover, census, edit shared, edit evictions)
-    prove has_only_grown(shared, old shared)
+    is_late = is_out_of_time(state.handover, looked_at, @began, @plan.timeout)
+    if state.handover.verdict(@plan.goal, is_late) is some(verdict) { return verdict }
+    state.evictions.note_adoptions(before.look, state.handover.look)
+    @evict(census, edit state)
+    prove has_only_grown(state.shared, old state.shared)
 
-    if (evicts_idle or not plan.is_quiet) and handover.look.at >= next_census {
-      latest = take_census(edit shared, server.master, handover.old_workers())
-      for line in report.drain_changes(handover, census, latest) {
-        print_progress(plan, handover.look.at - began, line)
+    if (evicts_idle or not @plan.is_quiet) and looked_at >= next_census {
+      latest = take_census(edit state.shared, @server.master, state.handover.old_workers())
+      for line in report.drain_changes(state.handover, census, latest) {
+        @print_at(looked_at, line)
       }
 
       census = latest
       next_census = procfs.now() + census_pause
     }
   }
-}
-
-// Sends the signals that the latest look calls for. The census is older than that look, so it only
-// says who may be idle. It's inline so that run's proofs see inside it.
-inline fn evict(
-  server: Server,
-  plan: Plan,
-  began: Ticks,
-  catcher: Catcher,
-  handover: Handover,
-  census: Census,
-  edit shared: SharedSockets,
-  edit evictions: Evictions,
-) {
-  proved require are_all_old(evictions, handover)
-  claim are_all_old(evictions, handover)
-  claim records_all(evictions) and has_kept(evictions, old evictions)
-  claim has_only_grown(shared, old shared)
-
-  policy = plan.eviction else return
-  if not handover.can_spare_old_workers(plan.goal) { return }
-  var allowed_at = handover.look.at
-  next_look = procfs.since_boot() + pause_between_looks
-  for worker in due_workers(handover, policy, census) {
-    invariant has_only_grown(shared, old shared)
-    invariant records_all(evictions) and has_kept(evictions, old evictions)
-    invariant are_all_old(evictions, handover)
-    invariant last Handover.can_spare_old_workers(seen, goal) returned true
-      and goal == plan.goal
-      and seen.history.reloads == handover.history.reloads
-      and seen.look.at == allowed_at
-
-    if not handover.look.has_live_worker(worker) or worker.pid == Process.pid() { continue }
-    signal = evictions.next_signal(worker, policy, handover.look.at) else continue
-    if is_nearly_stale(allowed_at) { return }
-    must_be_idle = not has_had_its_time(worker, handover, policy)
-    connections = if signal == :term or must_be_idle {
-      connections_of(worker, take_census(edit shared, server.master, [worker]))
-    } else {
-      none
-    }
-
-    if must_be_idle and connections != 0 {
-      if procfs.since_boot() >= next_look { return }
-      continue
-    }
-
-    // To wait for the next look would mean another count, which may be just as slow.
-    if is_nearly_stale(allowed_at) {
-      latest = look_again(server, plan, handover)
-      if not latest.can_spare_old_workers(plan.goal) { return }
-      allowed_at = latest.look.at
-    }
-
-    ready_at = procfs.now()
-
-    // A count can be slow, so these checks come after it. Another reload may leave the worker no
-    // longer due, so the next look decides.
-    lock = server.hold_off_reloads()
-    if server.history() != handover.history { return }
-    if not procfs.is_live_worker(worker, server.master, plan.helpers) { continue }
-    server.check_master()
-    catcher.stop_if_interrupted()
-    now = procfs.now()
-    if is_out_of_time(handover, now, began, plan.timeout) { return }
-    if now - allowed_at >= max_look_age { return }
-
-    // The lock can take seconds, which is time enough to open a connection.
-    if must_be_idle and now - ready_at > pause_between_looks / tick { return }
-
-    answer = evictions.send(worker, signal, connections)
-    _ = take lock  // A print can wait for its reader.
-    print_progress(plan, now - began, report.attempt(handover, worker, signal, answer))
-
-    // By now the new workers may have died, so the rest wait for another look.
-    if procfs.since_boot() >= next_look { return }
-  }
-}
-
-// This leaves time for the last checks before a signal.
-fn is_nearly_stale(looked: Ticks) -> Bool {
-  procfs.now() - looked >= max_look_age - pause_between_looks / tick
-}
-
-// This look only checks, so any deaths that it finds are left for the next one to count.
-fn look_again(server: Server, plan: Plan, handover: Handover) -> Handover {
-  claim if succeeds { result.history.reloads == handover.history.reloads }
-
-  look = procfs.look(server.master, plan.helpers, handover.look) else fail MasterGone {}
-  handover.as_of(look)
 }
 
 // The workers in `first` were recorded before the signal, so they're all old.
@@ -445,13 +357,14 @@ fn begin(server: Server, plan: Plan, take first: Look) -> Handover {
   Handover.new(history, first)
 }
 
+// Takes a regular look.
 fn look_at(
   server: Server,
   plan: Plan,
   earlier: read Look? = none,
   evicted: [ProcessId] = [],
 ) -> Look {
-  procfs.look(server.master, plan.helpers, earlier, evicted) else fail MasterGone {}
+  server.look(plan.helpers, earlier, evicted)
 }
 
 // An overlapping reload restarts the clock, since its workers need time for their own trial.
@@ -465,9 +378,15 @@ spec fn deadline(began: Int, reloads: [Ticks], timeout: Int) -> Int {
   max(began, reloads.max() else began) + timeout
 }
 
+fn RunState.print_evictions(self, workers: [ProcessId]) {
+  print_lines(report.eviction_lines(@handover, @evictions, workers))
+}
+
 fn print_lines(lines: [Text]) {
   for line in lines { Console.print(line) }
 }
+
+fn Follower.print_at(self, at: Ticks, line: Str) { print_progress(@plan, at - @began, line) }
 
 fn print_progress(plan: Plan, elapsed: Int, line: Str) {
   if plan.is_quiet { return }

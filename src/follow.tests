@@ -10,6 +10,7 @@ import ./fake_proc {
 }
 import ./handover { HistoryRewritten }
 import ./processes { Pid }
+import ./reload { MasterGone }
 
 const plan = Plan {
   goal: Goal { workers: 2, max_workers: 2, trial: 100, max_deaths: 6 },

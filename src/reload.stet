@@ -6,7 +6,7 @@ import tasks
 import unix { SignalKind }
 import ./handover { has_survivor, has_taken }
 import ./history { History, only_grew_after }
-import ./processes { ProcessId, Ticks, tick }
+import ./processes { Look, ProcessId, Ticks, tick }
 import ./procfs
 
 // The lock is held for about a look and a tick, so a wait this long means that its holder is
@@ -29,6 +29,16 @@ pub fn Server.check_master(self) {
   claim if succeeds { procfs.was_found_running(@master) }
 
   if procfs.running_status(@master) is none { fail MasterGone {} }
+}
+
+// Fails unless the master is running. The arguments are those of procfs.look.
+pub fn Server.look(
+  self,
+  helpers: [Text],
+  earlier: read Look? = none,
+  evicted: [ProcessId] = [],
+) -> Look {
+  procfs.look(@master, helpers, earlier, evicted) else fail MasterGone {}
 }
 
 // Any reload that this leaves out will begin after the present tick. So call it after a look, and
@@ -120,8 +130,7 @@ pub fn Server.reload(
   earlier = @load()
 
   // This takes a look of its own, since the run's first one came before the wait for the lock.
-  skips_last = not earlier.reloads.is_empty()
-    and not has_taken(earlier, procfs.look(@master, helpers) else fail MasterGone {}, trial)
+  skips_last = not earlier.reloads.is_empty() and not has_taken(earlier, @look(helpers), trial)
 
   // This comes after the wait for the lock and that look, during which the master may change its
   // handlers or exit.
