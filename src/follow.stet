@@ -10,13 +10,14 @@ import ./eviction {
   is_due_by_time, is_idle,
 }
 import ./handover { Goal, Handover, Verdict }
+import ./history { History }
 import ./interruption { Catcher }
 import ./processes { Look, ProcessId, Ticks, tick }
 import ./procfs
 import ./reload { Server, signal_name }
 import ./report
 
-part follow/evict
+part follow/evict, follow/rules
 
 const pause_between_looks = 100ms
 
@@ -41,30 +42,106 @@ type Follower { server: Server, plan: Plan, began: Ticks, catcher: Catcher }
 // What a run has seen and done so far.
 type RunState { handover: Handover, shared: SharedSockets, evictions: Evictions }
 
+// The terms in these claims are defined in follow/rules.stet.
 pub fn run(server: Server, plan: Plan) -> Verdict {
+  // ---- The verdict
+
   // The answer is the verdict on the user's own goal.
-  claim if succeeds {
-    last Handover.verdict(_, goal, _) returned verdict and verdict == result and goal == plan.goal
+  claim if succeeds { is_last_verdict(result, plan.goal) }
+
+  // That's what is printed, unless the master has gone or the run has been interrupted.
+  claim before report.summary(_, goal, verdict, _) {
+    goal == plan.goal
+      and is_last_verdict(verdict, goal)
+      and is_still_running(server.master)
+      and after take_census returned _ { Catcher.stop_if_interrupted returned _ }
   }
 
-  claim before report.summary(_, goal, reported, _) {
-    last Handover.verdict returned some(verdict) and verdict == reported and goal == plan.goal
+  // Each verdict is on the latest look, and says truly whether the time is up.
+  claim before Handover.verdict(handover, _, is_late) {
+    is_latest_look(handover.look)
+      and was_read_after_the_look(handover.history)
+      and last begin(_, _, first) returned _
+      and is_late
+        == (handover.look.at >= deadline(first.at, handover.history.reloads, plan.timeout))
   }
 
-  // Each verdict is on the latest look at this master, and on a history that was read after that
-  // look. An earlier one could miss a reload, whose old workers would then pass for new.
+  // Every regular look after the first is judged, and the first verdict ends the run.
+  claim never uses procfs.look except [look_at, Follower.look_again, Server.reload]
+  claim before look_at(_, _) {
+    look_at.calls.size <= Handover.verdict.calls.size + 1
+      and every Handover.verdict returned verdict { verdict is none }
+  }
+
+  // No run is complete while a worker that it evicted is still there.
+  claim if succeeds and result == :complete { evicted_are_gone() }
+
+  // ---- The reload
+
+  // A run sends at most one, as the user asked. Server.reload says what that does.
+  claim Server.reload.calls.size <= 1
+  claim before Server.reload(target, signal, trial, helpers, anyway) {
+    target.master == server.master
+      and plan.signal == signal
+      and trial == plan.goal.trial
+      and helpers == plan.helpers
+      and anyway == plan.signals_anyway
+  }
+
+  // It comes before any verdict, which could otherwise be on an earlier reload's workers.
+  claim before Handover.verdict(_, _, _) { plan.signal is none or Server.reload returned _ }
+
+  // ---- Eviction
+
+  // A worker is only signaled if it's due and can be spared, and that's still so at the last check.
+  claim before Evictions.send(_, worker, _, _) {
+    last Handover.verdict(judged, _, _) returned none
+      and is_due_now(worker, judged, plan)
+      and can_be_spared(worker, judged, plan.goal)
+      and has_time_left(judged, plan.timeout)
+      and is_record_unchanged(judged)
+      and was_just_confirmed(judged, plan.goal)
+  }
+
+  // None of the checks is left out, or made too soon. Joined into one claim, these aren't proved.
+  claim before Evictions.send(_, _, _, _) { has_judged_each_regular_look() }
+  claim before Evictions.send(_, _, _, _) { has_checked_the_goal_since_looking() }
+  claim before Evictions.send(_, _, _, _) { is_still_running(server.master) }
+  claim before Evictions.send(_, _, _, _) { has_just_checked_for_interruption() }
+  claim before Evictions.send(_, _, _, _) { has_just_read_the_clock() }
+
+  // A worker gets each signal at most once, and SIGKILL only after SIGTERM.
+  claim before Evictions.send(evictions, worker, signal, _) {
+    (signal == :term or (signal == :kill and evictions.terminated.has(worker)))
+      and was_never_sent(worker, signal)
+  }
+
+  // Every signal reaches the report, even if the run fails or is interrupted.
+  claim Evictions.send never called
+    or (last report.eviction_lines(_, recorded, listed) returned _
+      and records_all(recorded)
+      and every worker, _ in recorded.terminated { listed.has(worker) })
+
+  // ---- Connections
+
+  // The master's sockets are read before the signal, and none of them is ever forgotten.
+  claim before ProcessControl.signal_exact(_, _, _) { read_master returned _ }
+  claim before read_master(_, master) { master == server.master }
+  claim before take_census(shared, master, _) { master == server.master and remembers_all(shared) }
+
+  // ---- The looks, on which all of those rest
+
+  // They're of this master, and the newest is the one that says who can be spared.
   claim before procfs.look(master, helpers) { master == server.master and helpers == plan.helpers }
-  claim before Handover.verdict(handover, _, _) {
-    last procfs.look returned some(look) and identical(handover.look, look)
+  claim before Handover.can_spare_old_workers(seen, _) { is_latest_look(seen.look) }
+
+  // The run begins with the first, and carries generations and deaths from each to the next.
+  claim before begin(_, _, first) {
+    procfs.look.calls.size == 1 and last procfs.look returned some(look) and look.at == first.at
   }
 
-  claim before Handover.verdict(handover, _, _) {
-    last Server.history returned history and handover.history == history
-  }
-
-  claim before Handover.verdict(_, _, _) {
-    after procfs.look returned _ { Server.history returned _ }
-  }
+  claim Handover.new.calls.size <= 1
+  claim before Handover.observe(_, _, _, trial) { trial == plan.goal.trial }
 
   // A process may exit during any call, so its files are only read by the two that allow for that.
   claim never uses files except [
@@ -75,145 +152,6 @@ pub fn run(server: Server, plan: Plan) -> Verdict {
     Server.save,
     io.lock,
   ]
-
-  // Generations and deaths are carried from each look to the next.
-  claim Handover.new.calls.size <= 1
-  claim before Handover.observe(_, _, _, trial) { trial == plan.goal.trial }
-
-  // Every look after the first is judged, but for those that only check before a signal, and the
-  // first verdict ends the run.
-  claim never uses procfs.look except [look_at, Follower.look_again, Server.reload]
-  claim before look_at(_, _) {
-    look_at.calls.size <= Handover.verdict.calls.size + 1
-      and every Handover.verdict returned verdict { verdict is none }
-  }
-
-  // The timeout runs from the first look, or from any later reload.
-  claim before begin(_, _, first) {
-    procfs.look.calls.size == 1 and last procfs.look returned some(look) and look.at == first.at
-  }
-
-  claim before Handover.verdict(handover, _, is_late) {
-    last begin(_, _, first) returned _
-      and is_late
-        == (handover.look.at >= deadline(first.at, handover.history.reloads, plan.timeout))
-  }
-
-  // The master's sockets are read before the signal, and none of them is ever forgotten.
-  claim before ProcessControl.signal_exact(_, _, _) { read_master returned _ }
-  claim before read_master(_, master) { master == server.master }
-  claim before take_census(shared, _, _) { remembers_all(shared) }
-  claim before take_census(_, master, _) { master == server.master }
-
-  // Server.reload says what one reload sends, and when.
-  claim before Server.reload(target, sent, _, _, anyway) {
-    target.master == server.master and plan.signal == sent and anyway == plan.signals_anyway
-  }
-
-  claim before Server.reload(_, _, trial, helpers, _) {
-    trial == plan.goal.trial and helpers == plan.helpers
-  }
-
-  claim Server.reload.calls.size <= 1
-  claim if plan.signal is none { Server.reload never called }
-
-  // Otherwise the verdict could be on an earlier reload's workers.
-  claim before Handover.verdict(_, _, _) { plan.signal is none or Server.reload returned _ }
-
-  // A worker is only signaled if the look that was last judged allows it, and the time isn't up.
-  claim before Evictions.send(_, worker, _, _) {
-    last Handover.verdict(judged, _, _) returned none and can_be_spared(worker, judged, plan.goal)
-  }
-
-  // That was still so at the very last look, which began under a second ago. Times are rounded down
-  // to a tick, so 100 ticks could be over a second.
-  claim before Evictions.send(_, _, _, _) {
-    last Handover.verdict(judged, _, _) returned _
-      and last Handover.can_spare_old_workers(seen, goal) returned true
-      and goal == plan.goal
-      and seen.history.reloads == judged.history.reloads
-      and last procfs.now returned now
-      and now - seen.look.at < 100
-  }
-
-  claim before Handover.can_spare_old_workers(seen, _) {
-    last procfs.look returned some(look) and identical(seen.look, look)
-  }
-
-  claim before Evictions.send(_, _, _, _) {
-    after procfs.look returned _ { Handover.can_spare_old_workers returned _ }
-  }
-
-  // Nothing that could hold the run up comes between that reading of the clock and the signal.
-  claim before Evictions.send(_, _, _, _) {
-    (after procfs.read_if_present returned _ { procfs.now returned _ })
-      and (after io.lock returned _ { procfs.now returned _ })
-      and after print_progress returned _ { procfs.now returned _ }
-  }
-
-  // It has had its time, or else the latest count found it idle.
-  claim before Evictions.send(_, worker, _, _) {
-    plan.eviction is some(policy)
-      and last Handover.verdict(judged, _, _) returned _
-      and (is_due_by_time(worker, judged, policy)
-        or (policy.evicts_idle and last take_census returned census and is_idle(worker, census)))
-  }
-
-  // No request is cut off on the strength of an old count, or one that was made for others.
-  claim before Evictions.send(_, worker, _, _) {
-    plan.eviction is some(policy)
-      and last Handover.verdict(judged, _, _) returned _
-      and (is_due_by_time(worker, judged, policy) or has_nothing_to_finish(worker))
-  }
-
-  claim before Evictions.send(_, _, _, _) {
-    after look_at returned _ { Handover.verdict returned _ }
-  }
-
-  claim before Evictions.send(_, _, _, _) {
-    last begin(_, _, first) returned _
-      and last Handover.verdict(judged, _, _) returned _
-      and last procfs.now returned now
-      and now < deadline(first.at, judged.history.reloads, plan.timeout)
-  }
-
-  // The record was read again after the worker's count, and hadn't changed since that look.
-  claim before Evictions.send(_, _, _, _) {
-    last Handover.verdict(judged, _, _) returned _
-      and last Server.history returned latest
-      and latest == judged.history
-      and after take_census returned _ { Server.history returned _ }
-  }
-
-  // After the last count, the master was found running. Otherwise nothing is sent, or concluded.
-  claim before Evictions.send(_, _, _, _) { is_still_running(server.master) }
-  claim before report.summary(_, _, _, _) { is_still_running(server.master) }
-
-  // An interruption is checked for just before each signal, and before a verdict is printed.
-  claim before Evictions.send(_, _, _, _) {
-    after procfs.is_live_worker returned _ { Catcher.stop_if_interrupted returned _ }
-  }
-
-  claim before report.summary(_, _, _, _) {
-    after take_census returned _ { Catcher.stop_if_interrupted returned _ }
-  }
-
-  // A worker gets each signal at most once, and SIGKILL only after SIGTERM.
-  claim before Evictions.send(evictions, worker, signal, _) {
-    (signal == :term or (signal == :kill and evictions.terminated.has(worker)))
-      and every Evictions.send(_, other, sent, _) returned answer {
-        answer != :done or other != worker or sent != signal
-      }
-  }
-
-  // Every signal reaches the report, even if the run fails or is interrupted.
-  claim Evictions.send never called
-    or (last report.eviction_lines(_, recorded, listed) returned _
-      and records_all(recorded)
-      and every worker, _ in recorded.terminated { listed.has(worker) })
-
-  // No run is complete while a worker that it evicted is still there.
-  claim if succeeds and result == :complete { evicted_are_gone() }
 
   first = look_at(server, plan)
   began = first.at
@@ -250,53 +188,6 @@ pub fn run(server: Server, plan: Plan) -> Verdict {
   }
 
   verdict
-}
-
-spec fn remembers_all(shared: SharedSockets) -> Bool {
-  every SharedSockets.remember(_, held) returned _ {
-    every socket in held { shared.inodes.has(socket) }
-  }
-}
-
-spec fn has_only_grown(shared: SharedSockets, earlier: SharedSockets) -> Bool {
-  remembers_all(shared) and every socket in earlier.inodes { shared.inodes.has(socket) }
-}
-
-spec fn is_still_running(master: ProcessId) -> Bool {
-  procfs.was_found_running(master)
-    and after take_census returned _ { procfs.live_thread returned _ }
-}
-
-spec fn has_nothing_to_finish(worker: ProcessId) -> Bool {
-  (after look_at returned _ { take_census returned _ })
-    and last take_census(_, _, counted) returned census
-    and counted == [worker]
-    and is_idle(worker, census)
-}
-
-spec fn records_all(evictions: Evictions) -> Bool {
-  every Evictions.send(_, worker, signal, _) returned answer {
-    answer != :done or (evictions.terminated.has(worker) and has_sent(evictions, worker, signal))
-  }
-}
-
-spec fn records_only(worker: ProcessId, evictions: Evictions, earlier: Evictions) -> Bool {
-  records_all(evictions)
-    and has_kept(evictions, earlier)
-    and every other, _ in evictions.terminated { other == worker or earlier.terminated.has(other) }
-}
-
-spec fn evicted_are_gone() -> Bool {
-  last procfs.look returned some(look)
-    and every Evictions.send(_, worker, _, _) returned answer {
-      answer != :done or look.children.get(worker) is none | some(:exited)
-    }
-}
-
-spec fn are_all_old(evictions: Evictions, handover: Handover) -> Bool {
-  every worker, _ in evictions.terminated {
-    any sent in handover.history.reloads { worker.started < sent }
-  }
 }
 
 fn Follower.watch(self, edit state: RunState) -> Verdict {
@@ -372,10 +263,6 @@ fn is_out_of_time(handover: Handover, at: Ticks, began: Ticks, timeout: Ticks) -
   claim result == (at >= deadline(began, handover.history.reloads, timeout))
 
   at - began >= timeout and handover.history.reloads.all(sent => at - sent >= timeout)
-}
-
-spec fn deadline(began: Int, reloads: [Ticks], timeout: Int) -> Int {
-  max(began, reloads.max() else began) + timeout
 }
 
 fn RunState.print_evictions(self, workers: [ProcessId]) {

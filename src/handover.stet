@@ -157,11 +157,6 @@ fn has_unseen_death(earlier: Look, later: Look, trial: Ticks) -> Bool {
 fn Handover.deaths_by(self, later: Look, trial: Ticks) -> Size {
   claim result == death_count(@look, later, @history, trial)
 
-  // While no worker exits, none has died.
-  claim if every child, _ in @look.children { later.children.has(child) } {
-    result == 0 or later.children.values().has(:exiting) or later.children.values().has(:exited)
-  }
-
   lost = @new_workers().count(worker => {
     later.children.get(worker) is none | some(:exiting | :exited)
       and not has_outlived(worker, trial, @look.at)
@@ -185,33 +180,28 @@ fn Handover.dead_on_arrival(self, later: Look, trial: Ticks) -> Size {
 
 // Returns none while it's too early to say.
 pub fn Handover.verdict(self, goal: Goal, is_out_of_time: Bool) -> Verdict? {
+  // Each of these is exact, so in every other case it's :incomplete.
   claim (result == :complete)
     == (no_old_worker_is_left(self) and has_survivors(self, goal) and fits(self, goal))
-
-  claim (result == :crowded)
-    == (is_out_of_time
-      and no_old_worker_is_left(self)
-      and has_survivors(self, goal)
-      and not fits(self, goal))
-
-  claim if is_out_of_time { result is not none }
-  claim if result == :stalled { is_out_of_time and not no_old_worker_is_left(self) }
-  claim if is_out_of_time and has_survivors(self, goal) {
-    result == :complete or result == :stalled or result == :crowded
-  }
-
-  claim if result == :incomplete { is_out_of_time }
 
   // The wait only ends early for as many deaths as the user allows.
   claim (result == :dying)
     == (not has_survivors(self, goal)
       and (@deaths >= goal.max_deaths or (is_out_of_time and @deaths + @unseen_deaths >= 2)))
 
+  claim (result is none) == (not is_out_of_time and result != :complete and result != :dying)
+  claim (result == :crowded)
+    == (is_out_of_time
+      and no_old_worker_is_left(self)
+      and has_survivors(self, goal)
+      and not fits(self, goal))
+
   // Old workers aren't blamed unless there are enough new ones to replace them.
-  claim if result == :stalled or result == :incomplete {
-    (result == :stalled)
-      == (not no_old_worker_is_left(self) and running_count(self) >= goal.workers)
-  }
+  claim (result == :stalled)
+    == (is_out_of_time
+      and result != :dying
+      and not no_old_worker_is_left(self)
+      and running_count(self) >= goal.workers)
 
   has_drained = @has_drained()
   has_passed_trial = @survivors(goal.trial) >= goal.workers
