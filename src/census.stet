@@ -1,12 +1,12 @@
 // Finds out what each old worker is still finishing. No verdict depends on it, so a descriptor list
 // that can't be read is reported, and doesn't stop the run.
-import ./descriptors { Held, Holdings, Inode, SharedSockets, sockets_of }
+import ./descriptors { Inode, Listing, SharedSockets, SocketCount, sockets_of }
 import ./processes { ProcessId }
 
-pub type Finding = holds(Holdings) | just_exited | unknown(reason: Text)
-pub type Census = Map<ProcessId, Finding>
+// What came of reading a worker. Its sockets are first listed, and then counted.
+pub type Finding<T> = found(T) | just_exited | unknown(reason: Text)
 
-type Listing = held(Held) | exited | unreadable(reason: Text)
+pub type Census = Map<ProcessId, Finding<SocketCount>>
 
 // The master's list is read both before and after the workers', since in between it may close a
 // socket, or open one and hand it out, as nginx does for each worker that it starts.
@@ -25,9 +25,9 @@ pub fn take_census(edit shared: SharedSockets, master: ProcessId, workers: [Proc
   // said to have none if its descriptors were steady.
   claim every worker in workers { result.has(worker) }
   claim every worker, finding in result {
-    if finding is :holds(holdings) {
-      any list_sockets(process) returned :held(held) {
-        process == worker and are_connections(holdings.connections, held, shared)
+    if finding is :found(count) {
+      any list_sockets(process) returned :found(listing) {
+        process == worker and are_connections(count.connections, listing, shared)
       }
     }
   }
@@ -38,11 +38,11 @@ pub fn take_census(edit shared: SharedSockets, master: ProcessId, workers: [Proc
   }
 
   problem_before = read_master(edit shared, master)
-  var listings = Map<ProcessId, Listing>()
+  var listings = Map<ProcessId, Finding<Listing<Inode>>>()
   for at, worker in workers {
     invariant every listed in workers[..at] { listings.has(listed) }
-    invariant every listed, listing in listings {
-      any list_sockets(process) returned found { process == listed and found == listing }
+    invariant every listed, finding in listings {
+      any list_sockets(process) returned answer { process == listed and answer == finding }
     }
 
     listings[worker] = list_sockets(worker)
@@ -50,16 +50,20 @@ pub fn take_census(edit shared: SharedSockets, master: ProcessId, workers: [Proc
 
   problem = read_master(edit shared, master) else problem_before
   var census = Census()
-  for worker, listing in listings {
-    invariant every listed, _ in listings { _rest.has(listed) or census.has(listed) }
-    invariant every judged, finding in census {
-      if finding is :holds(holdings) {
-        listings.get(judged) is some(:held(held))
-          and are_connections(holdings.connections, held, shared)
+  for worker, listed in listings {
+    invariant every other, _ in listings { _rest.has(other) or census.has(other) }
+    invariant every counted, finding in census {
+      if finding is :found(count) {
+        listings.get(counted) is some(:found(listing))
+          and are_connections(count.connections, listing, shared)
       }
     }
 
-    census[worker] = if problem is some(reason) { :unknown(reason) } else { judge(listing, shared) }
+    census[worker] = if problem is some(reason) {
+      :unknown(reason)
+    } else {
+      count_sockets(listed, shared)
+    }
   }
 
   census
@@ -67,16 +71,20 @@ pub fn take_census(edit shared: SharedSockets, master: ProcessId, workers: [Proc
 
 // Returns none if they couldn't be counted.
 pub fn connections_of(worker: ProcessId, census: Census) -> Size? {
-  if census.get(worker) is some(:holds(holdings)) { holdings.connections.size } else { none }
+  if census.get(worker) is some(:found(count)) { count.connections.size } else { none }
 }
 
 spec fn was_seen_in_master(socket: Inode) -> Bool {
-  any SharedSockets.remember(_, held) returned _ { held.has(socket) }
+  any SharedSockets.remember(_, inodes) returned _ { inodes.has(socket) }
 }
 
-spec fn are_connections(connections: [Inode], held: Held, shared: SharedSockets) -> Bool {
-  (held.is_steady or not connections.is_empty()) and every socket: Inode {
-    connections.has(socket) == (held.sockets.has(socket) and not shared.inodes.has(socket))
+spec fn are_connections(
+  connections: [Inode],
+  listing: Listing<Inode>,
+  shared: SharedSockets,
+) -> Bool {
+  (listing.is_steady or not connections.is_empty()) and every socket: Inode {
+    connections.has(socket) == (listing.items.has(socket) and not shared.inodes.has(socket))
   }
 }
 
@@ -87,38 +95,38 @@ pub fn read_master(edit shared: SharedSockets, master: ProcessId) -> Text? {
   claim every socket: Inode {
     shared.inodes.has(socket)
       == ((old shared.inodes).has(socket)
-        or any sockets_of returned some(held) { held.sockets.has(socket) })
+        or any sockets_of returned some(listing) { listing.items.has(socket) })
   }
 
-  held = sockets_of(master) catch e { return "{e}" }
-  shared.remember((held else return "the master has exited").sockets)
+  listing = sockets_of(master) catch e { return "{e}" }
+  shared.remember((listing else return "the master has exited").items)
   none
 }
 
-fn list_sockets(worker: ProcessId) -> Listing {
-  claim if result is :held(held) { sockets_of(worker) returned some(held) }
-  claim (result is :exited) == (sockets_of(worker) returned none)
+fn list_sockets(worker: ProcessId) -> Finding<Listing<Inode>> {
+  claim if result is :found(listing) { sockets_of(worker) returned some(listing) }
+  claim (result is :just_exited) == (sockets_of(worker) returned none)
 
-  held = sockets_of(worker) catch e { return :unreadable("{e}") }
-  :held(held else return :exited)
+  listing = sockets_of(worker) catch e { return :unknown("{e}") }
+  :found(listing else return :just_exited)
 }
 
-fn judge(listing: Listing, shared: SharedSockets) -> Finding {
-  claim (result is :holds(_))
-    == (listing is :held(held)
-      and (held.is_steady or any socket in held.sockets { not shared.inodes.has(socket) }))
+fn count_sockets(listed: Finding<Listing<Inode>>, shared: SharedSockets) -> Finding<SocketCount> {
+  claim (result is :found(_))
+    == (listed is :found(listing)
+      and (listing.is_steady or any socket in listing.items { not shared.inodes.has(socket) }))
 
-  claim if result is :holds(holdings) and listing is :held(held) {
-    are_connections(holdings.connections, held, shared)
+  claim if result is :found(count) and listed is :found(listing) {
+    are_connections(count.connections, listing, shared)
   }
 
-  match listing {
-    :held(held) => {
-      holdings = shared.sort_out(held.sockets)
-      if held.is_steady or not holdings.connections.is_empty() { return :holds(holdings) }
+  match listed {
+    :found(listing) => {
+      count = shared.sort_out(listing.items)
+      if listing.is_steady or not count.connections.is_empty() { return :found(count) }
       :unknown("its descriptors changed while they were being counted")
     }
-    :exited => :just_exited
-    :unreadable(reason) => :unknown(reason)
+    :just_exited => :just_exited
+    :unknown(reason) => :unknown(reason)
   }
 }

@@ -22,7 +22,7 @@ test "only sockets are listed, and each of them once" {
   // An epoll descriptor also names the inodes that it watches.
   watched = "tfd:        3 events:       19 data: 3  pos:0 ino:384 sdev:8\n"
   Fs.files[descriptor_path(11, 6)] = concat([descriptor_info(15, 1057), watched])
-  expect sockets_of(worker) == Held { sockets: [800, 900] }
+  expect sockets_of(worker) == Listing { items: [800, 900] }
 }
 
 test "every socket is listed, however many there are" {
@@ -31,21 +31,21 @@ test "every socket is listed, however many there are" {
     Fs.files[descriptor_path(11, 3 + at)] = socket_info(Int(inode))
   }
 
-  held = sockets_of(worker) else panic("the worker is running")
-  expect held.sockets.size == 6000 and held == Held { sockets: inodes }
+  listing = sockets_of(worker) else panic("the worker is running")
+  expect listing.items.size == 6000 and listing == Listing { items: inodes }
 }
 
 test "a file's inode may take all 64 bits" {
   inode = each("9223372036854775808", "18446744073709551615")
   Fs.files[descriptor_path(11, 2)] = concat(["pos:\t0\nflags:\t02\nmnt_id:\t32\nino:\t{inode}\n"])
   Fs.files[descriptor_path(11, 3)] = socket_info(900)
-  expect sockets_of(worker) == Held { sockets: [900] }
+  expect sockets_of(worker) == Listing { items: [900] }
 }
 
 test "a process whose main thread has exited still has its sockets" {
   io.make_folders("/proc/11/task/11/fdinfo")
   Fs.files["/proc/11/task/12/fdinfo/3"] = socket_info(900)
-  expect sockets_of(worker) == Held { sockets: [900] }
+  expect sockets_of(worker) == Listing { items: [900] }
 }
 
 test "a stranger's sockets aren't taken for a worker's" {
@@ -71,7 +71,7 @@ test "a descriptor that's closed as it's read doesn't cut the list short" {
     Fs.files[descriptor_path(11, number)] = socket_info(900 + number)
   }
 
-  (held, _) = tasks.all(
+  (listing, _) = tasks.all(
     () => with Fs = (SlowFile { path: descriptor_path(11, 4) }) { sockets_of(worker) },
     () => {
       _ = tasks.sleep(500ms)
@@ -79,7 +79,7 @@ test "a descriptor that's closed as it's read doesn't cut the list short" {
     },
   )
 
-  expect held == Held { sockets: [903, 905], is_steady: false }
+  expect listing == Listing { items: [903, 905], is_steady: false }
 }
 
 test "one that's missing when it's read isn't steady, even if its number is then used again" {
@@ -87,7 +87,7 @@ test "one that's missing when it's read isn't steady, even if its number is then
     Fs.files[descriptor_path(11, number)] = socket_info(900 + number)
   }
 
-  (held, _) = tasks.all(
+  (listing, _) = tasks.all(
     () => with Fs = (SlowFile { path: descriptor_path(11, 4) }) { sockets_of(worker) },
     () => {
       _ = tasks.sleep(500ms)
@@ -95,7 +95,7 @@ test "one that's missing when it's read isn't steady, even if its number is then
     },
   )
 
-  expect held == Held { sockets: [903], is_steady: false }
+  expect listing == Listing { items: [903], is_steady: false }
 }
 
 test "a thread that exits as its list is read doesn't cut it short" {
@@ -106,7 +106,7 @@ test "a thread that exits as its list is read doesn't cut it short" {
     }
   }
 
-  (held, _) = tasks.all(
+  (listing, _) = tasks.all(
     () => with Fs = (SlowFile { path: "/proc/11/task/100/fdinfo/4" }) { sockets_of(worker) },
     () => {
       _ = tasks.sleep(500ms)
@@ -114,7 +114,7 @@ test "a thread that exits as its list is read doesn't cut it short" {
     },
   )
 
-  expect held == Held { sockets: [903, 904, 905] }
+  expect listing == Listing { items: [903, 904, 905] }
 }
 
 test "every socket is listed as long as one thread is left, whenever the others exit" {
@@ -127,7 +127,7 @@ test "every socket is listed as long as one thread is left, whenever the others 
 
   survivor = each(threads)
   slow = SlowFile { path: "/proc/11/task/{each(threads)}/fdinfo/{each(3..6)}" }
-  (held, _) = tasks.all(
+  (listing, _) = tasks.all(
     () => with Fs = slow { sockets_of(worker) },
     () => {
       _ = tasks.sleep(500ms)
@@ -140,14 +140,14 @@ test "every socket is listed as long as one thread is left, whenever the others 
     },
   )
 
-  expect held == Held { sockets: [903, 904, 905] }
+  expect listing == Listing { items: [903, 904, 905] }
 }
 
 test "our own files don't pass for the socket that we compare with" {
   Fs.files[descriptor_path(Process.pid(), 0)] = descriptor_info(32, 5)
   Fs.files[descriptor_path(11, 0)] = descriptor_info(32, 700)
   Fs.files[descriptor_path(11, 3)] = socket_info(900)
-  expect sockets_of(worker) == Held { sockets: [900] }
+  expect sockets_of(worker) == Listing { items: [900] }
 
   _ = Fs.files.swap_remove(descriptor_path(Process.pid(), 3))
   expect sockets_of(worker) fails error.Error { .. }
@@ -157,5 +157,5 @@ test "a listener stays shared after the master has closed it" {
   var shared = SharedSockets.new()
   shared.remember([1, 2])
   shared.remember([2, 3])
-  expect shared.sort_out([1, 2, 3, 4]) == Holdings { connections: [4], shared: 3 }
+  expect shared.sort_out([1, 2, 3, 4]) == SocketCount { connections: [4], shared: 3 }
 }

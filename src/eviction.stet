@@ -121,7 +121,7 @@ spec fn is_due(worker: ProcessId, handover: Handover, policy: Policy, census: Ce
 }
 
 pub spec fn is_idle(worker: ProcessId, census: Census) -> Bool {
-  census.get(worker) is some(:holds(holdings)) and holdings.connections.is_empty()
+  census.get(worker) is some(:found(count)) and count.connections.is_empty()
 }
 
 pub spec fn is_due_by_time(worker: ProcessId, handover: Handover, policy: Policy) -> Bool {

@@ -6,7 +6,7 @@ import system { FsError }
 import tasks
 import unix { FakeProcess }
 import ./census { Finding, take_census }
-import ./descriptors { SharedSockets }
+import ./descriptors { SharedSockets, SocketCount }
 import ./fake_proc { FakeStatus, disk_with_server, exiting_flags, master, socket_info }
 import ./processes { ProcessId }
 import ./procfs
@@ -74,7 +74,7 @@ fn reap(call: Int, lag: Int) {
 // Call 3 reads the thread's state, and call 4 the process's command line.
 fn is_read_in_time(call: Int, lag: Int) -> Bool { call > 3 and call + lag > 4 }
 
-fn count() -> Finding {
+fn count() -> Finding<SocketCount> {
   var shared = SharedSockets.new()
   take_census(edit shared, master, [worker])[worker]
 }

@@ -1,6 +1,7 @@
 // Words what has happened for the person who's waiting.
 import unix { SignalKind }
 import ./census { Census, Finding }
+import ./descriptors { SocketCount }
 import ./eviction { Evictions, in_turn }
 import ./handover { Goal, Handover, Verdict }
 import ./processes { ProcessId, Ticks, tick }
@@ -38,9 +39,9 @@ pub fn changes(before: Handover, after: Handover) -> List<Text> {
 pub fn drain_changes(handover: Handover, before: Census, after: Census) -> List<Text> {
   var lines = List<Text>()
   for worker, finding in after {
-    :holds(now) = finding else continue
+    :found(now) = finding else continue
     count = now.connections.size
-    if before.get(worker) is some(:holds(was)) and was.connections.size == count { continue }
+    if before.get(worker) is some(:found(was)) and was.connections.size == count { continue }
     lines.push("{name(handover, worker)} is finishing {connections(count)}")
   }
 
@@ -117,17 +118,17 @@ pub fn attempt(
 }
 
 // The sockets are named by their inodes, which `ss -e` shows beside their addresses.
-fn describe(finding: Finding) -> Text {
+fn describe(finding: Finding<SocketCount>) -> Text {
   match finding {
     :just_exited => "it has just exited"
     :unknown(reason) => "its connections are unknown: {reason}"
-    :holds(holdings) => {
-      count = holdings.connections.size
+    :found(sockets) => {
+      count = sockets.connections.size
       named =
-        holdings.connections.first_items(max_sockets_named).map(inode => "ino:{inode}").join(" ")
+        sockets.connections.first_items(max_sockets_named).map(inode => "ino:{inode}").join(" ")
       more = if count > max_sockets_named { " ..." } else { "" }
       own = if count == 0 { "no connections" } else { "{connections(count)} ({named}{more})" }
-      "{own}, and {holdings.shared.with_noun("socket", "sockets")} shared with the master"
+      "{own}, and {sockets.shared.with_noun("socket", "sockets")} shared with the master"
     }
   }
 }

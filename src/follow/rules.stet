@@ -121,8 +121,8 @@ spec fn are_all_old(evictions: Evictions, handover: Handover) -> Bool {
 }
 
 spec fn remembers_all(shared: SharedSockets) -> Bool {
-  every SharedSockets.remember(_, held) returned _ {
-    every socket in held { shared.inodes.has(socket) }
+  every SharedSockets.remember(_, inodes) returned _ {
+    every socket in inodes { shared.inodes.has(socket) }
   }
 }
 
