@@ -51,14 +51,14 @@ pub fn SharedSockets.sort_out(self, worker_sockets: [Inode]) -> SocketCount {
 pub fn sockets_of(process: ProcessId) -> Listing<Inode>? {
   mount = socket_mount()
   descriptors = descriptors_of(process.pid) catch e {
-    _ = try procfs.live_status(process)  // Its exit may have been the cause.
+    _ = try procfs.status_if_still_there(process)  // Its exit may have been the cause.
     fail e
   }
 
   inodes = descriptors.items.filter(each => each.mount == mount).map(each => each.inode)
 
   // Otherwise the list may be cut short, or be that of a stranger who has taken the pid.
-  _ = try procfs.live_status(process)
+  _ = try procfs.status_if_still_there(process)
   Listing { items: Set.of(inodes).keys().sorted(), is_steady: descriptors.is_steady }
 }
 

@@ -2,7 +2,7 @@
 import system { FsError }
 import unix { SignalKind }
 import ./census { Census, connections_of }
-import ./handover { Goal, Handover, fits, has_survivors, is_newest }
+import ./handover { Goal, Handover, fits, has_enough_survivors, is_newest }
 import ./processes { Look, ProcessId, Ticks }
 import ./procfs
 
@@ -114,7 +114,8 @@ pub spec fn has_kept(evictions: Evictions, earlier: Evictions) -> Bool {
     and every worker in earlier.killed { evictions.killed.has(worker) }
 }
 
-// The rest are from the tickets' words, and use none of the code above.
+// The rest say who may be evicted, as README.md does. They use none of the code above, so that one
+// slip can't change both.
 spec fn is_due(worker: ProcessId, handover: Handover, policy: Policy, census: Census) -> Bool {
   is_due_by_time(worker, handover, policy)
     or (policy.evicts_idle and not is_newest(worker, handover.history) and is_idle(worker, census))
@@ -137,6 +138,6 @@ pub spec fn is_due_by_time(worker: ProcessId, handover: Handover, policy: Policy
 pub spec fn can_be_spared(worker: ProcessId, handover: Handover, goal: Goal) -> Bool {
   handover.look.children.get(worker) is some(:working | :stopped)
     and not is_newest(worker, handover.history)
-    and has_survivors(handover, goal)
+    and has_enough_survivors(handover, goal)
     and fits(handover, goal)
 }

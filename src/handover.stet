@@ -42,7 +42,7 @@ pub fn has_outlived(worker: ProcessId, trial: Ticks, at: Ticks) -> Bool {
 
 // Returns whether the newest reload has a worker that's running past the trial.
 pub fn has_taken(history: History, look: Look, trial: Ticks) -> Bool {
-  claim result == has_survivor(history, look, trial)
+  claim result == has_any_survivor(history, look, trial)
 
   look.children.any((child, state) => {
     state == :working and not history.is_old(child.started) and has_outlived(child, trial, look.at)
@@ -94,7 +94,7 @@ pub fn Handover.has_drained(self) -> Bool {
 
 // Returns whether the new workers meet the goal, so that only old ones can prevent success.
 pub fn Handover.can_spare_old_workers(self, goal: Goal) -> Bool {
-  claim result == (has_survivors(self, goal) and fits(self, goal))
+  claim result == (has_enough_survivors(self, goal) and fits(self, goal))
 
   @survivors(goal.trial) >= goal.workers and @new_workers().size <= goal.max_workers
 }
@@ -182,18 +182,18 @@ fn Handover.dead_on_arrival(self, later: Look, trial: Ticks) -> Size {
 pub fn Handover.verdict(self, goal: Goal, is_out_of_time: Bool) -> Verdict? {
   // Each of these is exact, so in every other case it's :incomplete.
   claim (result == :complete)
-    == (no_old_worker_is_left(self) and has_survivors(self, goal) and fits(self, goal))
+    == (no_old_worker_is_left(self) and has_enough_survivors(self, goal) and fits(self, goal))
 
   // The wait only ends early for as many deaths as the user allows.
   claim (result == :dying)
-    == (not has_survivors(self, goal)
+    == (not has_enough_survivors(self, goal)
       and (@deaths >= goal.max_deaths or (is_out_of_time and @deaths + @unseen_deaths >= 2)))
 
   claim (result is none) == (not is_out_of_time and result != :complete and result != :dying)
   claim (result == :crowded)
     == (is_out_of_time
       and no_old_worker_is_left(self)
-      and has_survivors(self, goal)
+      and has_enough_survivors(self, goal)
       and not fits(self, goal))
 
   // Old workers aren't blamed unless there are enough new ones to replace them.
@@ -222,14 +222,15 @@ pub fn Handover.verdict(self, goal: Goal, is_out_of_time: Bool) -> Verdict? {
   if not has_drained and has_new_generation { :stalled } else { :incomplete }
 }
 
-// The three conditions of success, from the spec's words. They use none of the helpers above.
+// The rest define the terms in the claims. They use none of the code above, so that one slip can't
+// change both. The first three are the conditions of success.
 pub spec fn no_old_worker_is_left(handover: Handover) -> Bool {
   every child, state in handover.look.children {
     state is :helping | :exited or every sent in handover.history.reloads { sent <= child.started }
   }
 }
 
-pub spec fn has_survivors(handover: Handover, goal: Goal) -> Bool {
+pub spec fn has_enough_survivors(handover: Handover, goal: Goal) -> Bool {
   survivor_count(handover, goal.trial) >= goal.workers
 }
 
@@ -237,6 +238,7 @@ pub spec fn fits(handover: Handover, goal: Goal) -> Bool {
   newcomer_count(handover) <= goal.max_workers
 }
 
+// A survivor is a new worker that's running past its trial.
 pub spec fn survivor_count(handover: Handover, trial: Int) -> Int {
   handover.look.children.keys().count(child => {
     handover.look.children.get(child) == :working
@@ -245,7 +247,7 @@ pub spec fn survivor_count(handover: Handover, trial: Int) -> Int {
   })
 }
 
-pub spec fn has_survivor(history: History, look: Look, trial: Int) -> Bool {
+pub spec fn has_any_survivor(history: History, look: Look, trial: Int) -> Bool {
   any child, state in look.children {
     state == :working and is_newest(child, history) and child.started + trial < look.at
   }

@@ -75,7 +75,7 @@ fn signal_named(name: Str) -> SignalKind? {
 
 fn ticks_for(wait: Wait) -> Ticks { wait.micros().ceil_div(tick.micros()) }
 
-// An unrecorded reload ends a whole set of new workers early, so two sets aren't yet a crash loop.
+// Turns the options into a plan, with their defaults filled in and their times in ticks.
 fn plan_for(options: Options) -> Plan {
   claim is_asked_for(result, options)
 
@@ -85,6 +85,8 @@ fn plan_for(options: Options) -> Plan {
       workers: options.workers,
       max_workers: options.max_workers else options.workers,
       trial: ticks_for(options.trial),
+      // A reload that we can't see ends a whole set of new workers early, so even two sets of
+      // deaths aren't yet a crash loop.
       max_deaths: options.max_deaths else (3 * options.workers),
     },
     signal: if options.no_signal { none } else { signal },

@@ -1,4 +1,5 @@
-// Reads processes from /proc.
+// Reads processes from /proc. A process is still there until it has exited, but a worker or a
+// thread is only live until it begins to exit.
 import io
 import unix { SignalKind }
 import ./processes { ChildState, Look, Pid, ProcessId, Ticks, tick }
@@ -40,14 +41,14 @@ pub fn status(pid: Pid) -> Status? {
 }
 
 // Returns none once that process has exited, even if another now has its pid.
-pub fn live_status(process: ProcessId) -> Status? {
+pub fn status_if_still_there(process: ProcessId) -> Status? {
   found = try status(process.pid)
   if found.id == process and not found.has_exited { found } else { none }
 }
 
 // Returns none as soon as it's exiting or dumping core, since it will never run again.
 pub fn running_status(process: ProcessId) -> Status? {
-  found = try live_status(process)
+  found = try status_if_still_there(process)
   if live_thread(found) is none { none } else { found }
 }
 
@@ -142,7 +143,7 @@ pub fn look(
 // Returns whether a worker is still the master's, and has neither begun to exit nor turned out to
 // be a helper since it was seen.
 pub fn is_live_worker(worker: ProcessId, master: ProcessId, helpers: [Text]) -> Bool {
-  child = live_status(worker) else return false
+  child = status_if_still_there(worker) else return false
   child.parent == master.pid and state_of(child, helpers, was_helper: false) is :working | :stopped
 }
 
@@ -172,7 +173,7 @@ fn pids_in(names: [Text]) -> List<Pid> {
 }
 
 // Returns whether a process has a handler for a signal, or blocks it so as to read it later. Each
-// thread has its own mask, and the signal goes to any live one that doesn't block it.
+// thread has its own mask, and the signal goes to any that's still there and doesn't block it.
 pub fn expects_signal(pid: Pid, signal: SignalKind) -> Bool {
   path: Path = "/proc/{pid}/status"
   lines = read_if_present(path) else return false

@@ -4,7 +4,7 @@ import io
 import json
 import tasks
 import unix { SignalKind }
-import ./handover { has_survivor, has_taken }
+import ./handover { has_any_survivor, has_taken }
 import ./history { History, only_grew_after }
 import ./processes { Look, ProcessId, Ticks, tick }
 import ./procfs
@@ -112,7 +112,8 @@ pub fn Server.reload(
       and only_grew_after(result, earlier, 0)
       and (earlier.reloads.is_empty()
         or (last procfs.look returned some(look)
-          and result.skipped.has(earlier.reloads.size) == not has_survivor(earlier, look, trial)))
+          and result.skipped.has(earlier.reloads.size)
+            == not has_any_survivor(earlier, look, trial)))
   }
 
   // One that can't be sent judges nothing.
