@@ -255,7 +255,7 @@ fn look_at(
   earlier: read Look? = none,
   evicted: [ProcessId] = [],
 ) -> Look {
-  server.look(plan.helpers, earlier, evicted)
+  server.look(plan.helpers, earlier).with_renamed(evicted)
 }
 
 // An overlapping reload restarts the clock, since its workers need time for their own trial.

@@ -88,7 +88,7 @@ pub fn Handover.has_drained(self) -> Bool {
   claim result == no_old_worker_is_left(self)
 
   not @look.children.any((child, state) => {
-    state is :working | :stopped | :exiting and @history.is_old(child.started)
+    state is :working | :stopped | :exiting | :renamed and @history.is_old(child.started)
   })
 }
 

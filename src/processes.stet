@@ -10,11 +10,20 @@ pub type Pid = Int where it > 0
 // Pids are reused, so it takes the start time too to name a process.
 pub data ProcessId { pid: Pid, started: Ticks }
 
-// A worker that's stopped, by a signal or a debugger, serves nobody until it continues. One that's
-// exiting will serve nobody again, but keeps its sockets while it dumps core or frees its memory,
-// which can take seconds. A child that has exited is listed until the master reaps it, but holds
-// nothing open. A helper is one that the user has said isn't a worker, such as a cache manager.
-pub type ChildState = working | stopped | exiting | helping | exited
+pub type ChildState =
+  | working
+  // It's stopped by a signal or a debugger, and serves nobody until it continues.
+  | stopped
+  // It will serve nobody again, but keeps its sockets while it dumps core or frees its memory,
+  // which can take seconds.
+  | exiting
+  // The user has said that it isn't a worker. It may be a cache manager, for example.
+  | helping
+  // It was evicted, and now has a helper's command line. It's still there, but is sent nothing
+  // more.
+  | renamed
+  // It's listed until the master reaps it, but holds nothing open.
+  | exited
 
 // A master's children. Each had started by `at`, and was in that state at some time from then until
 // `ended`.
@@ -36,9 +45,25 @@ pub fn Look.has_live_worker(self, child: ProcessId) -> Bool {
 }
 
 pub fn Look.has_worker(self, child: ProcessId) -> Bool {
-  @children.get(child) is some(:working | :stopped | :exiting)
+  @children.get(child) is some(:working | :stopped | :exiting | :renamed)
 }
 
 pub fn Look.workers(self) -> List<ProcessId> {
   @children.keys().filter(child => @has_worker(child))
+}
+
+// An evicted worker can't get away by passing for a helper.
+pub fn Look.with_renamed(take self, evicted: [ProcessId]) -> Look {
+  claim identical(result, Look { ..old self, children: result.children })
+  claim result.children.keys() == (old self).children.keys()
+  claim every child, state in (old self).children {
+    result.children.get(child)
+      == if state == :helping and evicted.has(child) { ChildState.renamed } else { state }
+  }
+
+  for worker in evicted {
+    if @children.get(worker) == :helping { @children[worker] = :renamed }
+  }
+
+  self
 }

@@ -53,18 +53,11 @@ pub fn running_status(process: ProcessId) -> Status? {
 }
 
 // Returns none if the master isn't running. A child is a helper if its command line contains one of
-// `helpers`, or if it was one in the `earlier` look and no longer has a command line. But an
-// `evicted` worker can't get away by renaming itself. It then counts as exiting, and so as still
-// there.
+// `helpers`, or if it was one in the `earlier` look and no longer has a command line.
 //
 // It reads every process, because /proc/PID/task/TID/children may leave out a live child while its
 // siblings are exiting, and an old worker that's left out would pass for gone.
-pub fn look(
-  master: ProcessId,
-  helpers: [Text] = [],
-  earlier: read Look? = none,
-  evicted: [ProcessId] = [],
-) -> Look? {
+pub fn look(master: ProcessId, helpers: [Text] = [], earlier: read Look? = none) -> Look? {
   // The time is taken first, so whoever had started by then is listed. It's taken again last.
   claim before io.list_names(_) { now returned _ and now.calls.size == 1 }
   claim before status(_) { now.calls.size == 1 }
@@ -95,15 +88,9 @@ pub fn look(
   claim if succeeds and result is some(seen) {
     every id, state in seen.children {
       any state_of(child, given) returned found {
-        child.id == id
-          and given == helpers
-          and state == if found == :helping and evicted.has(id) { :exiting } else { found }
+        child.id == id and given == helpers and state == found
       }
     }
-  }
-
-  claim if succeeds and result is some(seen) {
-    every id in evicted { seen.children.get(id) != :helping }
   }
 
   claim if succeeds and result is some(seen) { seen.may_have_helpers == (helpers.size > 0) }
@@ -124,8 +111,7 @@ pub fn look(
     child = status(pid) else continue
     if child.parent != master.pid or child.id.started > at { continue }
     was_helper = earlier is some(seen) and seen.children.get(child.id) == :helping
-    state = state_of(child, helpers, was_helper)
-    children[child.id] = if state == :helping and evicted.has(child.id) { :exiting } else { state }
+    children[child.id] = state_of(child, helpers, was_helper)
   }
 
   // A master that exited during the scan has lost its children to another parent.
@@ -217,6 +203,7 @@ fn state_of(child: Status, helpers: [Text], was_helper: Bool) -> ChildState {
   }
 
   claim if succeeds { read_if_present never failed }
+  claim if succeeds { result != :renamed }
   claim if helpers.is_empty() and succeeds { result != :helping }
   claim if helpers.is_empty() and not child.is_thread_exiting { succeeds }
   claim if succeeds and result is :working | :stopped | :exiting {

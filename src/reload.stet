@@ -32,13 +32,8 @@ pub fn Server.check_master(self) {
 }
 
 // Fails unless the master is running. The arguments are those of procfs.look.
-pub fn Server.look(
-  self,
-  helpers: [Text],
-  earlier: read Look? = none,
-  evicted: [ProcessId] = [],
-) -> Look {
-  procfs.look(@master, helpers, earlier, evicted) else fail MasterGone {}
+pub fn Server.look(self, helpers: [Text], earlier: read Look? = none) -> Look {
+  procfs.look(@master, helpers, earlier) else fail MasterGone {}
 }
 
 // Any reload that this leaves out will begin after the present tick. So call it after a look, and

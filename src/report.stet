@@ -26,7 +26,7 @@ pub fn changes(before: Handover, after: Handover) -> List<Text> {
 
   for worker in before.look.workers() {
     match after.look.children.get(worker) {
-      some(:working | :stopped | :exiting) => {}
+      some(:working | :stopped | :exiting | :renamed) => {}
       some(:helping) => lines.push("process {worker.pid} is a helper, and not a worker")
       some(:exited) | none => lines.push("{name(after, worker)} is gone")
     }

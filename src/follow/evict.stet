@@ -97,7 +97,7 @@ inline fn Follower.take_turn(
 }
 
 // Returns the time of a new look, or none if it finds that the old workers can't be spared. That
-// only depends on the new workers, so it doesn't matter here what becomes of the evicted ones. Any
+// only depends on the new workers, so unlike look_at, this needn't mark the evicted ones. Any
 // deaths are left for the next regular look to count.
 inline fn Follower.look_again(self, handover: Handover) -> Ticks? {
   latest = handover.as_of(@server.look(@plan.helpers, handover.look))

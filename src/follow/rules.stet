@@ -7,8 +7,13 @@ spec fn is_last_verdict(verdict: Verdict, goal: Goal) -> Bool {
   last Handover.verdict(_, used, _) returned some(reached) and reached == verdict and used == goal
 }
 
+// That's either just as it was found, or with the evicted workers marked.
 spec fn is_latest_look(look: Look) -> Bool {
-  last procfs.look returned some(found) and identical(look, found)
+  last procfs.look returned some(found)
+    and (identical(look, found)
+      or (last Look.with_renamed(given, _) returned marked
+        and identical(given, found)
+        and identical(look, marked)))
 }
 
 // A history from before the look could miss a reload, whose old workers would then pass for new.
