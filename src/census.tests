@@ -1,11 +1,12 @@
 // These tests change a worker's descriptors while they're being counted.
 import fake_net { Network }
 import io
-import sim
 import system
 import tasks
 import unix { FakeProcess }
-import ./fake_proc { descriptor_info, descriptor_path, disk_with_server, master, socket_info }
+import ./fake_proc {
+  descriptor_info, descriptor_path, disk_with_server, master, socket_info, use_exact_times,
+}
 
 const worker = ProcessId { pid: 11, started: 0 }
 const listener = 80
@@ -88,7 +89,7 @@ fn count_now() -> Size? {
 
 // Returns the count, and the worker's table before and after each step. The steps are 10ms apart.
 fn count_during(kinds: [Kind], steps: [Step]) -> (Size?, List<Table>) {
-  sim.set_max_delay(0ms)  // The times are exact, so the fakes mustn't take any.
+  use_exact_times()
   Fs.files[descriptor_path(master.pid, 3)] = socket_info(listener)
   var current = Table {}
   for kind in kinds { current.apply(:open(kind)) }

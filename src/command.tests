@@ -1,11 +1,13 @@
 // These tests play a server by changing a fake /proc, while the real main follows its reload.
 import fake_net { Network }
 import io
-import sim
 import system { FakeEnv, FakeLog, FakeStdout }
 import tasks
 import unix { FakeProcess, SentSignal, SignalKind }
-import ./fake_proc { FakeStatus, disk_with_server, set_state, signal_status, then }
+import ./fake_proc {
+  FakeStatus, disk_with_server, printed, set_command_line, set_state, signal_status, then,
+  use_exact_times,
+}
 import ./main { run_main }
 import ./processes { ProcessId }
 import ./procfs
@@ -25,8 +27,6 @@ fn run_while(arguments: Str, server: concurrent fn() fails io.Error) -> u8 {
   Env.trusts_arguments = true  // A damaged --timeout could have it wait for years.
   tasks.all(() => run_main(), server).0
 }
-
-fn printed() -> List<Text> { Stdout.out.utf8_lossy().lines().map(line => copy line) }
 
 test "success takes as many new workers as -w asks for, and no more than are allowed" {
   (options, expected) = each(
@@ -155,9 +155,9 @@ test "the trial takes 5s and the timeout is 60s, unless they're given" {
 }
 
 test "--ignore leaves out a helper, and --no-signal follows the same reload again" {
-  Fs.files["/proc/12/cmdline"] = concat(["logger", [0]])
+  set_command_line([12], "logger\0")
   expect run_while("10 -w 1 --trial 1s --timeout 2s", () => then(50ms, [21], [11])) == 3
-  Fs.files["/proc/21/cmdline"] = concat(["server", [0]])
+  set_command_line([21], "server\0")
   expect run_while("10 -w 1 --trial 1s --timeout 0s --no-signal", () => {}) == 3
   expect run_while("10 -w 1 --trial 1s --timeout 0s --no-signal --ignore log", () => {}) == 0
   expect ProcessControl.sent_signals.size == 1
@@ -176,7 +176,7 @@ test "a process is signaled unless its pid file was written over a minute before
   has_children: Bool,
   insists: Bool,
 ) {
-  sim.set_max_delay(0ms)  // The times are exact, so the fakes mustn't take any.
+  use_exact_times()
   Fs.files["pid"] = copy "10\n".bytes
   Fs.files["/proc/10/status"] = concat(["SigBlk:\t0\nSigCgt:\t1\n"])
   gap = 1s * started_after_seconds + 500ms

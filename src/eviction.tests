@@ -1,14 +1,14 @@
 // These tests play a server whose old workers stay, while the real main evicts them.
 import fake_net { Network }
 import io
-import sim
 import sockets { FakeSignals }
 import system { FakeEnv, FakeLog, FakeStdout }
 import tasks
 import unix { FakeProcess, SignalKind }
 import ./fake_proc {
-  FakeStatus, SlowFile, begin_exit, descriptor_info, descriptor_path, disk_with_server,
-  exiting_flags, leave_zombie, master, set_state, signal_status, socket_info, then,
+  FakeStatus, SlowFile, begin_exit, close_socket, descriptor_info, descriptor_path,
+  disk_with_server, exiting_flags, leave_zombie, master, open_sockets, printed, set_command_line,
+  set_state, signal_status, then, use_exact_times,
 }
 import ./main { run_main }
 import ./processes { Pid, ProcessId, Ticks }
@@ -38,7 +38,7 @@ fn run_while(
   delay: Duration = 1s,
   once_from: MonotonicTime? = none,
 ) -> Outcome {
-  sim.set_max_delay(0ms)  // The times are exact, so the fakes mustn't take any.
+  use_exact_times()
   Env.arguments = "10 -w 2 --trial {trial} {options}".words().map(word => copy word)
   Env.trusts_arguments = true
   Stdout.out = []
@@ -84,12 +84,6 @@ fn reload_from_another_run(trial: Ticks = 100) {
     panic("it wasn't sent: {e}")
   }
 }
-
-fn open_sockets(pid: Pid, inodes: [Int]) {
-  for inode in inodes { Fs.files[descriptor_path(pid, inode)] = socket_info(inode) }
-}
-
-fn printed() -> List<Text> { Stdout.out.utf8_lossy().lines().map(line => copy line) }
 
 fn due_line(pid: Int, generation: Int = 0) -> Text {
   "  worker {pid} (generation {generation}) is due for eviction, but was sent nothing"
@@ -275,8 +269,8 @@ test "a SIGKILL that can't be sent isn't tried again, and the SIGTERM is still r
 test "SIGTERMs are a gap apart, with the earliest started first, and a helper gets nothing" {
   then(0s, start: [13])
   then(1s, start: [11])
-  for pid in [11, 12, 21, 22] { Fs.files["/proc/{pid}/cmdline"] = copy "server".bytes }
-  Fs.files["/proc/13/cmdline"] = copy "logger".bytes
+  set_command_line([11, 12, 21, 22], "server")
+  set_command_line([13], "logger")
   (option, second, took) = each(("--evict-gap 2s", "3.2s", "3.3s"), ("", "1.1s", "1.2s"))
   expect run_while("--evict-after 0s {option} --timeout 9s --ignore logger", () => reload())
     == Outcome { code: 0, took, signals: ["1.1s term 12", "{second} term 11"] }
@@ -333,7 +327,7 @@ test "after a slow count, the next worker waits for another look, and after a se
 type Change = exits | is_reaped | dumps_core | loses_its_pid | is_orphaned | becomes_a_helper
 
 test "a worker that changes during its count is sent nothing" {
-  for pid in [11, 12, 21, 22] { Fs.files["/proc/{pid}/cmdline"] = copy "server".bytes }
+  set_command_line([11, 12, 21, 22], "server")
   change = each(Change.all)
   orphan = FakeStatus { id: ProcessId { pid: 11, started: 0 }, parent: 1 }
   signals = count_slowly("--timeout 4s --max-workers 3 --ignore logger", () => {
@@ -343,7 +337,7 @@ test "a worker that changes during its count is sent nothing" {
       :dumps_core => begin_exit(11, exiting_flags[1])
       :loses_its_pid => then(0s, start: [11])
       :is_orphaned => Fs.files[orphan.path()] = orphan.line()
-      :becomes_a_helper => Fs.files["/proc/11/cmdline"] = copy "logger".bytes
+      :becomes_a_helper => set_command_line([11], "logger")
     }
   })
 
@@ -361,12 +355,12 @@ test "a stranger that takes the pid at the last moment gets nothing, and isn't r
 }
 
 test "an evicted worker that renames itself to match --ignore is still there" {
-  for pid in [11, 12, 21, 22] { Fs.files["/proc/{pid}/cmdline"] = copy "server".bytes }
+  set_command_line([11, 12, 21, 22], "server")
   options = "--evict-after 0s --kill-after 1s --timeout 4s --ignore cleanup"
   expect run_while(options, stubborn: [12], server: () => {
     reload([11])
     then(1.5s)
-    Fs.files["/proc/12/cmdline"] = copy "cleanup".bytes
+    set_command_line([12], "cleanup")
   }) == Outcome { code: 3, took: "4.0s", signals: ["1.1s term 12"] }
 
   expect printed().has("stalled drain: 1 worker from before the reload won't leave")
@@ -503,7 +497,7 @@ fn Round.play(self, pid: Pid) {
   _ = run_while(options, trial: "{@trial()}s", server: () => {
     if @newcomer == :nobody { return }
     command = if @newcomer == :helper { "logger" } else { "server" }
-    Fs.files["/proc/{pid}/cmdline"] = copy command.bytes
+    set_command_line([pid], command)
     then(1s * @delay(), start: [pid])
     match @newcomer {
       :stopped => set_state(pid, "T")
@@ -552,7 +546,7 @@ fn children_after(rounds: [Round]) -> List<Child> {
 test "whatever became of each reload, a worker's time counts from the first that took" (
   rounds: Rounds,
 ) {
-  for pid in [11, 12] { Fs.files["/proc/{pid}/cmdline"] = copy "server".bytes }
+  set_command_line([11, 12], "server")
   for number, round in rounds { round.play(21 + number) }
   _ = run_while("--no-signal --timeout 0s --evict-after 15s", () => {})
 
@@ -591,7 +585,7 @@ test "nor does one get SIGTERM if it stops being due during its count" {
 }
 
 test "no reload is sent between the last check of a worker and its signal" {
-  for pid in [11, 12, 21, 22] { Fs.files["/proc/{pid}/cmdline"] = copy "server".bytes }
+  set_command_line([11, 12, 21, 22], "server")
 
   // Each look takes 0.3s, and the check of worker 12 lasts from 3.9s to 4.2s.
   options = "--evict-after 3s --timeout 9s --ignore logger"
@@ -680,8 +674,6 @@ test "whenever a run is interrupted, it stops at once and reports each signal th
     expect Signals.exit_signal == :int and Log.lines.is_empty()
   }
 }
-
-fn close_socket(pid: Pid, inode: Int) { _ = Fs.files.swap_remove(descriptor_path(pid, inode)) }
 
 // Workers 11 and 12 have one connection each, beside the master's listener.
 fn connect_both() {

@@ -1,13 +1,15 @@
 // These tests have a worker exit at each moment while it's being read.
 import fake_net { Network }
 import io
-import sim
 import system { FsError }
 import tasks
 import unix { FakeProcess }
 import ./census { Finding, take_census }
 import ./descriptors { SharedSockets, SocketCount }
-import ./fake_proc { FakeStatus, disk_with_server, exiting_flags, master, socket_info }
+import ./fake_proc {
+  FakeStatus, disk_with_server, exiting_flags, master, set_command_line, socket_info,
+  use_exact_times,
+}
 import ./processes { ProcessId }
 import ./procfs
 
@@ -52,13 +54,13 @@ RacingProc is Fs {
 
 // The worker has outlived its main thread, and thread 111 holds a connection.
 fn start_worker() {
-  sim.set_max_delay(0ms)  // The times are exact, so the fakes mustn't take any.
+  use_exact_times()
   thread = FakeStatus { id: worker, parent: 10, threads: 2 }
   for path in ["/proc/11/stat", "/proc/11/task/11/stat"] {
     Fs.files[path] = FakeStatus { ..thread, state: "Z", flags: exiting_flags[0] }.line()
   }
 
-  Fs.files["/proc/11/cmdline"] = copy "server".bytes
+  set_command_line([11], "server")
   Fs.files["/proc/11/task/111/stat"] = thread.line()
   Fs.files["/proc/11/task/111/fdinfo/3"] = socket_info(903)
 }
@@ -81,7 +83,7 @@ fn count() -> Finding<SocketCount> {
 
 test "whenever a worker exits, a look doesn't fail, and still finds the other workers" {
   start_worker()
-  Fs.files["/proc/12/cmdline"] = copy "server".bytes
+  set_command_line([12], "server")
   (call, lag) = (each(0..8), each(0..4))
   (seen, _) = tasks.all(
     () => with Fs = (RacingProc { error: :other }) { procfs.look(master, ["logger"]) },

@@ -1,9 +1,13 @@
-// Puts processes in a FakeDisk's /proc.
+// Puts processes in a FakeDisk's /proc, and has the other helpers that most tests share.
 import io
-import system { FakeDisk }
+import sim
+import system { FakeDisk, FakeStdout }
 import tasks
 import ./processes { Pid, ProcessId }
 import ./procfs
+
+// The helpers work on the fakes of the test that calls them, which have to be of these types.
+with Fs, Disk, FileInfo, FileControl = FakeDisk.new(), Stdout, Console = FakeStdout.new()
 
 // A real kernel gave these flags for a process that was running, one that was freeing its memory
 // after exit(), one that was dumping core, and one that was waiting for another thread's dump.
@@ -103,6 +107,22 @@ pub fn leave_zombie(pid: Pid) {
   line = FakeStatus { id: child.id, parent: 10, state: "Z" }.line()
   io.save("/proc/{pid}/stat", line, durable: false)
 }
+
+pub fn set_command_line(pids: [Pid], command: Str) {
+  for pid in pids { Fs.files["/proc/{pid}/cmdline"] = copy command.bytes }
+}
+
+// Each socket's inode serves as its descriptor too.
+pub fn open_sockets(pid: Pid, inodes: [Int]) {
+  for inode in inodes { Fs.files[descriptor_path(pid, inode)] = socket_info(inode) }
+}
+
+pub fn close_socket(pid: Pid, inode: Int) { _ = Fs.files.swap_remove(descriptor_path(pid, inode)) }
+
+pub fn printed() -> List<Text> { Stdout.out.utf8_lossy().lines().map(line => copy line) }
+
+// Otherwise a task may resume a little late, and a test couldn't say just when something happens.
+pub fn use_exact_times() { sim.set_max_delay(0ms) }
 
 // Each read of one file is slow, so a test can change the server in the middle of a scan.
 pub data SlowFile {

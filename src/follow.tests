@@ -2,11 +2,11 @@
 import error
 import fake_net { Network }
 import io
-import sim
+import system { FakeStdout }
 import unix { FakeProcess }
 import ./fake_proc {
   FakeStatus, SlowFile, begin_exit, descriptor_path, disk_with_server, exiting_flags, leave_zombie,
-  master, set_state, signal_status, socket_info, then,
+  master, open_sockets, printed, set_command_line, set_state, signal_status, then, use_exact_times,
 }
 import ./handover { HistoryRewritten }
 import ./processes { Pid }
@@ -25,11 +25,10 @@ with Process, ProcessControl = FakeProcess {
   Network = fake_net.new_fake_network(fake_net.no_faults),
   Net = fake_net.FakeNet {},
   Sockets = fake_net.FakeSockets {},
-  Fs, Disk, FileInfo, FileControl = disk_with_server()
+  Fs, Disk, FileInfo, FileControl = disk_with_server(),
+  Stdout, Console = FakeStdout.new()
 
 fn follow(chosen: Plan = plan) -> Verdict { run(Server.open(master, "state"), chosen) }
-
-fn printed() -> List<Text> { Console.print.calls.map(call => copy call.args.t) }
 
 fn follow_while(server: concurrent fn() fails io.Error) -> Verdict {
   tasks.all(() => follow(), server).0
@@ -39,13 +38,8 @@ fn wait_for_second_reload() {
   while ProcessControl.sent_signals.size < 2 and tasks.sleep(10ms) is :woke {}
 }
 
-// Each socket's inode serves as its descriptor too.
-fn open_sockets(pid: Pid, inodes: [Int]) {
-  for inode in inodes { Fs.files[descriptor_path(pid, inode)] = socket_info(inode) }
-}
-
 test "a clean handover" {
-  sim.set_max_delay(0ms)  // The times are exact, so the fakes mustn't take any.
+  use_exact_times()
   open_sockets(10, [80])
   open_sockets(12, [80, 901])
   expect follow_while(() => {
@@ -92,7 +86,7 @@ test "a stalled drain can be followed again without another reload" {
 }
 
 test "a drain is counted down, without the listener that the reload closed" {
-  sim.set_max_delay(0ms)  // The times are exact, so the fakes mustn't take any.
+  use_exact_times()
   open_sockets(10, [80, 443])
   open_sockets(12, [80, 443, 901, 902, 903, 904, 905, 906, 907])
   expect follow_while(() => {
@@ -185,16 +179,14 @@ test "a generation that keeps dying" {
 }
 
 test "a helper that's exiting, and has lost its command line, doesn't stand in for a worker" {
-  for (pid, command) in [(11, "server"), (12, "server"), (21, "server"), (22, "loader")] {
-    Fs.files["/proc/{pid}/cmdline"] = copy command.bytes
-  }
-
+  set_command_line([11, 12, 21], "server")
+  set_command_line([22], "loader")
   (verdict, _) = tasks.all(
     () => follow(Plan { ..plan, helpers: ["loader"] }),
     () => {
       then(50ms, start: [21, 22], stop: [11, 12])
       then(2s)
-      io.save("/proc/22/cmdline", "", durable: false)
+      set_command_line([22], "")
       then(300ms, stop: [22])
     },
   )
@@ -227,7 +219,7 @@ test "an old worker isn't gone until it has finished exiting" {
 }
 
 test "stopped new workers are listed before old ones, and a stopped old one is still there" {
-  sim.set_max_delay(0ms)  // The times are exact, so the fakes mustn't take any.
+  use_exact_times()
   expect follow_while(() => {
     then(50ms, start: [21, 22], stop: [11])
     then(2s)
@@ -274,13 +266,13 @@ test "a helper that's already exiting at the first look doesn't stand in for a w
   then(50ms, start: [21, 22], stop: [11, 12])
   then(1h)
   begin_exit(22, exiting_flags[0])
-  Fs.files["/proc/21/cmdline"] = copy "server".bytes
-  Fs.files["/proc/22/cmdline"] = []
+  set_command_line([21], "server")
+  set_command_line([22], "")
   expect follow(Plan { ..plan, signal: none, timeout: 0, helpers: ["loader"] }) == :incomplete
 }
 
 test "brief helpers that are only seen as zombies don't make a healthy generation dying" {
-  for pid in [11, 12, 21, 22] { Fs.files["/proc/{pid}/cmdline"] = copy "server".bytes }
+  set_command_line([11, 12, 21, 22], "server")
   (verdict, _) = tasks.all(
     () => follow(Plan { ..plan, helpers: ["health check"] }),
     () => {
@@ -296,7 +288,7 @@ test "brief helpers that are only seen as zombies don't make a healthy generatio
 }
 
 test "a master that ignores the reload" {
-  sim.set_max_delay(0ms)  // The times are exact, so the fakes mustn't take any.
+  use_exact_times()
   began = Clock.monotonic()
   expect follow() == :incomplete
   expect 5s <= Clock.monotonic() - began <= 5.2s
@@ -472,7 +464,7 @@ test "following an old reload again takes a whole timeout too" {
 
 // The master replaces both new workers every 2s, and the run sees nothing from 0.5s to 4.6s.
 test "workers that were recycled after their trial, while a run wasn't looking, haven't died" {
-  sim.set_max_delay(0ms)  // The times are exact, so the fakes mustn't take any.
+  use_exact_times()
   suspension = SlowFile { path: "/proc/10/stat", delay: 4.1s, once_from: Clock.monotonic() + 500ms }
   (verdict, _) = tasks.all(
     () => with Fs = suspension { follow(Plan { ..plan, timeout: 450, is_quiet: true }) },
@@ -517,10 +509,10 @@ test "however seldom a run looks, workers that live half a second past their tri
   delay: Pause,
   has_helpers: Bool,
 ) {
-  sim.set_max_delay(0ms)  // The times are exact, so the fakes mustn't take any.
+  use_exact_times()
   open_sockets(12, [901])
   path = each("/proc/11/stat", "state/boot-10-0.json", descriptor_path(12, 901))
-  for pid in 11..41 { Fs.files["/proc/{pid}/cmdline"] = copy "server".bytes }
+  for pid in 11..41 { set_command_line([pid], "server") }
   goal = Goal { workers: 2, max_workers: 2, trial: 50, max_deaths: 1 }
   chosen = Plan { ..plan, goal, timeout: 1500, helpers: if has_helpers { ["logger"] } else { [] } }
   (verdict, _) = tasks.all(

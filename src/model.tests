@@ -1,15 +1,14 @@
 // Plays generated stories on a fake /proc, and compares each whole run with a plain model. The
 // model knows what really happened, and numbers generations by counting, without any clock.
 import fake_net { Network }
-import sim
 import sockets { FakeSignals }
 import system { FakeStdout }
 import tasks
 import unix { FakeProcess }
 import ./eviction { Policy }
 import ./fake_proc {
-  begin_exit, descriptor_path, disk_with_server, exiting_flags, leave_zombie, master, set_state,
-  socket_info, then,
+  begin_exit, descriptor_path, disk_with_server, exiting_flags, leave_zombie, master, printed,
+  set_command_line, set_state, socket_info, then, use_exact_times,
 }
 import ./follow { Plan }
 import ./handover { Goal, Verdict }
@@ -197,7 +196,7 @@ test "a run ends when the model does, and in the same way" (
   spare: Spare,
   max_deaths: Few,
 ) {
-  sim.set_max_delay(0ms)  // The times are exact, so the fakes mustn't take any.
+  use_exact_times()
   max_workers = workers + spare
   goal = Goal { workers, max_workers, trial: step_length * trial_steps / tick, max_deaths }
   plan = Plan { goal, signal: :hup, timeout: step_length * timeout_steps / tick, is_quiet: true }
@@ -211,14 +210,14 @@ test "a run ends when the model does, and in the same way" (
   expected = expected_ending(story, workers, max_workers, max_deaths, edit evictor)
   expect ProcessControl.sent_signals.all(sent => sent.pid == master.pid)
   expect verdict == expected.verdict and (ended - began) / step_length == expected.step
-  expect Console.print.calls[1].args.t == expected.standing
-  expect Console.print.calls.count(call => call.args.t.ends_with(" is stopped")) == expected.stopped
+  expect printed()[1] == expected.standing
+  expect printed().count(line => line.ends_with(" is stopped")) == expected.stopped
 }
 
 type Steps = Int where 0 <= it <= 5
 
 fn compare_evictions(rest: Story, max_workers: Few, take model: Evictor) {
-  sim.set_max_delay(0ms)           // The times are exact, so the fakes mustn't take any.
+  use_exact_times()
   story = [Step.start(:c)] + rest  // Few stories would get as far as an eviction without this.
   step = step_length / tick
 
@@ -243,16 +242,15 @@ fn compare_evictions(rest: Story, max_workers: Few, take model: Evictor) {
   var evictor: Evictor? = model
   expect verdict == expected_ending(story, 1, max_workers, 3, edit evictor).verdict
   expected = evictor else panic("it's still there")
-  printed = Console.print.calls.map(call => copy call.args.t)
-  expect printed.filter(line => line.contains(" to worker ")) == expected.signals
+  expect printed().filter(line => line.contains(" to worker ")) == expected.signals
   expect ProcessControl.sent_signals
       .filter(sent => sent.pid != master.pid)
       .map(sent => { "SIG{sent.what.name.upper_ascii()} to worker {sent.pid}" })
     == expected.signals.map(line => copy line[13..33])
 
   report = expected.report.keys().sorted().map(name => copy expected.report[name])
-  expect printed.last_items(report.size) == report
-  expect printed.count(line => line.contains(" was sent ")) == report.size
+  expect printed().last_items(report.size) == report
+  expect printed().count(line => line.contains(" was sent ")) == report.size
 }
 
 test "a run evicts the workers that the model does, at the same times, and reports them" (
@@ -286,7 +284,7 @@ fn play_helpers(story: HelperStory) {
     _ = tasks.sleep(40ms)
     if action is :start(slot) | :crash(slot) | :exit(slot) {
       command = if action is :start(_) { "helper" } else { "" }
-      Fs.files["/proc/{slot.pid}/cmdline"] = copy command.bytes
+      set_command_line([slot.pid], command)
     }
 
     match action {
@@ -302,8 +300,8 @@ test "whatever its helpers do, a reload takes as long, and no worker is said to 
   story: HelperStory,
   is_one_short: Bool,
 ) {
-  sim.set_max_delay(0ms)  // The times are exact, so the fakes mustn't take any.
-  for pid in [11, 12, 21] { Fs.files["/proc/{pid}/cmdline"] = copy "server".bytes }
+  use_exact_times()
+  set_command_line([11, 12, 21], "server")
   workers = if is_one_short { 2 } else { 1 }
   goal = Goal { workers, max_workers: workers, trial: 100, max_deaths: 1 }
   plan = Plan { goal, signal: :hup, timeout: 300, helpers: ["helper"], is_quiet: true }
@@ -319,9 +317,7 @@ test "whatever its helpers do, a reload takes as long, and no worker is said to 
   // Once the time is up, children that nobody could identify may explain the missing worker.
   expect if is_one_short { verdict is :incomplete | :dying } else { verdict == :complete }
   expect (ended - began) / 100ms == if is_one_short { 30 } else { 11 }
-  expect Console.print.calls[1].args.t.contains(
-    "1 running, 1 of {goal.workers} past the 1s trial, 0 died"
-  )
+  expect printed()[1].contains("1 running, 1 of {goal.workers} past the 1s trial, 0 died")
 }
 
 test "whatever fails, a run that has an old worker left never succeeds" {
@@ -356,9 +352,9 @@ test "whatever fails, a run reports every worker that it signaled, and doesn't s
   expect verdict is none | some(:stalled)
   for sent in ProcessControl.sent_signals[1..] {
     expect sent.pid is 11 | 12 and ProcessControl.sent_signals.count(each => each == sent) == 1
-    expect Console.print.calls.any(call => {
-      call.args.t.starts_with("  worker {sent.pid} (generation 0) was sent SIGTERM")
-        and (sent.what == :term or call.args.t.ends_with(", and then SIGKILL"))
+    expect printed().any(line => {
+      line.starts_with("  worker {sent.pid} (generation 0) was sent SIGTERM")
+        and (sent.what == :term or line.ends_with(", and then SIGKILL"))
     })
   }
 }

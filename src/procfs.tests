@@ -1,6 +1,8 @@
 import tasks
 import unix { FakeProcess }
-import ./fake_proc { FakeStatus, SlowFile, disk_with, exiting_flags, running_flags }
+import ./fake_proc {
+  FakeStatus, SlowFile, disk_with, exiting_flags, running_flags, set_command_line,
+}
 
 const master = ProcessId { pid: 10, started: 0 }
 const worker = ProcessId { pid: 11, started: 0 }
@@ -152,7 +154,7 @@ test "a worker that can't be read isn't taken for gone" {
 }
 
 test "nor is one whose files make no sense, or keep failing" {
-  Fs.files["/proc/11/cmdline"] = []
+  set_command_line([11], "")
   Fs.denied = ["/proc/11/cmdline"]
   expect look(master, ["logger"]) fails io.Error { reason: :denied, .. }
 
@@ -196,7 +198,7 @@ test "or while its threads are being listed" {
 }
 
 test "a helper is known by its command line" {
-  Fs.files["/proc/11/cmdline"] = concat(["server", [0], "--cache", [0]])
+  set_command_line([11], "server\0--cache\0")
   expect look(master, ["logger", "server --cache"])?.children.get(worker) == :helping
   expect look(master, ["cache"])?.children.get(worker) == :helping
   expect look(master, ["logger"])?.children.get(worker) == :working
@@ -204,18 +206,18 @@ test "a helper is known by its command line" {
 
 test "a helper that's stopped is still a helper" {
   Fs.files["/proc/11/stat"] = FakeStatus { id: worker, parent: 10, state: "T" }.line()
-  Fs.files["/proc/11/cmdline"] = copy "logger".bytes
+  set_command_line([11], "logger")
   expect look(master, ["logger"])?.children.get(worker) == :helping
 }
 
 test "a child without a command line stays what it was" {
-  Fs.files["/proc/11/cmdline"] = copy "logger".bytes
+  set_command_line([11], "logger")
   as_helper = look(master, ["logger"]) else panic("the master is running")
-  Fs.files["/proc/11/cmdline"] = copy "server".bytes
+  set_command_line([11], "server")
   as_worker = look(master, ["logger"], as_helper) else panic("the master is running")
   expect as_worker.is_working(worker)
 
-  Fs.files["/proc/11/cmdline"] = []
+  set_command_line([11], "")
   expect look(master, ["logger"], as_helper)?.children.get(worker) == :helping
   expect look(master, ["logger"], as_worker)?.children.get(worker) == :working
 }

@@ -1,7 +1,6 @@
 import file_details
-import sim
 import unix { FakeProcess, SentSignal }
-import ./fake_proc { FakeStatus, SlowFile, disk_with_server, signal_status, then }
+import ./fake_proc { FakeStatus, SlowFile, disk_with_server, signal_status, then, use_exact_times }
 
 const master = ProcessId { pid: 10, started: 0 }
 const trial = 100
@@ -24,7 +23,7 @@ test "a reload is sent once its generation has begun, and later runs know of it"
 }
 
 test "a worker that starts while the signal is held up is old" {
-  sim.set_max_delay(0ms)  // The times are exact, so the fakes mustn't take any.
+  use_exact_times()
   _ = tasks.sleep(3ms)
   saved_at = procfs.now() + 100
   history = simulate(replay: "slow(Disk.publish, 1, 1s)", () => server().reload(:hup, trial))
@@ -102,7 +101,7 @@ test "no reload is recorded while another run is reading the history" {
 }
 
 test "a run that was killed just before its signal leaves a record that others can read" {
-  sim.set_max_delay(0ms)  // The times are exact, so the fakes mustn't take any.
+  use_exact_times()
   server().save(History.new().with_reload_after(procfs.now()))
   expect server().history().newest_generation() == 1
   server().save(History.new().with_reload_after(procfs.now() + 1))
