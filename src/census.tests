@@ -1,12 +1,12 @@
 // These tests change a worker's descriptors while they're being counted.
 import fake_net { Network }
 import io
-import system
 import tasks
 import unix { FakeProcess }
 import ./fake_proc {
   descriptor_info, descriptor_path, disk_with_server, master, socket_info, use_exact_times,
 }
+import ./faults { Fault }
 
 const worker = ProcessId { pid: 11, started: 0 }
 const listener = 80
@@ -16,27 +16,6 @@ with Process = FakeProcess.new(),
   Net = fake_net.FakeNet {},
   Sockets = fake_net.FakeSockets {},
   Fs, Disk, FileInfo, FileControl = disk_with_server()
-
-// Each read or listing of the worker's threads and descriptors takes 10ms.
-data SlowWorker {}
-
-fn wait_for(at: system.At) {
-  if at is :path(path) and path.display().starts_with("/proc/11/task") { _ = tasks.sleep(10ms) }
-}
-
-SlowWorker is Fs {
-  fn read(self, at: system.At, max_bytes: Int) -> Fs.read {
-    wait_for(at)
-    Fs.read(at, max_bytes)
-  }
-
-  fn list(self, at: system.At) -> Fs.list {
-    wait_for(at)
-    Fs.list(at)
-  }
-
-  forward begin, write, list_with_stat, stat_path, prefetch, mkdir, mkdir_above, rename, remove
-}
 
 type Kind = file | listener | connection
 
@@ -87,7 +66,8 @@ fn count_now() -> Size? {
   connections_of(worker, take_census(edit shared, master, [worker]))
 }
 
-// Returns the count, and the worker's table before and after each step. The steps are 10ms apart.
+// Returns the count, and the worker's table before and after each step. The steps are 10ms apart,
+// and so are the count's calls on the worker's threads and descriptors.
 fn count_during(kinds: [Kind], steps: [Step]) -> (Size?, List<Table>) {
   use_exact_times()
   Fs.files[descriptor_path(master.pid, 3)] = socket_info(listener)
@@ -102,7 +82,7 @@ fn count_during(kinds: [Kind], steps: [Step]) -> (Size?, List<Table>) {
       current.show()
       tables.push(current)
     },
-    () => with Fs = (SlowWorker {}) { count_now() },
+    () => with Fs = Fault.slow_folder("/proc/11/task", 10ms) { count_now() },
   )
 
   (count, tables)

@@ -1,9 +1,8 @@
 import fake_net { Network }
 import tasks
 import unix { FakeProcess }
-import ./fake_proc {
-  FakeStatus, SlowFile, descriptor_info, descriptor_path, disk_with, socket_info,
-}
+import ./fake_proc { FakeStatus, descriptor_info, descriptor_path, disk_with, socket_info }
+import ./faults { Fault }
 
 const worker = ProcessId { pid: 11, started: 0 }
 
@@ -72,7 +71,7 @@ test "a descriptor that's closed as it's read doesn't cut the list short" {
   }
 
   (listing, _) = tasks.all(
-    () => with Fs = (SlowFile { path: descriptor_path(11, 4) }) { sockets_of(worker) },
+    () => with Fs = Fault.slow_file(descriptor_path(11, 4), 1s) { sockets_of(worker) },
     () => {
       _ = tasks.sleep(500ms)
       _ = Fs.files.swap_remove(descriptor_path(11, 4))
@@ -88,7 +87,7 @@ test "one that's missing when it's read isn't steady, even if its number is then
   }
 
   (listing, _) = tasks.all(
-    () => with Fs = (SlowFile { path: descriptor_path(11, 4) }) { sockets_of(worker) },
+    () => with Fs = Fault.slow_file(descriptor_path(11, 4), 1s) { sockets_of(worker) },
     () => {
       _ = tasks.sleep(500ms)
       Fs.read.answer_next(:failed(:missing))
@@ -107,7 +106,7 @@ test "a thread that exits as its list is read doesn't cut it short" {
   }
 
   (listing, _) = tasks.all(
-    () => with Fs = (SlowFile { path: "/proc/11/task/100/fdinfo/4" }) { sockets_of(worker) },
+    () => with Fs = Fault.slow_file("/proc/11/task/100/fdinfo/4", 1s) { sockets_of(worker) },
     () => {
       _ = tasks.sleep(500ms)
       io.remove_tree("/proc/11/task/100")
@@ -126,7 +125,7 @@ test "every socket is listed as long as one thread is left, whenever the others 
   }
 
   survivor = each(threads)
-  slow = SlowFile { path: "/proc/11/task/{each(threads)}/fdinfo/{each(3..6)}" }
+  slow = Fault.slow_file("/proc/11/task/{each(threads)}/fdinfo/{each(3..6)}", 1s)
   (listing, _) = tasks.all(
     () => with Fs = slow { sockets_of(worker) },
     () => {

@@ -6,10 +6,11 @@ import system { FakeEnv, FakeLog, FakeStdout }
 import tasks
 import unix { FakeProcess, SignalKind }
 import ./fake_proc {
-  FakeStatus, SlowFile, begin_exit, close_socket, descriptor_info, descriptor_path,
-  disk_with_server, exiting_flags, leave_zombie, master, open_sockets, printed, set_command_line,
-  set_state, signal_status, then, use_exact_times,
+  FakeStatus, begin_exit, close_socket, descriptor_info, descriptor_path, disk_with_server,
+  exiting_flags, leave_zombie, master, open_sockets, printed, set_command_line, set_state,
+  signal_status, then, use_exact_times,
 }
+import ./faults { Fault }
 import ./main { run_main }
 import ./processes { Pid, ProcessId, Ticks }
 import ./reload { Server }
@@ -27,26 +28,24 @@ with Process, ProcessControl = FakeProcess { live_pids: [10, 11, 12, 13, 21, 22,
 // The signals are those that workers got, as in "1.1s term 12".
 data Outcome { code: Int, took: Text, signals: List<Text> = [] }
 
-// A worker dies at its first signal, unless it's stubborn and that's SIGTERM. The slow file is as
-// in SlowFile.
+// Runs main on master 10 with `-w 2`, and a trial of 1s unless the options give one. A worker dies
+// at its first signal, unless it's stubborn and that's SIGTERM.
 fn run_while(
   options: Str,
   server: concurrent fn() fails io.Error,
   stubborn: [Pid] = [],
-  slow_file: Str = "",
-  trial: Str = "1s",
-  delay: Duration = 1s,
-  once_from: MonotonicTime? = none,
+  fault: Fault = :nothing,
 ) -> Outcome {
   use_exact_times()
-  Env.arguments = "10 -w 2 --trial {trial} {options}".words().map(word => copy word)
+  trial = if options.contains("--trial") { "" } else { "--trial 1s" }
+  Env.arguments = "10 -w 2 {trial} {options}".words().map(word => copy word)
   Env.trusts_arguments = true
   Stdout.out = []
   began = Clock.monotonic()
   tasks.all(() => {
     (code, signals) = tasks.race(
       () => {
-        with Fs = (SlowFile { path: slow_file, delay, once_from }) { run_main() }
+        with Fs = fault { run_main() }
       },
       () => deliver_signals(stubborn, began),
     )
@@ -302,8 +301,8 @@ fn count_slowly(
   delay: Duration = 1s,
 ) -> List<Text> {
   open_sockets(11, [901])
-  slow_file = descriptor_path(11, 901)
-  run_while("--evict-after 0s -q {options}", slow_file: slow_file, delay: delay, server: () => {
+  slow_count = Fault.slow_file(descriptor_path(11, 901), delay)
+  run_while("--evict-after 0s -q {options}", fault: slow_count, server: () => {
     reload()
     then(1450ms)
     at_one_and_a_half()
@@ -408,9 +407,9 @@ type Mishap = rejection | two_rejections | crash_loop | overtaking
 fn suffer(mishap: Mishap) {
   match mishap {
     :rejection | :two_rejections => for _ in 0..(if mishap == :rejection { 1 } else { 2 }) {
-      expect run_while("--timeout 3s", () => {}, trial: "500ms").code == 5
+      expect run_while("--timeout 3s --trial 500ms", () => {}).code == 5
     }
-    :crash_loop => expect run_while("--timeout 3s", trial: "500ms", server: () => {
+    :crash_loop => expect run_while("--timeout 3s --trial 500ms", () => {
       reload()
       for _ in 0..3 { then(300ms, start: [21, 22]) }
     }).code == 4
@@ -425,7 +424,7 @@ fn suffer(mishap: Mishap) {
 test "after a reload that didn't take, the old workers get their full time" {
   suffer(each(Mishap.all))
   do_stay = each(false, true)
-  outcome = run_while("--evict-after 2s --timeout 5s", trial: "500ms", server: () => {
+  outcome = run_while("--evict-after 2s --timeout 5s --trial 500ms", () => {
     then(50ms, start: [31, 32], stop: [21, 22])
     if not do_stay { then(1450ms, stop: [11, 12]) }
   })
@@ -436,26 +435,26 @@ test "after a reload that didn't take, the old workers get their full time" {
 
 test "a run that doesn't evict judges the last reload too, and a nightly job agrees" {
   suffer(:rejection)
-  expect run_while("--timeout 1s", () => reload(), trial: "500ms").code == 3
+  expect run_while("--timeout 1s --trial 500ms", () => reload()).code == 3
   for pid in [11, 12] {
     expect printed().has("  worker {pid} (generation 0) is still there 1s after its reload")
   }
 
   nightly = "--no-signal --evict-after 3s"
-  expect run_while("{nightly} --timeout 0s", () => {}, trial: "500ms").code == 3
+  expect run_while("{nightly} --timeout 0s --trial 500ms", () => {}).code == 3
   expect not printed().any(line => line.contains("is due"))
 
   // This one begins 1.1s after the reload.
-  expect run_while("{nightly} --timeout 5s", () => {}, trial: "500ms")
+  expect run_while("{nightly} --timeout 5s --trial 500ms", () => {})
     == Outcome { code: 0, took: "2.0s", signals: ["1.9s term 11", "1.9s term 12"] }
 }
 
 test "a rejection neither hastens the serving workers' eviction, nor delays a lingerer's" {
-  expect run_while("--timeout 2s", () => reload(leaving: [11]), trial: "500ms").code == 3
+  expect run_while("--timeout 2s --trial 500ms", () => reload(leaving: [11])).code == 3
   then(1s)
-  expect run_while("--timeout 2s", () => {}, trial: "500ms").code == 5
+  expect run_while("--timeout 2s --trial 500ms", () => {}).code == 5
   then(1s)
-  expect run_while("--evict-after 4s --timeout 9s -q", trial: "500ms", server: () => {
+  expect run_while("--evict-after 4s --timeout 9s -q --trial 500ms", () => {
     then(50ms, start: [31, 32], stop: [21])
   }) == Outcome { code: 0, took: "4.1s", signals: ["0.6s term 12", "4.0s term 22"] }
 
@@ -494,7 +493,7 @@ fn Round.play(self, pid: Pid) {
   Fs.files["/proc/10/status"] = signal_status(0, if @attempt == :refused { 0 } else { 1 })
   if @attempt == :unsendable { ProcessControl.signal_exact.answer_next(:failed(:denied)) }
   options = if @ignores_helpers { "--timeout 4s --ignore logger" } else { "--timeout 4s" }
-  _ = run_while(options, trial: "{@trial()}s", server: () => {
+  _ = run_while("{options} --trial {@trial()}s", () => {
     if @newcomer == :nobody { return }
     command = if @newcomer == :helper { "logger" } else { "server" }
     set_command_line([pid], command)
@@ -576,7 +575,7 @@ test "a worker that's no longer due gets no SIGKILL until it's due again" {
 test "nor does one get SIGTERM if it stops being due during its count" {
   open_sockets(12, [901])
   options = "--evict-after 3s --timeout 9s -q"
-  expect run_while(options, slow_file: descriptor_path(12, 901), server: () => {
+  expect run_while(options, fault: :slow_file(descriptor_path(12, 901), 1s), server: () => {
     reload([11])
     then(3400ms)
     reload_from_another_run(trial: 1000)
@@ -589,7 +588,7 @@ test "no reload is sent between the last check of a worker and its signal" {
 
   // Each look takes 0.3s, and the check of worker 12 lasts from 3.9s to 4.2s.
   options = "--evict-after 3s --timeout 9s --ignore logger"
-  _ = run_while(options, slow_file: "/proc/12/cmdline", delay: 300ms, server: () => {
+  _ = run_while(options, fault: :slow_file("/proc/12/cmdline", 300ms), server: () => {
     then(350ms, start: [21, 22], stop: [11])
     then(3700ms)
     expect ProcessControl.sent_signals.size == 1
@@ -604,8 +603,8 @@ test "an interrupted run sends nothing more, and says just whom it signaled" {
   signal = each(SignalKind.int, :term, :hup)
   (option, trial, count) = each(("", "500ms", 2), ("--evict-gap 5s", "500ms", 1), ("", "5s", 0))
   Signals.after(2s, signal)
-  options = "-q --evict-after 0s --kill-after 3s --timeout 9s {option}"
-  outcome = run_while(options, () => reload(), stubborn: [11, 12], trial: trial)
+  options = "-q --evict-after 0s --kill-after 3s --timeout 9s --trial {trial} {option}"
+  outcome = run_while(options, () => reload(), stubborn: [11, 12])
   expect printed() == [11, 12][..count].map(pid => sent_line(pid, "1 connection"))
   expect outcome.signals == [11, 12][..count].map(pid => "0.6s term {pid}")
   expect outcome.took == "2.0s" and Signals.exit_signal == signal and Log.lines.is_empty()
@@ -615,12 +614,22 @@ test "an interruption during the last count leaves no verdict" {
   open_sockets(12, [901])
   Signals.after(2.5s, :int)
   options = "-q --evict-after 0s --evict-gap 5s --timeout 2s"
-  expect run_while(options, () => reload(), slow_file: descriptor_path(12, 901)).took == "2.5s"
+  expect run_while(options, () => reload(), fault: :slow_file(descriptor_path(12, 901), 1s)).took
+    == "2.5s"
   expect printed() == [sent_line(11)] and Signals.exit_signal == :int
 }
 
 // What the run may be waiting for: a look, a worker's connections, or a suspended run's lock.
 type Holdup = nothing | look | count | lock
+
+// `counted` is a descriptor that the count reads. The test takes the lock itself.
+fn Holdup.fault(self, counted: Str) -> Fault {
+  match self {
+    :look => :slow_file("/proc/22/stat", 1s)
+    :count => :slow_file(counted, 1s)
+    :nothing | :lock => :nothing
+  }
+}
 
 test "whenever a run is interrupted, it stops at once and reports each signal that it sent" (
   moment: u8,
@@ -629,11 +638,7 @@ test "whenever a run is interrupted, it stops at once and reports each signal th
   is_quiet: Bool,
 ) {
   open_sockets(12, [901])
-  slow_file = match holdup {
-    :look => "/proc/22/stat"
-    :count => descriptor_path(12, 901)
-    :nothing | :lock => ""
-  }
+  fault = holdup.fault(counted: descriptor_path(12, 901))
 
   // It comes after the reload, and never in the same instant as anything that the run does.
   at = 15ms + 20ms * moment
@@ -641,18 +646,13 @@ test "whenever a run is interrupted, it stops at once and reports each signal th
   options =
     "--evict-after 0s --kill-after 1s --timeout 4s --evict-gap {if has_gap { 2 } else { 0 }}s"
   (outcome, (sent_before, printed_before)) = tasks.all(
-    () => run_while(
-      "{options} {if is_quiet { "-q" } else { "" }}",
-      () => {
-        reload()
-        if holdup != :lock { return }
-        then(1.5s)
-        _lock = io.lock("/run/handover/")
-        then(5s)
-      },
-      stubborn: [11, 12],
-      slow_file: slow_file,
-    ),
+    () => run_while("{options} {if is_quiet { "-q" } else { "" }}", () => {
+      reload()
+      if holdup != :lock { return }
+      then(1.5s)
+      _lock = io.lock("/run/handover/")
+      then(5s)
+    }, stubborn: [11, 12], fault: fault),
     () => {
       _ = tasks.sleep(at)
       (copy ProcessControl.sent_signals, printed())
@@ -694,7 +694,7 @@ fn eviction_lines() -> List<Text> {
 
 test "a preview lists the old workers that are idle, or have had their time" {
   connect_both()
-  expect run_while("--timeout 3s", () => reload_and_hang_up(), trial: "500ms").code == 3
+  expect run_while("--timeout 3s --trial 500ms", () => reload_and_hang_up()).code == 3
   (options, due) = each(
     ("--evict-idle", 1),
     ("--evict-idle --evict-after 1h", 1),
@@ -702,7 +702,7 @@ test "a preview lists the old workers that are idle, or have had their time" {
     ("--evict-after 1h", 0),
   )
 
-  expect run_while("--no-signal {options} --timeout 0s", () => {}, trial: "500ms")
+  expect run_while("--no-signal {options} --timeout 0s --trial 500ms", () => {})
     == Outcome { code: 3, took: "0.1s" }
 
   expect eviction_lines() == [due_line(11), due_line(12)][..due]
@@ -710,8 +710,8 @@ test "a preview lists the old workers that are idle, or have had their time" {
 
 test "a worker is evicted once its last connection has closed, and a busy one is left alone" {
   connect_both()
-  options = "--evict-idle --timeout 5s {each("", "-q")}"
-  expect run_while(options, () => reload_and_hang_up(), trial: "500ms")
+  options = "--evict-idle --timeout 5s {each("", "-q")} --trial 500ms"
+  expect run_while(options, () => reload_and_hang_up())
     == Outcome { code: 3, took: "5.0s", signals: ["2.2s term 11"] }
 
   expect eviction_lines() == [sent_line(11)]
@@ -731,8 +731,8 @@ test "whenever it closes, that's noticed within a second" (moment: u8, is_quiet:
 
 test "with --evict-after too, either reason is enough" {
   connect_both()
-  options = "--evict-idle --evict-after 4s --timeout 9s"
-  expect run_while(options, () => reload_and_hang_up(), trial: "500ms")
+  options = "--evict-idle --evict-after 4s --timeout 9s --trial 500ms"
+  expect run_while(options, () => reload_and_hang_up())
     == Outcome { code: 0, took: "4.1s", signals: ["2.2s term 11", "4.0s term 12"] }
 
   expect eviction_lines() == [sent_line(11), sent_line(12, "1 connection")]
@@ -740,9 +740,9 @@ test "with --evict-after too, either reason is enough" {
 
 test "a nightly job evicts an idle lingerer, and not a busy one, however old" {
   connect_both()
-  expect run_while("--timeout 3s", () => reload_and_hang_up(), trial: "500ms").code == 3
+  expect run_while("--timeout 3s --trial 500ms", () => reload_and_hang_up()).code == 3
   then(each(0s, 24h * 400))
-  expect run_while("--no-signal --evict-idle --timeout 3s", () => {}, trial: "500ms")
+  expect run_while("--no-signal --evict-idle --timeout 3s --trial 500ms", () => {})
     == Outcome { code: 3, took: "3.0s", signals: ["0.2s term 11"] }
 
   expect eviction_lines() == [sent_line(11)]
@@ -781,7 +781,7 @@ test "nor is one that has opened a connection since the last census" {
 
 test "after a slow count that finds one, the next worker waits for another look" {
   options = "--evict-idle --timeout 5s"
-  expect run_while(options, slow_file: descriptor_path(11, 999), server: () => {
+  expect run_while(options, fault: :slow_file(descriptor_path(11, 999), 1s), server: () => {
     reload()
     then(700ms)
     open_sockets(11, [999])  // The last census was at 0.6s, and the next count is at 1.1s.
@@ -791,8 +791,8 @@ test "after a slow count that finds one, the next worker waits for another look"
 
 test "an idle worker that outlasts SIGTERM gets SIGKILL" {
   connect_both()
-  options = "--evict-idle --kill-after 2s --timeout 7s"
-  expect run_while(options, () => reload_and_hang_up(), stubborn: [11], trial: "500ms")
+  options = "--evict-idle --kill-after 2s --timeout 7s --trial 500ms"
+  expect run_while(options, () => reload_and_hang_up(), stubborn: [11])
     == Outcome { code: 3, took: "7.0s", signals: ["2.2s term 11", "4.3s kill 11"] }
 
   expect eviction_lines() == ["{sent_line(11)}, and then SIGKILL"]
@@ -808,13 +808,17 @@ test "but not if it opens a connection, until it's idle again or has had its tim
     ("--evict-after 6s", false, "6.0s kill 11, 6.0s term 12"),
   )
 
-  outcome = run_while("--evict-idle --kill-after 2s {option} --timeout 7s", () => {
-    reload_and_hang_up()
-    then(opened - 2s)
-    open_sockets(11, [999])
-    then(5s - opened)
-    if does_close { close_socket(11, 999) }
-  }, stubborn: [11], trial: "500ms")
+  outcome = run_while(
+    "--evict-idle --kill-after 2s {option} --timeout 7s --trial 500ms",
+    () => {
+      reload_and_hang_up()
+      then(opened - 2s)
+      open_sockets(11, [999])
+      then(5s - opened)
+      if does_close { close_socket(11, 999) }
+    },
+    stubborn: [11],
+  )
 
   expect outcome.signals[0] == "2.2s term 11" and outcome.signals[1..].join(", ") == later
   expect outcome.code == if option == "" { 3 } else { 0 }
@@ -836,9 +840,7 @@ test "a count that a wait has made stale is taken again" {
   does_connect = each(false, true)
   signals = run_while(
     "--evict-idle --timeout 9s",
-    slow_file: descriptor_path(11, 80),
-    delay: 500ms,
-    once_from: Clock.monotonic() + 1s,
+    fault: :suspension(descriptor_path(11, 80), 500ms, from: Clock.monotonic() + 1s),
     server: () => {
       reload()
       then(1450ms)
@@ -913,7 +915,7 @@ test "however connections come and go, no busy worker is cut off early, and no i
 test "a run whose master crashes evicts nobody, and isn't complete" {
   (option, leaving) = each(("--evict-after 0s", List<Pid>()), ("", [11, 12]))
   flags = each(exiting_flags)
-  expect run_while("-q {option}", trial: "5s", server: () => {
+  expect run_while("-q {option} --trial 5s", () => {
     reload(leaving)
     then(4700ms)
     begin_exit(10, flags)
@@ -938,11 +940,7 @@ test "whenever the master crashes, a run sends nothing more, and gives no verdic
   does_insist: Bool,
 ) {
   open_sockets(10, [80])
-  slow_file = match holdup {
-    :look => "/proc/22/stat"
-    :count => descriptor_path(10, 80)
-    :nothing | :lock => ""
-  }
+  fault = holdup.fault(counted: descriptor_path(10, 80))
 
   flags = each(exiting_flags)
   options = "-q --timeout 9s"
@@ -954,7 +952,7 @@ test "whenever the master crashes, a run sends nothing more, and gives no verdic
       _lock = io.lock("/run/handover/")
       then(1s)
     },
-    () => run_while(options, stubborn: [11, 12], slow_file: slow_file, server: () => {
+    () => run_while(options, stubborn: [11, 12], fault: fault, server: () => {
       then(1050ms, start: [21, 22], stop: if does_evict { [] } else { [11, 12] })
     }),
     () => {
@@ -1022,9 +1020,7 @@ test "wherever a run is held up, it evicts unless there's a setback, and not a s
   outcome = run_while(
     "-q {reason} --kill-after 1s --evict-gap 500ms --timeout 12s",
     stubborn: [11, 12],
-    slow_file: step.path,
-    delay: 100ms * held_for,
-    once_from: Clock.monotonic() + 100ms * held_from,
+    fault: :suspension(step.path, 100ms * held_for, from: Clock.monotonic() + 100ms * held_from),
     server: () => {
       reload()
       then(100ms * (held_from + setback_lag))
@@ -1053,8 +1049,7 @@ test "a worker is evicted, however long each of its counts takes" (hundredths: u
       reload([12])
     },
     stubborn: [11],
-    slow_file: descriptor_path(each(10, 11), 80),
-    delay: 10ms * hundredths,
+    fault: :slow_file(descriptor_path(each(10, 11), 80), 10ms * hundredths),
   ).code == 0
 
   expect eviction_lines() == ["{sent_line(11)}, and then SIGKILL"]
@@ -1064,7 +1059,7 @@ test "a worker is evicted, however long each of its counts takes" (hundredths: u
 fn keep_reconnecting(options: Str) -> Outcome {
   Fs.files[descriptor_path(11, 500)] = descriptor_info(32, 700)
   open_sockets(11, [600])
-  run_while("-q {options}", slow_file: descriptor_path(11, 500), delay: 80ms, server: () => {
+  run_while("-q {options}", fault: :slow_file(descriptor_path(11, 500), 80ms), server: () => {
     reload([12])
     for inode in 601..700 {
       open_sockets(11, [inode])

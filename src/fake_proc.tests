@@ -123,25 +123,3 @@ pub fn printed() -> List<Text> { Stdout.out.utf8_lossy().lines().map(line => cop
 
 // Otherwise a task may resume a little late, and a test couldn't say just when something happens.
 pub fn use_exact_times() { sim.set_max_delay(0ms) }
-
-// Each read of one file is slow, so a test can change the server in the middle of a scan.
-pub data SlowFile {
-  path: Text,
-  delay: Duration = 1s,
-  once_from: MonotonicTime? = none,  // Then just one read is, as if the run were suspended there.
-}
-
-fn SlowFile.is_slow_now(self) -> Bool {
-  from = @once_from else return true
-  from <= Clock.monotonic() < from + @delay
-}
-
-pub SlowFile is Fs {
-  fn read(self, at: system.At, max_bytes: Int) -> Fs.read {
-    if at is :path(path) and path.display() == @path and @is_slow_now() { _ = tasks.sleep(@delay) }
-    Fs.read(at, max_bytes)
-  }
-
-  forward begin, write, list, list_with_stat, stat_path, prefetch
-  forward mkdir, mkdir_above, rename, remove
-}

@@ -5,9 +5,10 @@ import io
 import system { FakeStdout }
 import unix { FakeProcess }
 import ./fake_proc {
-  FakeStatus, SlowFile, begin_exit, descriptor_path, disk_with_server, exiting_flags, leave_zombie,
-  master, open_sockets, printed, set_command_line, set_state, signal_status, then, use_exact_times,
+  FakeStatus, begin_exit, descriptor_path, disk_with_server, exiting_flags, leave_zombie, master,
+  open_sockets, printed, set_command_line, set_state, signal_status, then, use_exact_times,
 }
+import ./faults { Fault }
 import ./handover { HistoryRewritten }
 import ./processes { Pid }
 import ./reload { MasterGone }
@@ -125,7 +126,7 @@ test "so is one that the master hands out, or closes, in the middle of a census"
   // The one census is at the end, and spends about 5s to 6s on worker 11.
   quiet = Plan { ..plan, is_quiet: true }
   _ = tasks.all(
-    () => with Fs = (SlowFile { path: descriptor_path(11, 900) }) { follow(quiet) },
+    () => with Fs = Fault.slow_file(descriptor_path(11, 900), 1s) { follow(quiet) },
     () => {
       then(if is_closed { 1s } else { 5.6s })
       for pid in [10, 12] { open_sockets(pid, [443]) }
@@ -154,7 +155,7 @@ fn exit_during_last_census(leaver: Pid) -> Verdict {
   open_sockets(12, [901])
   quiet = Plan { ..plan, is_quiet: true }
   tasks.all(
-    () => with Fs = (SlowFile { path: descriptor_path(12, 901) }) { follow(quiet) },
+    () => with Fs = Fault.slow_file(descriptor_path(12, 901), 1s) { follow(quiet) },
     () => then(5.6s, stop: [leaver]),
   ).0
 }
@@ -431,7 +432,7 @@ fn reload_after(pause: Duration) {
 test "a reload in the middle of a look makes that look's workers old" {
   // The look that would have been complete lasts from about 1.2s to 2.2s.
   (verdict, _, _) = tasks.all(
-    () => with Fs = (SlowFile { path: "/proc/22/stat" }) { follow() },
+    () => with Fs = Fault.slow_file("/proc/22/stat", 1s) { follow() },
     () => then(50ms, start: [21, 22], stop: [11, 12]),
     () => reload_after(1.7s),
   )
@@ -465,7 +466,7 @@ test "following an old reload again takes a whole timeout too" {
 // The master replaces both new workers every 2s, and the run sees nothing from 0.5s to 4.6s.
 test "workers that were recycled after their trial, while a run wasn't looking, haven't died" {
   use_exact_times()
-  suspension = SlowFile { path: "/proc/10/stat", delay: 4.1s, once_from: Clock.monotonic() + 500ms }
+  suspension = Fault.suspension("/proc/10/stat", 4.1s, from: Clock.monotonic() + 500ms)
   (verdict, _) = tasks.all(
     () => with Fs = suspension { follow(Plan { ..plan, timeout: 450, is_quiet: true }) },
     () => {
@@ -480,7 +481,7 @@ test "workers that were recycled after their trial, while a run wasn't looking, 
 
 test "a slow count of the old workers doesn't make recycled ones dying, with or without -q" {
   open_sockets(12, [901])
-  slow_count = SlowFile { path: descriptor_path(12, 901), delay: 3s }
+  slow_count = Fault.slow_file(descriptor_path(12, 901), 3s)
   (life, expected) = each((1200ms, Verdict.complete), (200ms, Verdict.dying))
   goal = Goal { ..plan.goal, trial: 50 }
   chosen = Plan { ..plan, goal, timeout: 6000, is_quiet: each(false, true) }
@@ -516,7 +517,7 @@ test "however seldom a run looks, workers that live half a second past their tri
   goal = Goal { workers: 2, max_workers: 2, trial: 50, max_deaths: 1 }
   chosen = Plan { ..plan, goal, timeout: 1500, helpers: if has_helpers { ["logger"] } else { [] } }
   (verdict, _) = tasks.all(
-    () => with Fs = (SlowFile { path, delay: 100ms * delay }) { follow(chosen) },
+    () => with Fs = Fault.slow_file(path, 100ms * delay) { follow(chosen) },
     () => {
       while ProcessControl.sent_signals.is_empty() { then(10ms) }
       for pid in 21..41 {

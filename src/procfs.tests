@@ -1,8 +1,7 @@
 import tasks
 import unix { FakeProcess }
-import ./fake_proc {
-  FakeStatus, SlowFile, disk_with, exiting_flags, running_flags, set_command_line,
-}
+import ./fake_proc { FakeStatus, disk_with, exiting_flags, running_flags, set_command_line }
+import ./faults { Fault }
 
 const master = ProcessId { pid: 10, started: 0 }
 const worker = ProcessId { pid: 11, started: 0 }
@@ -95,7 +94,7 @@ test "the clock counts time asleep, as a process's start does" {
 test "a look notes what the master had reaped before it and after it" {
   Fs.files["/proc/10/stat"] = FakeStatus { id: master, parent: 1, reaped_faults: 3 }.line()
   (seen, _) = tasks.all(
-    () => with Fs = (SlowFile { path: "/proc/11/stat" }) { look(master) },
+    () => with Fs = Fault.slow_file("/proc/11/stat", 1s) { look(master) },
     () => {
       _ = tasks.sleep(500ms)
       Fs.files["/proc/10/stat"] = FakeStatus { id: master, parent: 1, reaped_faults: 8 }.line()
@@ -137,7 +136,7 @@ test "a master that has outlived its main thread is running, even if its threads
   Fs.files["/proc/10/task/14/stat"] = FakeStatus { id: master, parent: 1 }.line()
   flags = each([running_flags] + exiting_flags)
   (seen, _) = tasks.all(
-    () => with Fs = (SlowFile { path: "/proc/10/task/14/stat" }) { look(master) },
+    () => with Fs = Fault.slow_file("/proc/10/task/14/stat", 1s) { look(master) },
     () => {
       _ = tasks.sleep(500ms)
       Fs.files["/proc/10/task/15/stat"] = FakeStatus { id: master, parent: 1, flags }.line()
@@ -173,7 +172,7 @@ test "the children of a master that exits during a look aren't taken for gone" {
   )
 
   (seen, _) = tasks.all(
-    () => with Fs = (SlowFile { path: "/proc/11/stat" }) { look(master) },
+    () => with Fs = Fault.slow_file("/proc/11/stat", 1s) { look(master) },
     () => {
       _ = tasks.sleep(500ms)
       _ = Fs.files.swap_remove("/proc/10/stat")

@@ -1,6 +1,7 @@
 import file_details
 import unix { FakeProcess, SentSignal }
-import ./fake_proc { FakeStatus, SlowFile, disk_with_server, signal_status, then, use_exact_times }
+import ./fake_proc { FakeStatus, disk_with_server, signal_status, then, use_exact_times }
+import ./faults { Fault }
 
 const master = ProcessId { pid: 10, started: 0 }
 const trial = 100
@@ -90,7 +91,7 @@ test "nobody sees a reload that couldn't be sent" {
 
 test "no reload is recorded while another run is reading the history" {
   (seen, _) = tasks.all(
-    () => with Fs = (SlowFile { path: "state/boot-10-0.json" }) { server().history() },
+    () => with Fs = Fault.slow_file("state/boot-10-0.json", 1s) { server().history() },
     () => {
       _ = tasks.sleep(500ms)
       server().reload(:hup, trial)
