@@ -1,30 +1,20 @@
 // These tests play a server by changing a fake /proc, while the real main follows its reload.
-import fake_net { Network }
 import io
-import system { FakeEnv, FakeLog, FakeStdout }
 import tasks
-import unix { FakeProcess, SentSignal, SignalKind }
+import unix { SentSignal, SignalKind }
 import ./fake_proc {
-  FakeStatus, disk_with_server, printed, set_command_line, set_state, signal_status, then,
-  use_exact_times,
+  FakeStatus, printed, set_command_line, set_state, signal_status, then, use_exact_times,
 }
+import ./fake_run { set_arguments }
 import ./main { run_main }
 import ./processes { ProcessId }
 import ./procfs
 
-with Process, ProcessControl = FakeProcess { live_pids: [10] },
-  Network = fake_net.new_fake_network(fake_net.no_faults),
-  Net = fake_net.FakeNet {},
-  Sockets = fake_net.FakeSockets {},
-  Fs, Disk, FileInfo, FileControl = disk_with_server(),
-  Env = FakeEnv.new(),
-  Stdout, Console = FakeStdout.new(),
-  Log = FakeLog.new()
+with fake_run
 
-// Returns the exit code.
-fn run_while(arguments: Str, server: concurrent fn() fails io.Error) -> u8 {
-  Env.arguments = arguments.words().map(word => copy word)
-  Env.trusts_arguments = true  // A damaged --timeout could have it wait for years.
+// Runs main with just these arguments, while `server` plays the server.
+fn exit_code_of(arguments: Str, server: concurrent fn() fails io.Error) -> u8 {
+  set_arguments(arguments)
   tasks.all(() => run_main(), server).0
 }
 
@@ -39,7 +29,7 @@ test "success takes as many new workers as -w asks for, and no more than are all
     ("-w 5 --max-workers 50", 5),
   )
 
-  code = run_while("10 {options} --trial 1s --timeout 2s", () => {
+  code = exit_code_of("10 {options} --trial 1s --timeout 2s", () => {
     then(50ms, start: [21, 22, 23, 24], stop: [11, 12])
   })
 
@@ -47,12 +37,12 @@ test "success takes as many new workers as -w asks for, and no more than are all
 }
 
 test "workers that were replaced by somebody else's reload don't pass for new ones" {
-  expect run_while("10 -w 2 --trial 1s", () => then(50ms, [21, 22], [11, 12])) == 0
+  expect exit_code_of("10 -w 2 --trial 1s", () => then(50ms, [21, 22], [11, 12])) == 0
   then(1h, start: [31, 32])
   then(2s)
   again = "10 -w 2 --trial 1s --no-signal"
   for (option, allowed) in [("", 2), ("--max-workers 3", 3)] {
-    expect run_while("{again} --timeout 0s {option}", () => {}) == 5
+    expect exit_code_of("{again} --timeout 0s {option}", () => {}) == 5
     expect printed().last_items(3) == [
       "incomplete: generation 1 has 4 workers, more than the {allowed} allowed",
       "  generation 1: 4 running, 4 of 2 past the 1s trial, 0 died in it",
@@ -61,10 +51,10 @@ test "workers that were replaced by somebody else's reload don't pass for new on
     ]
   }
 
-  expect run_while("{again} --timeout 0s --max-workers 4", () => {}) == 0
+  expect exit_code_of("{again} --timeout 0s --max-workers 4", () => {}) == 0
 
   began = Clock.monotonic()
-  expect run_while("{again} --timeout 5s", () => {
+  expect exit_code_of("{again} --timeout 5s", () => {
     then(1s, stop: [21])
     then(1s, stop: [22])
   }) == 0
@@ -73,7 +63,7 @@ test "workers that were replaced by somebody else's reload don't pass for new on
 }
 
 test "nor do they if that reload interrupts their trial" {
-  expect run_while("10 -w 2 --trial 1s --timeout 3s", () => {
+  expect exit_code_of("10 -w 2 --trial 1s --timeout 3s", () => {
     then(50ms, start: [21, 22], stop: [11, 12])
     then(400ms, start: [31, 32])
   }) == 5
@@ -82,7 +72,7 @@ test "nor do they if that reload interrupts their trial" {
 test "a new worker that's stopped isn't running, until it continues" {
   (state, does_continue) = (each("T", "t"), each(false, true))
   began = Clock.monotonic()
-  code = run_while("10 -w 2 --trial 1s --timeout 3s -q", () => {
+  code = exit_code_of("10 -w 2 --trial 1s --timeout 3s -q", () => {
     then(50ms, start: [21, 22], stop: [11, 12])
     then(350ms)
     set_state(22, state)
@@ -105,17 +95,17 @@ test "a new worker that's stopped isn't running, until it continues" {
 
 test "the signal is HUP, or the one that -s names" {
   (option, signal) = each(("", SignalKind.hup), ("-s USR2", :usr2), ("--signal sigusr1", :usr1))
-  expect run_while("10 -w 1 --trial 0s {option}", () => then(50ms, [21], [11, 12])) == 0
+  expect exit_code_of("10 -w 1 --trial 0s {option}", () => then(50ms, [21], [11, 12])) == 0
   expect ProcessControl.sent_signals == [SentSignal { pid: 10, what: signal, group: false }]
 }
 
 test "a signal that would kill a master with workers is neither sent nor recorded" {
   Fs.files["/proc/10/status"] = signal_status(0, 1)
-  expect run_while("10 -w 2 -s USR2", () => {}) == 1
+  expect exit_code_of("10 -w 2 -s USR2", () => {}) == 1
   expect Log.lines is [line] and line.contains("SIGUSR2") and line.contains("--signal-anyway")
   expect ProcessControl.sent_signals.is_empty() and not Fs.files.has("/run/handover/boot-10-0.json")
 
-  expect run_while("10 -w 2 --trial 1s -q", () => then(50ms, [21, 22], [11, 12])) == 0
+  expect exit_code_of("10 -w 2 --trial 1s -q", () => then(50ms, [21, 22], [11, 12])) == 0
   expect printed().first() is some(headline) and headline.starts_with("complete: generation 1 ")
 }
 
@@ -123,14 +113,14 @@ test "--signal-anyway sends it once, with or without children, but not with --no
   Fs.files["/proc/10/status"] = signal_status(0, 0)
   then(0s, stop: if each(false, true) { [11, 12] } else { [] })
   command = "10 -w 1 --trial 0s --signal-anyway"
-  expect run_while(command, () => then(50ms, [21], [11, 12])) == 0
-  expect run_while("{command} --no-signal", () => {}) == 0
+  expect exit_code_of(command, () => then(50ms, [21], [11, 12])) == 0
+  expect exit_code_of("{command} --no-signal", () => {}) == 0
   expect ProcessControl.sent_signals == [SentSignal { pid: 10, what: :hup, group: false }]
 }
 
 test "it gives up at --max-deaths, or at three deaths for each worker" {
   (option, deaths) = each(("-w 1", 3), ("-w 2", 6), ("-w 2 --max-deaths 1", 1))
-  code = run_while("10 {option}", () => {
+  code = exit_code_of("10 {option}", () => {
     then(50ms, start: [20], stop: [11, 12])
     for pid in 21..30 { then(300ms, start: [pid], stop: [pid - 1]) }
   })
@@ -144,7 +134,7 @@ test "the trial takes 5s and the timeout is 60s, unless they're given" {
     each(("", false, 5s), ("", true, 60s), ("--trial 2s", false, 2s), ("--timeout 7s", true, 7s))
 
   began = Clock.monotonic()
-  code = run_while("10 -w 1 -q {options}", () => {
+  code = exit_code_of("10 -w 1 -q {options}", () => {
     then(50ms, start: [21], stop: if does_linger { [11] } else { [11, 12] })
   })
 
@@ -156,16 +146,16 @@ test "the trial takes 5s and the timeout is 60s, unless they're given" {
 
 test "--ignore leaves out a helper, and --no-signal follows the same reload again" {
   set_command_line([12], "logger\0")
-  expect run_while("10 -w 1 --trial 1s --timeout 2s", () => then(50ms, [21], [11])) == 3
+  expect exit_code_of("10 -w 1 --trial 1s --timeout 2s", () => then(50ms, [21], [11])) == 3
   set_command_line([21], "server\0")
-  expect run_while("10 -w 1 --trial 1s --timeout 0s --no-signal", () => {}) == 3
-  expect run_while("10 -w 1 --trial 1s --timeout 0s --no-signal --ignore log", () => {}) == 0
+  expect exit_code_of("10 -w 1 --trial 1s --timeout 0s --no-signal", () => {}) == 3
+  expect exit_code_of("10 -w 1 --trial 1s --timeout 0s --no-signal --ignore log", () => {}) == 0
   expect ProcessControl.sent_signals.size == 1
 }
 
 test "the master is the first line of the pid file" {
   Fs.files["pid"] = copy " 10\r\n11\n".bytes
-  expect run_while("--pid-file pid -w 1 --trial 0s", () => then(50ms, [21], [11, 12])) == 0
+  expect exit_code_of("--pid-file pid -w 1 --trial 0s", () => then(50ms, [21], [11, 12])) == 0
   expect ProcessControl.sent_signals.map(sent => sent.pid) == [10]
 }
 
@@ -186,7 +176,7 @@ test "a process is signaled unless its pid file was written over a minute before
   then(1h * uptime_hours, start: if has_children { [11] } else { [] })
 
   option = if insists { "--signal-anyway" } else { "" }
-  code = run_while("--pid-file pid -w 1 --trial 0s --timeout 100ms {option}", () => {})
+  code = exit_code_of("--pid-file pid -w 1 --trial 0s --timeout 100ms {option}", () => {})
   expect (code, ProcessControl.sent_signals.size) == if gap > 1m { (1, 0) } else { (5, 1) }
 }
 
@@ -201,7 +191,7 @@ test "runs find each other's record in the folders that README.md names" {
   Process.own_user = user
   Env.vars["HOME"] = "/home/ann"
   if has_xdg { Env.vars["XDG_STATE_HOME"] = "/xdg" }
-  expect run_while("10 -w 1 --trial 0s {option}", () => then(50ms, [21], [11, 12])) == 0
+  expect exit_code_of("10 -w 1 --trial 0s {option}", () => then(50ms, [21], [11, 12])) == 0
   expect Fs.files.has("{folder}/boot-10-0.json")
 }
 
@@ -211,7 +201,7 @@ test "a run that loses its master or its record gives no verdict" {
     ("/run/handover/boot-10-0.json", 1, "the record of reloads was removed or rewritten"),
   )
 
-  expect run_while("10 -w 1 -q", () => {
+  expect exit_code_of("10 -w 1 -q", () => {
     then(50ms, start: [21], stop: [11, 12])
     _ = Fs.files.swap_remove(lost)
   }) == code

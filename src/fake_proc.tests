@@ -6,7 +6,7 @@ import tasks
 import ./processes { Pid, ProcessId }
 import ./procfs
 
-// The helpers work on the fakes of the test that calls them, which have to be of these types.
+// The helpers work on the fakes of the test that calls them. This only gives their types.
 with Fs, Disk, FileInfo, FileControl = FakeDisk.new(), Stdout, Console = FakeStdout.new()
 
 // A real kernel gave these flags for a process that was running, one that was freeing its memory

@@ -99,5 +99,5 @@ test "each signal that a server can handle is known by its own name, and no othe
 
 test "a wait is never rounded down" (wait: Wait) { expect tick * ticks_for(wait) >= wait }
 
-// This is for command.tests, whose fakes can't share a file with a scenario's.
+// This is for the tests that use fake_run, whose fakes can't share a file with a scenario's.
 pub fn run_main() -> u8 { main() }
