@@ -20,7 +20,7 @@ class RecycledWorkers(ServerTest):
         for options in [], ["-q"]:
             self.assertIn(", 0 died in it", self.reload_large_server(1.2, 0, *options))
 
-    def test_workers_that_do_not_are_still_dying(self):
+    def test_workers_that_die_within_their_trial_during_a_slow_count_are_dying(self):
         for options in [], ["-q"]:
             self.reload_large_server(0.2, 4, *options)
 

@@ -97,7 +97,7 @@ test "whatever a worker does meanwhile, a count is only zero if it was ever with
   if tables.all(each => each == tables[0]) { expect count == tables[0].connections() }
 }
 
-test "nor is it zero if each thread exits before its descriptors have been read" {
+test "a count isn't zero if each thread exits before its descriptors have been read" {
   expect count_during([:connection], List.filled(20, Step.hand_over)).0 is none
 }
 

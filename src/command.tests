@@ -62,7 +62,7 @@ test "workers that were replaced by somebody else's reload don't pass for new on
   expect 2s <= Clock.monotonic() - began < 2.3s
 }
 
-test "nor do they if that reload interrupts their trial" {
+test "workers whose trial is interrupted by somebody else's reload don't pass for new ones" {
   expect exit_code_of("10 -w 2 --trial 1s --timeout 3s", () => {
     then(50ms, start: [21, 22], stop: [11, 12])
     then(400ms, start: [31, 32])
@@ -118,7 +118,7 @@ test "--signal-anyway sends it once, with or without children, but not with --no
   expect ProcessControl.sent_signals == [SentSignal { pid: 10, what: :hup, group: false }]
 }
 
-test "it gives up at --max-deaths, or at three deaths for each worker" {
+test "a run gives up at --max-deaths, or at three deaths for each worker" {
   (option, deaths) = each(("-w 1", 3), ("-w 2", 6), ("-w 2 --max-deaths 1", 1))
   code = exit_code_of("10 {option}", () => {
     then(50ms, start: [20], stop: [11, 12])

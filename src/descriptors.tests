@@ -59,7 +59,7 @@ test "a list that can't be read isn't taken for an empty one" {
   expect sockets_of(worker) fails io.Error { reason: :denied, .. }
 }
 
-test "nor is a folder of descriptors that can't be listed" {
+test "a folder of descriptors that can't be listed isn't taken for an empty one" {
   Fs.files[descriptor_path(11, 3)] = socket_info(900)
   Fs.denied = [each("/proc/11/task", "/proc/11/task/11/fdinfo")]
   expect sockets_of(worker) fails io.Error { reason: :denied, .. }
@@ -81,7 +81,7 @@ test "a descriptor that's closed as it's read doesn't cut the list short" {
   expect listing == Listing { items: [903, 905], is_steady: false }
 }
 
-test "one that's missing when it's read isn't steady, even if its number is then used again" {
+test "a listing isn't steady if a descriptor was missing, even if its number is then used again" {
   for number in 3..5 {
     Fs.files[descriptor_path(11, number)] = socket_info(900 + number)
   }

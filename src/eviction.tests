@@ -28,7 +28,7 @@ test "a worker that stays gets SIGTERM once it's due and the new ones have passe
   ]
 }
 
-test "without --evict-after, or with one that's longer than the timeout, it gets nothing" {
+test "a worker gets nothing without --evict-after, or with one that's longer than the timeout" {
   option = each("", "--evict-after 10s", "--evict-after 9999999d")
   expect run_while("{option} --timeout 9s", () => reload(leaving: [11]))
     == Outcome { code: 3, took: "9.0s" }
@@ -64,7 +64,7 @@ test "a worker's time runs from the first reload after its start, and a preview 
   expect ProcessControl.sent_signals.map(sent => sent.pid) == [10, 10]
 }
 
-test "the earliest started comes first, and on a tie the lowest pid" {
+test "the earliest started worker is listed first, and on a tie the lowest pid" {
   then(1s, start: [22, 21])
   then(1s, start: [11])
   expect run_while("--evict-after 0s --timeout 2s", () => {}).code == 5
@@ -147,7 +147,7 @@ test "a worker that outlasts SIGTERM gets SIGKILL, even if it's stopped" {
   expect printed().last() == "{sent_line(12, "1 connection")}, and then SIGKILL"
 }
 
-test "but not once the time is up" {
+test "no SIGKILL is sent once the time is up" {
   options = "--evict-after 2s --kill-after 1s --timeout 2500ms"
   expect run_while(options, () => reload([11]), stubborn: [12])
     == Outcome { code: 3, took: "2.5s", signals: ["2.0s term 12"] }
@@ -155,7 +155,7 @@ test "but not once the time is up" {
   expect printed().last() == sent_line(12)
 }
 
-test "nor while it dumps core, which holds up success" {
+test "a worker that's dumping core gets no SIGKILL, and holds up success" {
   expect run_while("--evict-after 0s --kill-after 1s", stubborn: [12], server: () => {
     reload([11])
     then(1.5s)
@@ -174,7 +174,7 @@ test "SIGKILL waits while a new worker is stopped, and its time runs on" {
   }) == Outcome { code: 0, took: "5.1s", signals: ["1.1s term 12", "5.0s kill 12"] }
 }
 
-test "it also waits for the trial of an overlapping reload, or of a replacement" {
+test "SIGKILL waits for the trial of an overlapping reload, or of a replacement" {
   does_overlap = each(true, false)
   expect run_while("--evict-after 0s --kill-after 2s --timeout 9s", stubborn: [12], server: () => {
     reload([11])
@@ -221,7 +221,7 @@ test "the gap doesn't delay SIGKILL, and SIGKILL doesn't start one" {
     == ["{sent_line(11)}, and then SIGKILL", "{sent_line(12)}, and then SIGKILL", due_line(13)]
 }
 
-test "nor does a SIGTERM that couldn't be sent" {
+test "a SIGTERM that couldn't be sent starts no gap" {
   expect run_while("--evict-after 0s --evict-gap 2s --timeout 3s", () => {
     reload()
     ProcessControl.signal_exact.answer_next(:failed(:denied))

@@ -64,7 +64,7 @@ test "whenever a worker exits, a look doesn't fail, and still finds the other wo
   expect seen?.is_working(worker) == is_read_in_time(call, lag)
 }
 
-test "nor does the last check before its signal" {
+test "whenever a worker exits, the last check before its signal doesn't fail" {
   start_worker()
   (call, lag) = (each(0..8), each(0..4))
   (is_live, _) = tasks.all(
@@ -76,7 +76,7 @@ test "nor does the last check before its signal" {
 }
 
 // A process that's exiting may also stop being the user's own.
-test "a count says that it has just exited, whatever error that caused" {
+test "a count says that a worker has just exited, whatever error that caused" {
   start_worker()
   (call, error) = (each(0..6), each(FsError.other, :denied))
   (finding, _) =
@@ -92,7 +92,7 @@ test "a worker that's still there, but keeps failing, isn't taken for gone" {
   }
 }
 
-test "nor for idle" {
+test "a worker that's still there, but keeps failing, isn't taken for idle" {
   start_worker()
   path = each("stat", "task", "task/111/fdinfo", "task/111/fdinfo/3")
   with Fs = Fault.broken("/proc/11/{path}", each(FsError.other, :denied, :too_many)) {

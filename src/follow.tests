@@ -118,7 +118,7 @@ test "a socket that the master opens later is shared, even after it's closed aga
   expect printed().last() == "    1 connection (ino:901), and 1 socket shared with the master"
 }
 
-test "so is one that the master hands out, or closes, in the middle of a census" {
+test "a socket that the master hands out, or closes, in the middle of a census is shared" {
   is_closed = each(false, true)
   open_sockets(11, [900])
   open_sockets(12, [901])
@@ -170,7 +170,7 @@ test "a master that exits during the last census leaves no verdict" {
   expect printed().is_empty()
 }
 
-test "a generation that keeps dying" {
+test "a generation that keeps dying is reported with its deaths" {
   expect follow_while(() => {
     then(50ms, start: [20, 21], stop: [11, 12])
     for pid in 22..40 by 2 { then(300ms, start: [pid, pid + 1], stop: [pid - 2, pid - 1]) }
@@ -288,7 +288,7 @@ test "brief helpers that are only seen as zombies don't make a healthy generatio
   expect verdict == :complete
 }
 
-test "a master that ignores the reload" {
+test "a reload that the master ignores is incomplete once the time is up" {
   use_exact_times()
   began = Clock.monotonic()
   expect follow() == :incomplete
@@ -368,11 +368,11 @@ test "a master that drops its handler while we wait for another run isn't signal
   expect ProcessControl.sent_signals.is_empty()
 }
 
-test "a master that exits" {
+test "a master that exits leaves no verdict" {
   expect follow_while(() => then(50ms, stop: [10, 11, 12])) fails MasterGone {}
 }
 
-test "a history that's removed meanwhile" {
+test "a history that's removed during a run leaves no verdict" {
   expect follow_while(() => {
     then(250ms)
     io.remove("state/boot-10-0.json")

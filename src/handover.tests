@@ -91,7 +91,7 @@ test "a worker that's only ever seen dead counts once" {
   expect after([look(110, [], [101]), look(120, [], [101]), look(130, [])]).deaths == 1
 }
 
-test "where it could be a helper, it only counts once the time is up" {
+test "a dead child that could be a helper only counts as a death once the time is up" {
   dead = Look { ..look(110, [], List.filled_by(9, n => 101 + n)), may_have_helpers: true }
   handover = after([dead, Look { ..dead, at: 120, ended: 120 }])
   expect handover.deaths == 0 and handover.unseen_deaths == 9
@@ -146,7 +146,7 @@ test "reaping a child that we knew of isn't an unseen death" {
   ]).unseen_deaths == 0
 }
 
-test "nor is reaping one during the look that last saw it" {
+test "reaping a child during the look that last saw it isn't an unseen death" {
   later = Look { ..look(110, [1, 2]), reaped_after: 5 }
   expect after([later]).unseen_deaths == 0
   expect after([later, after_reaping(5, look(120, [2]))]).unseen_deaths == 0
@@ -167,7 +167,7 @@ test "a worker has died if it's found dead or gone by half a second after its tr
   expect handover.deaths == deaths and handover.survivors(goal.trial) == 0
 }
 
-test "the same goes for one that could be a helper, or that came and went between two looks" {
+test "an unseen death only counts if it's found by half a second after its trial" {
   (late, deaths) = each((0, 1), (1, 0))
   expect after([Look { ..look(201 + late, [], [101]), may_have_helpers: true }]).unseen_deaths
     == deaths

@@ -41,7 +41,7 @@ test "after a slow count, the next worker waits for another look, and after a se
   expect count_slowly("--timeout 4s", () => then(0s, stop: [22]), delay).join(", ") == signals
 }
 
-test "nor after a slow count of a worker that then exits" {
+test "nobody is evicted if a new worker dies during the slow count of an old one that exits" {
   expect count_slowly("--timeout 4s", () => then(0s, stop: [11, 22])).is_empty()
 }
 

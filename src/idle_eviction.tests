@@ -32,7 +32,7 @@ test "a worker is evicted once its last connection has closed, and a busy one is
   expect eviction_lines() == [sent_line(11)]
 }
 
-test "whenever it closes, that's noticed within a second" (moment: u8, is_quiet: Bool) {
+test "a last connection's end is noticed within a second" (moment: u8, is_quiet: Bool) {
   connect_both()
   at = 1005ms + 10ms * moment
   options = "--evict-idle --timeout 5s {if is_quiet { "-q" } else { "" }}"
@@ -44,7 +44,7 @@ test "whenever it closes, that's noticed within a second" (moment: u8, is_quiet:
   })
 }
 
-test "with --evict-after too, either reason is enough" {
+test "with both --evict-idle and --evict-after, either reason is enough" {
   connect_both()
   options = "--evict-idle --evict-after 4s --timeout 9s --trial 500ms"
   expect run_while(options, () => reload_and_hang_up())
@@ -82,7 +82,7 @@ test "a worker whose connections can't be counted isn't idle" {
   expect eviction_lines().is_empty()
 }
 
-test "nor is one that has opened a connection since the last census" {
+test "a worker that has opened a connection since the last census isn't idle" {
   connect_both()
   expect run_while("--evict-idle --timeout 5s", () => {
     reload_and_hang_up()
@@ -94,7 +94,7 @@ test "nor is one that has opened a connection since the last census" {
   expect eviction_lines().is_empty()
 }
 
-test "after a slow count that finds one, the next worker waits for another look" {
+test "after a slow count that finds a connection, the next worker waits for another look" {
   options = "--evict-idle --timeout 5s"
   expect run_while(options, fault: :slow_file(descriptor_path(11, 999), 1s), server: () => {
     reload()
@@ -114,7 +114,7 @@ test "an idle worker that outlasts SIGTERM gets SIGKILL" {
 }
 
 // The later time is between the last census and the look that would send SIGKILL.
-test "but not if it opens a connection, until it's idle again or has had its time" {
+test "a worker that connects after SIGTERM gets no SIGKILL until it's idle or has had its time" {
   connect_both()
   opened = each(2250ms, 4250ms)
   (option, does_close, later) = each(
@@ -241,7 +241,7 @@ test "a worker that keeps replacing its connection isn't idle, and its count is 
     == "    its connections are unknown: its descriptors changed while they were being counted"
 }
 
-test "it's still evicted once it has had its time" {
+test "a worker that keeps replacing its connection is evicted once it has had its time" {
   expect keep_reconnecting("--evict-idle --evict-after 2s --timeout 4s").code == 0
   expect eviction_lines() == [sent_line(11, "an unknown number of connections")]
 }

@@ -264,7 +264,7 @@ test "a run evicts the workers that the model does, at the same times, and repor
   compare_evictions(rest, max_workers, Evictor { after, evicts_idle: false, kill_after, gap, busy })
 }
 
-test "so does one that evicts idle workers, with or without --evict-after" (
+test "a run evicts the idle workers that the model does, with or without --evict-after" (
   rest: Story,
   max_workers: Few,
   after: Steps?,

@@ -152,7 +152,7 @@ test "a worker that can't be read isn't taken for gone" {
   expect look(master) fails io.Error { reason: :denied, .. }
 }
 
-test "nor is one whose files make no sense, or keep failing" {
+test "a worker whose files make no sense, or keep failing, isn't taken for gone" {
   set_command_line([11], "")
   Fs.denied = ["/proc/11/cmdline"]
   expect look(master, ["logger"]) fails io.Error { reason: :denied, .. }
@@ -190,7 +190,7 @@ test "a process may exit while it's being read" {
   expect status(9) is none
 }
 
-test "or while its threads are being listed" {
+test "a process may exit while its threads are being listed" {
   Fs.files["/proc/11/stat"] = FakeStatus { id: worker, parent: 10, flags: exiting_flags[0] }.line()
   Fs.list.answer_next(:failed(:other))
   expect not is_live_worker(worker, master, [])

@@ -179,7 +179,7 @@ test "a worker that's no longer due gets no SIGKILL until it's due again" {
   }) == Outcome { code: 0, took: "6.6s", signals: ["3.0s term 12", "6.5s kill 12"] }
 }
 
-test "nor does one get SIGTERM if it stops being due during its count" {
+test "a worker that stops being due during its count gets no SIGTERM until it's due again" {
   open_sockets(12, [901])
   options = "--evict-after 3s --timeout 9s -q"
   expect run_while(options, fault: :slow_file(descriptor_path(12, 901), 1s), server: () => {

@@ -11,7 +11,7 @@ class ChangingDescriptors(ServerTest):
         self.assertNotIn(" was sent ", self.handover(3, "-q", "--evict-idle", timeout="30s"))
         self.assertTrue(all(map(is_alive, self.old_workers)))
 
-    def test_they_are_evicted_once_they_have_had_their_time(self):
+    def test_workers_that_keep_reconnecting_are_evicted_once_they_have_had_their_time(self):
         self.stage_server(4, "--old-files=200", "--reconnect=0.005")
         output = self.handover(0, "-q", "--evict-idle", "--evict-after=2s")
         self.assertEqual(output.count(" was sent SIGTERM "), 4)

@@ -44,7 +44,7 @@ class Evictions(ServerTest):
         self.assertEqual(output.splitlines()[-1],
                          sent_line(worker, generation=1) + ", and then SIGKILL")
 
-    def test_so_is_one_that_is_stopped(self):
+    def test_a_worker_that_is_stopped_is_killed(self):
         _, worker = self.connect()
         os.kill(worker, signal.SIGSTOP)
         output = self.handover(0, "--evict-after", "2s", "--kill-after", "500ms")
@@ -77,7 +77,7 @@ class Evictions(ServerTest):
                 self.assertIn(f"worker {worker} (generation 0) is due for eviction, but was sent "
                               "nothing", output)
 
-    def test_nor_does_it_shorten_their_time_once_it_is_mended(self):
+    def test_a_rejected_reload_does_not_shorten_the_old_workers_time(self):
         clients = self.occupy_workers()
         self.configure("reject")
         self.handover(5, timeout="3s")

@@ -41,7 +41,7 @@ class HeldUp(ServerTest):
         self.assertEqual(self.pause_at_a_progress_line(), 5)
         self.assertTrue(is_alive(self.old_workers[1]))
 
-    def test_it_evicts_that_worker_if_they_have_not(self):
+    def test_a_paused_run_evicts_the_last_worker_if_the_new_ones_have_not_died(self):
         self.stage_server(2)
         self.assertEqual(self.pause_at_a_progress_line(), 0)
         self.assertFalse(is_alive(self.old_workers[1]))
