@@ -22,6 +22,12 @@ fn is_refused(arguments: Str, exit_code: Int, message: Str) -> Bool {
   outcome.exit_code == exit_code and outcome.stdout == "" and outcome.stderr.contains(message)
 }
 
+// None of these masters exists, so a run that gets as far as looking for one exits with 6.
+fn is_accepted(arguments: Str) -> Bool {
+  run_command(arguments)
+    == CommandResult { exit_code: 6, stderr: "handover: the master isn't running\n" }
+}
+
 test "wrong command lines" with scenarios {
   with_tool(() => {
     expect is_refused("77", 2, "--workers is needed")
@@ -54,24 +60,24 @@ test "wrong command lines" with scenarios {
 
 test "right command lines get as far as looking for the master" with scenarios {
   with_tool(() => {
-    expect is_refused("4194304 -w 4 --max-workers 4", 6, "running")
-    expect is_refused("4194304 -w 2 -s USR2 --signal-anyway", 6, "running")
-    expect is_refused("4194304 -w 2 --max-workers 50 --no-signal --signal-anyway", 6, "running")
-    expect is_refused("4194304 -w 2 --evict-after 7d --timeout 30s", 6, "running")
+    expect is_accepted("4194304 -w 4 --max-workers 4")
+    expect is_accepted("4194304 -w 2 -s USR2 --signal-anyway")
+    expect is_accepted("4194304 -w 2 --max-workers 50 --no-signal --signal-anyway")
+    expect is_accepted("4194304 -w 2 --evict-after 7d --timeout 30s")
     at_once = "--evict-after 0s --kill-after 0s --evict-gap 0s"
-    expect is_refused("4194304 -w 2 --no-signal --timeout 0s {at_once}", 6, "running")
+    expect is_accepted("4194304 -w 2 --no-signal --timeout 0s {at_once}")
     by_file = "--pid-file pid --state state -w 2"
-    expect is_refused("{by_file} --trial 500ms --evict-after 2s --timeout 3s", 6, "running")
-    expect is_refused("{by_file} -q --no-signal --evict-after 1h --kill-after 2s", 6, "running")
-    expect is_refused("4194304 -w 2 --evict-idle --kill-after 2s --evict-gap 1s", 6, "running")
+    expect is_accepted("{by_file} --trial 500ms --evict-after 2s --timeout 3s")
+    expect is_accepted("{by_file} -q --no-signal --evict-after 1h --kill-after 2s")
+    expect is_accepted("4194304 -w 2 --evict-idle --kill-after 2s --evict-gap 1s")
     preview = "4194304 -w 2 --no-signal --timeout 0s"
-    expect is_refused("{preview} --evict-idle --evict-after 1h", 6, "running")
-    expect is_refused("4194304 -w 2 -q --evict-after 0s", 6, "running")
-    expect is_refused("{by_file} --no-signal --timeout 0s", 6, "running")
-    expect is_refused("4194304 -w 4 -q --trial 500ms --evict-idle --timeout 30s", 6, "running")
-    expect is_refused("--pid-file padded --state state -w 2 -s sigusr1", 6, "running")
+    expect is_accepted("{preview} --evict-idle --evict-after 1h")
+    expect is_accepted("4194304 -w 2 -q --evict-after 0s")
+    expect is_accepted("{by_file} --no-signal --timeout 0s")
+    expect is_accepted("4194304 -w 4 -q --trial 500ms --evict-idle --timeout 30s")
+    expect is_accepted("--pid-file padded --state state -w 2 -s sigusr1")
     patient = "--timeout 100s --max-deaths 100000000"
-    expect is_refused("4194304 -w 24 -q --no-signal {patient}", 6, "running")
+    expect is_accepted("4194304 -w 24 -q --no-signal {patient}")
   })
 }
 

@@ -12,7 +12,7 @@ import ./fake_proc {
 }
 import ./follow { Plan }
 import ./handover { Goal, Verdict }
-import ./processes { tick }
+import ./processes { Pid, tick }
 import ./reload { Server }
 
 with Process, ProcessControl = FakeProcess { live_pids: [10, 11, 12, 13] },
@@ -216,6 +216,9 @@ test "a run ends when the model does, and in the same way" (
 
 type Steps = Int where 0 <= it <= 5
 
+// Takes "SIGTERM to worker 11" from a progress line, since a signal has no time or generation.
+fn signal_and_worker(line: Str) -> Text { line.words().list()[2..6].join(" ") }
+
 fn compare_evictions(rest: Story, max_workers: Few, take model: Evictor) {
   use_exact_times()
   story = [Step.start(:c)] + rest  // Few stories would get as far as an eviction without this.
@@ -246,7 +249,7 @@ fn compare_evictions(rest: Story, max_workers: Few, take model: Evictor) {
   expect ProcessControl.sent_signals
       .filter(sent => sent.pid != master.pid)
       .map(sent => { "SIG{sent.what.name.upper_ascii()} to worker {sent.pid}" })
-    == expected.signals.map(line => copy line[13..33])
+    == expected.signals.map(line => signal_and_worker(line))
 
   report = expected.report.keys().sorted().map(name => copy expected.report[name])
   expect printed().last_items(report.size) == report
@@ -320,36 +323,36 @@ test "whatever its helpers do, a reload takes as long, and no worker is said to 
   expect printed()[1].contains("1 running, 1 of {goal.workers} past the 1s trial, 0 died")
 }
 
-test "whatever fails, a run that has an old worker left never succeeds" {
-  goal = Goal { workers: 1, max_workers: 1, trial: 1, max_deaths: 3 }
-  plan = Plan { goal, signal: :hup, timeout: 1 }
-  expect follow.run(Server.open(master, "state"), plan) == :incomplete
-  then(0s, start: [21], stop: [11])
+const brief = Plan {
+  goal: Goal { workers: 1, max_workers: 1, trial: 1, max_deaths: 3 },
+  signal: :hup,
+  timeout: 1,
+}
+
+// Leaves the new worker 21 past its trial, beside the old ones that aren't leaving.
+fn stall_a_drain(leaving: [Pid] = []) {
+  expect follow.run(Server.open(master, "state"), brief) == :incomplete
+  then(0s, start: [21], stop: leaving)
   then(1s)
+}
 
-  again = Plan { ..plan, signal: none, timeout: 0 }
+// Returns none if the run fails.
+fn follow_under_faults(plan: Plan) -> Verdict? {
+  simulate(() => some(follow.run(Server.open(master, "state"), plan)) catch _ { none })
+}
+
+test "whatever fails, a run that has an old worker left never succeeds" {
+  stall_a_drain(leaving: [11])
+  again = Plan { ..brief, signal: none, timeout: 0 }
   expect follow.run(Server.open(master, "state"), again) == :stalled
-  verdict: Verdict? = simulate(() => {
-    some(follow.run(Server.open(master, "state"), again)) catch _ { none }
-  })
-
-  expect verdict is none | some(:stalled)
+  expect follow_under_faults(again) is none | some(:stalled)
 }
 
 test "whatever fails, a run reports every worker that it signaled, and doesn't succeed" {
-  goal = Goal { workers: 1, max_workers: 1, trial: 1, max_deaths: 3 }
-  plan = Plan { goal, signal: :hup, timeout: 1, is_quiet: true }
-  expect follow.run(Server.open(master, "state"), plan) == :incomplete
-  then(0s, start: [21])
-  then(1s)
-
+  stall_a_drain()
   eviction = Policy { after: 0, kill_after: 0, gap: 0 }
-  nightly = Plan { ..plan, signal: none, timeout: 30, eviction }
-  verdict: Verdict? = simulate(() => {
-    some(follow.run(Server.open(master, "state"), nightly)) catch _ { none }
-  })
-
-  expect verdict is none | some(:stalled)
+  nightly = Plan { ..brief, signal: none, timeout: 30, eviction, is_quiet: true }
+  expect follow_under_faults(nightly) is none | some(:stalled)
   for sent in ProcessControl.sent_signals[1..] {
     expect sent.pid is 11 | 12 and ProcessControl.sent_signals.count(each => each == sent) == 1
     expect printed().any(line => {
@@ -361,18 +364,9 @@ test "whatever fails, a run reports every worker that it signaled, and doesn't s
 
 test "whatever fails, a worker that has a connection doesn't pass for idle" {
   Fs.files[descriptor_path(12, 3)] = socket_info(912)
-  goal = Goal { workers: 1, max_workers: 1, trial: 1, max_deaths: 3 }
-  plan = Plan { goal, signal: :hup, timeout: 1, is_quiet: true }
-  expect follow.run(Server.open(master, "state"), plan) == :incomplete
-  then(0s, start: [21])
-  then(1s)
-
+  stall_a_drain()
   eviction = Policy { after: none, evicts_idle: true, kill_after: 0, gap: 0 }
-  nightly = Plan { ..plan, signal: none, timeout: 40, eviction }
-  verdict: Verdict? = simulate(() => {
-    some(follow.run(Server.open(master, "state"), nightly)) catch _ { none }
-  })
-
-  expect verdict is none | some(:stalled)
+  nightly = Plan { ..brief, signal: none, timeout: 40, eviction, is_quiet: true }
+  expect follow_under_faults(nightly) is none | some(:stalled)
   expect ProcessControl.sent_signals[1..].all(sent => sent.pid == 11)
 }

@@ -13,7 +13,7 @@ class Interruptions(ServerTest):
         self.start_server(workers=2)
         self.configure("stubborn")
         self.handover(0)
-        self.old_workers = self.occupy_workers()
+        self.old_workers = list(self.occupy_workers())
 
     def start_evicting(self, *options, trial="500ms"):
         return self.start_handover("--evict-after=0s", "--kill-after=3s", *options, trial=trial)

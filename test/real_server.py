@@ -135,7 +135,7 @@ class Reloads(ServerTest):
         master.terminate()
         self.assertEqual(self.finish(master, 0), "HUP\n")
 
-    def test_a_stale_pid_file(self):
+    def test_a_process_that_is_not_ready_for_the_signal_is_not_sent_it(self):
         bystander = self.start(["sleep", "60"])
         (self.folder / "pid").write_text(f"{bystander.pid}\n")
         self.assertIn("so it wasn't signaled", self.handover(1))

@@ -17,14 +17,21 @@ def raise_descriptor_limit():
 
 
 class UnderLoad(ServerTest):
-    def test_every_connection_of_a_large_server_is_counted(self):
+    def start_large_server(self, config=None):
+        """Opens 10,000 connections to 32 workers, and returns them by the worker's pid."""
         limit = raise_descriptor_limit()
         self.start_server(workers=32)
-        expected = {}
+        if config:
+            self.configure(config)
+            self.handover(0)
+        clients = {}
         for _ in range(min(10_000, limit - 100)):
-            _, worker = self.connect()
-            expected[worker] = expected.get(worker, 0) + 1
+            client, worker = self.connect()
+            clients.setdefault(worker, []).append(client)
+        return clients
 
+    def test_every_connection_of_a_large_server_is_counted(self):
+        expected = {worker: len(clients) for worker, clients in self.start_large_server().items()}
         output = self.handover(3, "--quiet", timeout="8s")
         found = re.findall(r"worker (\d+) .*\n +([\d,]+) connection.*, and 1 socket shared", output)
         self.assertEqual({int(pid): int(count.replace(",", "")) for pid, count in found}, expected)
@@ -46,13 +53,7 @@ class UnderLoad(ServerTest):
         self.assertRegex(output, rf"worker {busy} .*\n +6,000 connections .*, and 1 socket shared")
 
     def test_every_worker_of_a_large_server_is_evicted_and_reported(self):
-        limit = raise_descriptor_limit()
-        self.start_server(workers=32)
-        expected = {}
-        for _ in range(min(10_000, limit - 100)):
-            _, worker = self.connect()
-            expected[worker] = expected.get(worker, 0) + 1
-
+        expected = {worker: len(clients) for worker, clients in self.start_large_server().items()}
         output = self.handover(0, "--quiet", "--evict-after", "3s")
         found = re.findall(r"worker (\d+) .* was sent SIGTERM with ([\d,]+) connection", output)
         counts = {int(pid): int(count.replace(",", "")) for pid, count in found}
@@ -61,15 +62,7 @@ class UnderLoad(ServerTest):
         self.assertEqual({pid: count for pid, count in counts.items() if count}, expected)
 
     def test_only_the_idle_workers_of_a_large_server_are_evicted(self):
-        limit = raise_descriptor_limit()
-        self.start_server(workers=32)
-        self.configure("linger")
-        self.handover(0)
-        clients = {}
-        for _ in range(min(10_000, limit - 100)):
-            client, worker = self.connect()
-            clients.setdefault(worker, []).append(client)
-
+        clients = self.start_large_server(config="linger")
         run = self.start_handover("--quiet", "--evict-idle", timeout="8s")
         time.sleep(2)
         drained, busy = list(clients)[::2], list(clients)[1::2]
@@ -82,9 +75,7 @@ class UnderLoad(ServerTest):
         self.assertEqual(output.count("was sent SIGTERM with 0 connections"), 32 - len(busy))
 
     def test_an_interruption_among_the_evictions_reports_exactly_those_so_far(self):
-        limit = raise_descriptor_limit()
-        self.start_server(workers=32)
-        workers = {self.connect()[1] for _ in range(min(10_000, limit - 100))}
+        workers = set(self.start_large_server())
         run = self.start_handover("--evict-after", "3s")
         output = self.read_until(run, "sent SIGTERM")
         run.send_signal(signal.SIGINT)
