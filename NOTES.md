@@ -62,7 +62,9 @@ They hold within the limits that README.md gives, such as a /proc that hides pro
 - If the record is damaged, or is removed or rewritten during a run, the run fails with 1.
 - Whether a reload took is judged once, by the `--trial` and `--ignore` of the run that sends the next
   one, so the newest is never skipped. A run that can't look at the workers sends no reload.
-- In a record from before reloads were judged, only the newest reload is still to be judged.
+- The time in "is still there … after its reload" counts from the same reload as `--evict-after` does.
+- A record from before reloads were judged is still read, and only its newest reload is still to be judged.
+  The version that wrote it can't read today's.
 
 ### Eviction
 - Of the workers that are due, for either reason, the earliest started goes first, and then the lowest
