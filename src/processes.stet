@@ -61,8 +61,8 @@ pub fn Look.with_renamed(take self, evicted: [ProcessId]) -> Look {
       == if state == :helping and evicted.has(child) { ChildState.renamed } else { state }
   }
 
-  for worker in evicted {
-    if @children.get(worker) == :helping { @children[worker] = :renamed }
+  for child, edit state in @children {
+    if state == :helping and evicted.has(child) { state = :renamed }
   }
 
   self
